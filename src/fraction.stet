@@ -138,7 +138,9 @@ fn cancel(left: Integer, right: Integer) -> Canceled {
   claim result.right.value() * result.common.value() == right.value()
 
   common = left.magnitude.gcd(right.magnitude).to_integer()
-  if common.to_int() == 1 { return Canceled { common, left, right } }
+  if common.to_int() == 1 {
+    return Canceled { common, left: copy left, right: copy right }
+  }
 
   Canceled { common, left: divide_exactly(left, common), right: divide_exactly(right, common) }
 }

@@ -1,0 +1,77 @@
+// Writes formulas as plain text, the way that a student would type them.
+import ./fraction { Fraction }
+import ./polynomial { Polynomial }
+
+// Joins terms, each of which may begin with a minus sign. Empty ones are left out.
+pub fn sum(terms: [Text]) -> Text {
+  var text = ""
+  for each in terms {
+    if each.is_empty() { continue }
+
+    if text.is_empty() {
+      text.add(each)
+    } else if each.strip_prefix("-") is some(rest) {
+      text.add(" - {rest}")
+    } else {
+      text.add(" + {each}")
+    }
+  }
+
+  if text.is_empty() { "0" } else { text }
+}
+
+// Writes a number times a symbol, such as "-x" or "(3/8)x^2". It's empty if the number is 0.
+pub fn term(coefficient: Fraction, symbol: Str) -> Text {
+  if coefficient.is_zero() { return "" }
+  if symbol.is_empty() { return "{coefficient}" }
+
+  sign = if coefficient.is_negative() { "-" } else { "" }
+  size = coefficient.abs()
+  if size == Fraction(1) { return "{sign}{symbol}" }
+
+  if size.is_whole() { "{sign}{size}{symbol}" } else { "{sign}({size}){symbol}" }
+}
+
+// Writes two symbols side by side. Either may be empty.
+pub fn product(left: Str, right: Str) -> Text { "{left} {right}".trim() }
+
+// Writes "x^2" or "x^(-1/2)", or "1" for the power 0.
+pub fn power(variable: Str, exponent: Fraction) -> Text {
+  if exponent.is_zero() { return "1" }
+  if exponent == Fraction(1) { return variable }
+
+  if exponent.is_natural() { "{variable}^{exponent}" } else { "{variable}^({exponent})" }
+}
+
+// Writes a power that's part of a product, where the power 0 is left out.
+pub fn power_factor(variable: Str, exponent: Fraction) -> Text {
+  if exponent.is_zero() { "" } else { power(variable, exponent) }
+}
+
+// Writes "n", "n + 2" or "n - 1/2".
+pub fn offset(symbol: Str, amount: Fraction) -> Text { sum([symbol, term(amount, "")]) }
+
+// A polynomial's nonzero terms, from the lowest power up.
+pub fn terms(polynomial: Polynomial, variable: Str) -> List<Text> {
+  var written = List<Text>()
+  for exponent, coefficient in polynomial.coefficients {
+    if not coefficient.is_zero() {
+      written.push(term(coefficient, power_factor(variable, Fraction(exponent))))
+    }
+  }
+
+  written
+}
+
+// Writes a polynomial from its highest power down.
+pub fn expanded(polynomial: Polynomial, variable: Str) -> Text {
+  sum(terms(polynomial, variable).reversed())
+}
+
+// Writes a polynomial times a symbol, such as "(x^2 - 1) y". It's empty if the polynomial is 0.
+pub fn times(polynomial: Polynomial, variable: Str, symbol: Str) -> Text {
+  lowest = polynomial.lowest_power() else return ""
+  if lowest < polynomial.degree() { return "({expanded(polynomial, variable)}) {symbol}" }
+
+  term(polynomial.coefficient(lowest), product(power_factor(variable, Fraction(lowest)), symbol))
+}

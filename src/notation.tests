@@ -1,0 +1,19 @@
+test "signs, ones and zeros are written as people write them" {
+  expect expanded(Polynomial.of_ints([-1, 0, 1, -12]), "x") == "-12x^3 + x^2 - 1"
+  expect expanded(Polynomial.of_ints([1, -1]), "t") == "-t + 1"
+  expect expanded(Polynomial.zero(), "x") == "0"
+}
+
+test "a fraction is bracketed wherever it could be misread" {
+  half = Fraction.ratio(-1, 2)
+  expect expanded(Polynomial([half, half]), "x") == "-(1/2)x - 1/2"
+  expect power("x", half) == "x^(-1/2)" and power("x", Fraction(-2)) == "x^(-2)"
+  expect offset("n", half) == "n - 1/2"
+}
+
+test "a polynomial is bracketed in a product only if it has several terms" {
+  expect times(Polynomial.of_ints([-1, 0, 1]), "x", "y") == "(x^2 - 1) y"
+  expect times(Polynomial.of_ints([0, -2]), "x", "y'") == "-2x y'"
+  expect times(Polynomial.of_ints([1]), "x", "y''") == "y''"
+  expect times(Polynomial.zero(), "x", "y") == ""
+}
