@@ -1,0 +1,20 @@
+import ./helpers { equation_of, number }
+
+fn kind_at(p: Str, q: Str, r: Str, point: Str) -> PointKind {
+  equation_of(p, q, r).around(number(point)).classify()
+}
+
+test kind_at {
+  "1", "0", "-x", "0"           => :ordinary
+  "x^2", "x", "x^2 - 1", "0"    => :regular_singular
+  "x^2", "x", "x^2 - 1", "3"    => :ordinary
+  "1 - x^2", "-2x", "6", "-1"   => :regular_singular
+  "(2x - 1)^2", "1", "0", "1/2" => :irregular_singular
+  "x^3", "0", "1", "0"          => :irregular_singular
+  "x^3", "0", "x", "0"          => :regular_singular
+}
+
+test "a factor that all three share doesn't make a point singular" {
+  expect kind_at("x^2", "x^3", "x^2", "0") == :ordinary
+  expect kind_at("x^5", "0", "0", "0") == :ordinary
+}

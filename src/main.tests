@@ -1,0 +1,65 @@
+// These tests run the real main on a simulated machine.
+import server/scenarios { CommandResult, run_command }
+
+fn with_tool(scene: fn()) { scenarios.run(main, autostart: false, scene) }
+
+fn expect_lines(arguments: Str, exit_code: Int, lines: [Str]) {
+  result = run_command(arguments)
+  expect result.exit_code == exit_code and result.stderr == ""
+  printed = result.stdout.lines().map(line => line.trim())
+  for line in lines { expect printed.has(line) }
+}
+
+fn expect_refusal(arguments: Str, message: Str) {
+  expect run_command(arguments) == CommandResult { exit_code: 2, stderr: "series: {message}\n" }
+}
+
+test "a point other than 0 is moved there, and a coefficient may begin with a minus"
+    with scenarios {
+  with_tool(() => {
+    expect_lines("'1 - x^2' -2x 6 --at -1", 0, [
+      "Solve (-x^2 + 1) y'' - 2x y' + 6y = 0 around x = -1",
+      "Put t = x + 1. The equation becomes",
+      "(-t^2 + 2t) y'' + (-2t + 2) y' + 6y = 0",
+      "At t = 0, Q/P has a pole of order 1 and R/P has a pole of order 1.",
+      "So x = -1 is a regular singular point.",
+    ])
+    expect_lines("1 0 -x", 0, ["So x = 0 is an ordinary point."])
+  })
+}
+
+test "an irregular point is explained, and gets no series" with scenarios {
+  expected = """
+    Solve x^3 y'' + y = 0 around x = 0
+
+    1. Classify the point
+       The coefficients are P = x^3, Q = 0 and R = 1.
+       At x = 0, Q/P is finite and R/P has a pole of order 3.
+       A regular singular point allows poles of order up to 1 in Q/P and 2 in R/P.
+       So x = 0 is an irregular singular point.
+
+    Unsupported: the point is irregular
+       The Frobenius method can't give two solutions here, and a series that it does give
+       may diverge, so none is printed. You can expand around another point with --at.
+
+    """
+  with_tool(() => {
+    expect run_command("x^3 0 1") == CommandResult { exit_code: 1, stdout: expected }
+  })
+}
+
+test "bad input is refused with the reason" with scenarios {
+  with_tool(() => {
+    expect_refusal("1 'x +' 1", "can't read Q at character 4: expected a number, x or (")
+    expect_refusal("x-x 1 1", "P is 0, so the equation isn't of second order")
+    for point in ["x", "pi", "1/0"] {
+      expect_refusal(
+        "1 0 1 --at {point}",
+        "--at has to be a rational number, such as 2, -1/3 or 0.5",
+      )
+    }
+
+    expect run_command("1 0").exit_code == 2
+    expect run_command("--help").stdout.contains("usage")
+  })
+}

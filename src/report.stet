@@ -1,0 +1,69 @@
+// Words the working for the student, a numbered step at a time.
+import ./equation { Equation, PointKind }
+import ./fraction { Fraction }
+import ./notation
+
+// The point that's expanded around, and the equation in powers of the distance from it.
+pub data Setting { point: Fraction, equation: Equation }
+
+fn Setting.variable(self) -> Str {
+  if @point.is_zero() { "x" } else { "t" }
+}
+
+fn section(title: Str, lines: [Text]) -> Text {
+  "\n{title}\n" + lines.map(line => "   {line}\n").join("")
+}
+
+fn equation_text(equation: Equation, variable: Str) -> Text {
+  left = notation.sum([
+    notation.times(equation.p, variable, "y''"),
+    notation.times(equation.q, variable, "y'"),
+    notation.times(equation.r, variable, "y"),
+  ])
+  "{left} = 0"
+}
+
+// Repeats the question, so that the student can see how it was read.
+pub fn heading(equation: Equation, point: Fraction) -> Text {
+  "Solve {equation_text(equation, "x")} around x = {point}\n"
+}
+
+pub fn classification(setting: Setting, kind: PointKind) -> Text {
+  equation = setting.equation
+  variable = setting.variable()
+  var lines = List<Text>()
+  if not setting.point.is_zero() {
+    lines.push("Put t = {notation.offset("x", setting.point.neg())}. The equation becomes")
+    lines.push("  {equation_text(equation, variable)}")
+  }
+
+  p = notation.expanded(equation.p, variable)
+  q = notation.expanded(equation.q, variable)
+  r = notation.expanded(equation.r, variable)
+  lines.push("The coefficients are P = {p}, Q = {q} and R = {r}.")
+
+  q_pole = pole_text(equation.pole_order(equation.q))
+  r_pole = pole_text(equation.pole_order(equation.r))
+  lines.push("At {variable} = 0, Q/P {q_pole} and R/P {r_pole}.")
+  section("1. Classify the point", lines + verdict(kind, setting.point))
+}
+
+fn pole_text(order: Int) -> Text {
+  if order == 0 { "is finite" } else { "has a pole of order {order}" }
+}
+
+fn verdict(kind: PointKind, point: Fraction) -> List<Text> {
+  allowance = "A regular singular point allows poles of order up to 1 in Q/P and 2 in R/P."
+  match kind {
+    :ordinary => ["So x = {point} is an ordinary point."]
+    :regular_singular => [allowance, "So x = {point} is a regular singular point."]
+    :irregular_singular => [allowance, "So x = {point} is an irregular singular point."]
+  }
+}
+
+pub fn irregular_point() -> Text {
+  section("Unsupported: the point is irregular", [
+    "The Frobenius method can't give two solutions here, and a series that it does give",
+    "may diverge, so none is printed. You can expand around another point with --at.",
+  ])
+}
