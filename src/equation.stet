@@ -40,3 +40,17 @@ table kind_with_poles(of_q: Int, of_r: Int) -> PointKind {
   0..=1 | 0..=2 => :regular_singular
   _     | _     => :irregular_singular
 }
+
+// The limit at 0 of x^power times numerator/P.
+pub fn Equation.limit(self, power: Int, numerator: Polynomial) -> Fraction {
+  require @pole_order(numerator) <= power
+
+  numerator.coefficient(@zero_order() - power).div(@p.coefficient(@zero_order()))
+}
+
+// The quadratic whose roots are the leading exponents: r(r - 1) + r lim x Q/P + lim x^2 R/P.
+pub fn Equation.indicial(self) -> Polynomial {
+  require @classify() != :irregular_singular
+
+  Polynomial([@limit(2, @r), @limit(1, @q).sub(Fraction(1)), Fraction(1)])
+}

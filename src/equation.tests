@@ -1,4 +1,5 @@
 import ./helpers { equation_of, number }
+import ./notation
 
 fn kind_at(p: Str, q: Str, r: Str, point: Str) -> PointKind {
   equation_of(p, q, r).around(number(point)).classify()
@@ -17,4 +18,15 @@ test kind_at {
 test "a factor that all three share doesn't make a point singular" {
   expect kind_at("x^2", "x^3", "x^2", "0") == :ordinary
   expect kind_at("x^5", "0", "0", "0") == :ordinary
+}
+
+fn indicial_at(p: Str, q: Str, r: Str, point: Str) -> Text {
+  notation.expanded(equation_of(p, q, r).around(number(point)).indicial(), "r")
+}
+
+test indicial_at {
+  "1", "x", "1", "0"           => "r^2 - r"
+  "x^2", "x", "x^2 - 1/9", "0" => "r^2 - 1/9"
+  "1 - x^2", "-2x", "6", "1"   => "r^2"
+  "2x^3", "3x^2", "-x", "0"    => "r^2 + (1/2)r - 1/2"
 }

@@ -7,6 +7,7 @@ import ./equation { Equation }
 import ./fraction { Fraction }
 import ./parse
 import ./polynomial { Polynomial }
+import ./quadratic
 import ./report
 
 // Solves P y'' + Q y' + R y = 0 as exact power series, and shows the working.
@@ -67,7 +68,15 @@ fn run(options: Options) -> Exit {
     return :unsupported
   }
 
-  :solved
+  roots = quadratic.solve(setting.equation.indicial())
+  io.write_stdout(report.exponents(setting, roots))
+  match roots {
+    :rational(_) => :solved
+    :not_rational(surds) => {
+      io.write_stdout(report.exponents_not_rational(surds))
+      :unsupported
+    }
+  }
 }
 
 fn complain(exit: Exit, message: Str) -> u8 {

@@ -48,6 +48,34 @@ test "an irregular point is explained, and gets no series" with scenarios {
   })
 }
 
+test "the indicial equation is built and solved" with scenarios {
+  with_tool(() => {
+    expect_lines("2x^2 -x 1+x", 0, [
+      "As x -> 0, x Q/P -> -1/2 and x^2 R/P -> 1/2.",
+      "r(r - 1) - (1/2)r + 1/2 = 0",
+      "r^2 - (3/2)r + 1/2 = 0",
+      "Its roots are r1 = 1 and r2 = 1/2.",
+      "They differ by 1/2, which isn't whole, so each gives a series.",
+    ])
+  })
+}
+
+test "exponents that aren't rational are explained, and get no series" with scenarios {
+  with_tool(() => {
+    for (arguments, roots, kind) in [
+      ("x^2 0 -1", "1/2 +/- sqrt(5/4)", "irrational"),
+      ("x^2 x x^2+4", "+/- 2i", "complex"),
+      ("x^2 3x 3", "-1 +/- i sqrt(2)", "complex"),
+    ] {
+      expect_lines(arguments, 1, [
+        "Its roots are r = {roots}.",
+        "Unsupported: the exponents are {kind}",
+      ])
+      expect run_command(arguments).stdout.ends_with("another point with --at.\n")
+    }
+  })
+}
+
 test "bad input is refused with the reason" with scenarios {
   with_tool(() => {
     expect_refusal("1 'x +' 1", "can't read Q at character 4: expected a number, x or (")

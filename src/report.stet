@@ -2,6 +2,7 @@
 import ./equation { Equation, PointKind }
 import ./fraction { Fraction }
 import ./notation
+import ./quadratic { Pair, Roots, Surds }
 
 // The point that's expanded around, and the equation in powers of the distance from it.
 pub data Setting { point: Fraction, equation: Equation }
@@ -65,5 +66,54 @@ pub fn irregular_point() -> Text {
   section("Unsupported: the point is irregular", [
     "The Frobenius method can't give two solutions here, and a series that it does give",
     "may diverge, so none is printed. You can expand around another point with --at.",
+  ])
+}
+
+pub fn exponents(setting: Setting, roots: Roots) -> Text {
+  equation = setting.equation
+  variable = setting.variable()
+  q_limit = equation.limit(1, equation.q)
+  r_limit = equation.limit(2, equation.r)
+  as_built = notation.sum(["r(r - 1)", notation.term(q_limit, "r"), notation.term(r_limit, "")])
+  lines: List<Text> = [
+    "As {variable} -> 0, {variable} Q/P -> {q_limit} and {variable}^2 R/P -> {r_limit}.",
+    "So a solution that begins with {variable}^r has to meet the indicial equation",
+    "  {as_built} = 0",
+    "  {notation.expanded(equation.indicial(), "r")} = 0",
+  ]
+  answer: List<Text> = match roots {
+    :rational(pair) => ["Its roots are r1 = {pair.larger} and r2 = {pair.smaller}.", gap_text(pair)]
+    :not_rational(surds) => ["Its roots are r = {surds_text(surds)}."]
+  }
+
+  section("2. Find the exponents", lines + answer)
+}
+
+fn gap_text(pair: Pair) -> Text {
+  gap = pair.gap()
+  if gap.is_zero() { return "They're equal, so they give only one plain series." }
+  if not gap.is_whole() {
+    return "They differ by {gap}, which isn't whole, so each gives a series."
+  }
+
+  "They differ by the whole number {gap}, so step n = {gap} decides if r2 gives a plain series."
+}
+
+fn surds_text(surds: Surds) -> Text {
+  size = surds.square.abs()
+  unit = if surds.square.is_negative() { "i" } else { "" }
+  distance = match size.square_root() {
+    some(root) => notation.term(root, unit)
+    none => notation.product(unit, "sqrt({size})")
+  }
+
+  notation.product(notation.term(surds.center, ""), "+/- {distance}")
+}
+
+pub fn exponents_not_rational(surds: Surds) -> Text {
+  kind = if surds.square.is_negative() { "complex" } else { "irrational" }
+  section("Unsupported: the exponents are {kind}", [
+    "Series solutions exist, but they can't be written with exact fractions alone,",
+    "so none is printed. You can expand around another point with --at.",
   ])
 }
