@@ -71,7 +71,10 @@ fn run(options: Options) -> Exit {
   roots = quadratic.solve(setting.equation.indicial())
   io.write_stdout(report.exponents(setting, roots))
   match roots {
-    :rational(_) => :solved
+    :rational(_) => {
+      io.write_stdout(report.derivation(setting))
+      :solved
+    }
     :not_rational(surds) => {
       io.write_stdout(report.exponents_not_rational(surds))
       :unsupported

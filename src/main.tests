@@ -60,6 +60,19 @@ test "the indicial equation is built and solved" with scenarios {
   })
 }
 
+test "the recurrence is derived term by term" with scenarios {
+  with_tool(() => {
+    expect_lines("1-x^2 -2x 6", 0, [
+      "Each term of the equation adds to the coefficient of x^(s - 2):",
+      "y''       gives  s(s - 1) a(n)",
+      "-x^2 y''  gives  -(s - 3)(s - 2) a(n - 2)",
+      "-2x y'    gives  -2(s - 2) a(n - 2)",
+      "6y        gives  6a(n - 2)",
+      "s(s - 1) a(n) = (s - 4)(s + 1) a(n - 2)",
+    ])
+  })
+}
+
 test "exponents that aren't rational are explained, and get no series" with scenarios {
   with_tool(() => {
     for (arguments, roots, kind) in [

@@ -1,6 +1,7 @@
 // Writes formulas as plain text, the way that a student would type them.
 import ./fraction { Fraction }
 import ./polynomial { Polynomial }
+import ./quadratic
 
 // Joins terms, each of which may begin with a minus sign. Empty ones are left out.
 pub fn sum(terms: [Text]) -> Text {
@@ -74,4 +75,26 @@ pub fn times(polynomial: Polynomial, variable: Str, symbol: Str) -> Text {
   if lowest < polynomial.degree() { return "({expanded(polynomial, variable)}) {symbol}" }
 
   term(polynomial.coefficient(lowest), product(power_factor(variable, Fraction(lowest)), symbol))
+}
+
+// Like `times`, for a degree of at most 2, but factored if it can be, as in "n(2n + 1) a(n)".
+pub fn factored_times(polynomial: Polynomial, variable: Str, symbol: Str) -> Text {
+  if polynomial.is_zero() { return "" }
+
+  roots = quadratic.rational_roots(polynomial)
+  if roots.is_empty() { return times(polynomial, variable, symbol) }
+
+  var constant = polynomial.coefficient(polynomial.degree()), factors = List<Text>()
+  for root in reverse roots {
+    slope = Fraction.of_integer(root.denominator)
+    constant = constant.div(slope)
+    if root.is_zero() {
+      factors.insert(0, variable)
+    } else {
+      factors.push("({offset(term(slope, variable), root.mul(slope).neg())})")
+    }
+  }
+
+  is_square = roots.size == 2 and roots[0] == roots[1]
+  term(constant, product(if is_square { "{factors[0]}^2" } else { factors.join("") }, symbol))
 }

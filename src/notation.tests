@@ -17,3 +17,18 @@ test "a polynomial is bracketed in a product only if it has several terms" {
   expect times(Polynomial.of_ints([1]), "x", "y''") == "y''"
   expect times(Polynomial.zero(), "x", "y") == ""
 }
+
+fn factored(coefficients: [Int]) -> Text {
+  factored_times(Polynomial.of_ints(coefficients), "n", "a")
+}
+
+test factored {
+  [0, 1, 2]  => "n(2n + 1) a"
+  [0, -1, 1] => "n(n - 1) a"
+  [2, 0, -8] => "-2(2n - 1)(2n + 1) a"
+  [1, 6, 9]  => "(3n + 1)^2 a"
+  [0, 0, 4]  => "4n^2 a"
+  [-2, 0, 1] => "(n^2 - 2) a"
+  [6, -2]    => "-2(n - 3) a"
+  [-1]       => "-a"
+}

@@ -3,6 +3,7 @@ import ./equation { Equation, PointKind }
 import ./fraction { Fraction }
 import ./notation
 import ./quadratic { Pair, Roots, Surds }
+import ./recurrence { Link, Rule }
 
 // The point that's expanded around, and the equation in powers of the distance from it.
 pub data Setting { point: Fraction, equation: Equation }
@@ -116,4 +117,42 @@ pub fn exponents_not_rational(surds: Surds) -> Text {
     "Series solutions exist, but they can't be written with exact fractions alone,",
     "so none is printed. You can expand around another point with --at.",
   ])
+}
+
+pub fn derivation(setting: Setting) -> Text {
+  variable = setting.variable()
+  collected = notation.offset("s", Fraction(recurrence.power_offset(setting.equation)))
+  power = if collected == "s" { "{variable}^s" } else { "{variable}^({collected})" }
+  var lines: List<Text> = [
+    "Put y = sum of a(n) {variable}^s over n >= 0, where s = n + r.",
+    "Each term of the equation adds to the coefficient of {power}:",
+  ]
+
+  rows = recurrence.contributions(setting.equation).map(
+    each => (
+      notation.times(each.monomial, variable, "y" + "'".repeat(each.derivatives)),
+      link_text(each.link, "s", "a"),
+    )
+  )
+  var width = 0
+  for (source, _) in rows { width = max(width, source.size) }
+  for (source, added) in rows { lines.push("  {source.pad_end(width)}  gives  {added}") }
+
+  lines.push("These have to add up to 0. With a(n) = 0 for n < 0, the rule is")
+  lines.push("  {rule_text(recurrence.derive(setting.equation), "s", "a")}")
+  section("3. Derive the recurrence", lines)
+}
+
+// Writes a link such as "(n - 3) a(n - 2)", where `letter` names the coefficients.
+fn link_text(link: Link, variable: Str, letter: Str) -> Text {
+  index = notation.offset("n", Fraction(-link.lag))
+  notation.factored_times(link.factor, variable, "{letter}({index})")
+}
+
+// Writes a rule with the newest coefficient on the left, and the earlier ones on the right.
+fn rule_text(rule: Rule, variable: Str, letter: Str) -> Text {
+  moved = rule.earlier.map(
+    link => link_text(Link { ..link, factor: link.factor.neg() }, variable, letter)
+  )
+  "{link_text(Link { lag: 0, factor: rule.lead }, variable, letter)} = {notation.sum(moved)}"
 }
