@@ -1,0 +1,57 @@
+// Substitutes a candidate solution into the equation, by differentiating and multiplying out.
+// This checks the answers that come from the recurrence, so it mustn't use the recurrence.
+import ./equation { Equation }
+import ./fraction { Fraction }
+import ./polynomial { Polynomial }
+
+// The function x^exponent (plain + logged ln x).
+pub data Candidate { exponent: Fraction, plain: Polynomial, logged: Polynomial }
+
+// Returns true if the candidate solves the equation exactly.
+pub fn solves(equation: Equation, y: Candidate) -> Bool {
+  left = residual(equation, y)
+  left.plain.is_zero() and left.logged.is_zero()
+}
+
+// Returns true if substituting the candidate leaves no term in x^power or below.
+pub fn cancels_through(equation: Equation, y: Candidate, power: Fraction) -> Bool {
+  left = residual(equation, y)
+  [left.plain.lowest_power(), left.logged.lowest_power()].all(lowest => match lowest {
+    some(index) => power.is_below(left.exponent.add(Fraction(index)))
+    none => true
+  })
+}
+
+// Works out P y'' + Q y' + R y.
+fn residual(equation: Equation, y: Candidate) -> Candidate {
+  slope = y.derivative()
+  curvature = slope.derivative()
+
+  // Each derivative lowers the exponent by 1, so these bring all three terms to the lowest.
+  p = equation.p
+  q = equation.q.raise(1)
+  r = equation.r.raise(2)
+  Candidate {
+    exponent: curvature.exponent,
+    plain: p.mul(curvature.plain).add(q.mul(slope.plain)).add(r.mul(y.plain)),
+    logged: p.mul(curvature.logged).add(q.mul(slope.logged)).add(r.mul(y.logged)),
+  }
+}
+
+fn Candidate.derivative(self) -> Candidate {
+  Candidate {
+    exponent: @exponent.sub(Fraction(1)),
+    plain: power_rule(@exponent, @plain).add(@logged),
+    logged: power_rule(@exponent, @logged),
+  }
+}
+
+// The derivative of x^exponent times the polynomial is x^(exponent - 1) times the result.
+fn power_rule(exponent: Fraction, polynomial: Polynomial) -> Polynomial {
+  Polynomial(
+    List.filled_by(
+      polynomial.coefficients.size,
+      power => polynomial.coefficients[power].mul(exponent.add(Fraction(power))),
+    )
+  )
+}

@@ -1,0 +1,35 @@
+import ./helpers { equation_of, number }
+import ./parse
+
+fn candidate(exponent: Str, plain: Str, logged: Str = "0") -> Candidate {
+  Candidate {
+    exponent: number(exponent),
+    plain: parse.polynomial(plain),
+    logged: parse.polynomial(logged),
+  }
+}
+
+test "exact solutions are accepted, and near misses aren't" {
+  legendre = equation_of("1 - x^2", "-2x", "6")
+  expect solves(legendre, candidate("0", "1 - 3x^2"))
+  expect not solves(legendre, candidate("0", "1 - 2x^2"))
+  expect not solves(legendre, candidate("1", "1 - 3x^2"))
+
+  euler = equation_of("4x^2", "0", "1")
+  expect solves(euler, candidate("1/2", "0", "1"))
+  expect not solves(euler, candidate("1/2", "0", "1 + x"))
+}
+
+test "a cut series cancels up to the term that its next one would have canceled" {
+  harmonic = equation_of("1", "0", "1")
+  sine = candidate("1", "1 - x^2/6")
+  expect cancels_through(harmonic, sine, Fraction(2))
+  expect not cancels_through(harmonic, sine, Fraction(3))
+}
+
+test "terms with and without a logarithm both have to cancel" {
+  bessel = equation_of("x^2", "x", "x^2")
+  expect cancels_through(bessel, candidate("0", "x^2/4", "1 - x^2/4"), Fraction(3))
+  expect not cancels_through(bessel, candidate("0", "0", "1 - x^2/4"), Fraction(2))
+  expect not cancels_through(bessel, candidate("0", "0", "1"), Fraction(2))
+}
