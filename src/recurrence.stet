@@ -9,8 +9,8 @@ pub data Link { lag: Size, factor: Polynomial }
 // What the term `monomial` times y, y' or y'' adds to the rule.
 pub data Contribution { monomial: Polynomial, derivatives: Size, link: Link }
 
-// Says that lead times a(n), plus the earlier links, is 0. Those are in order of lag, and none
-// is 0. As derived, the factors are polynomials in s = n + r. After `for_exponent`, they're in n.
+// Says that lead times a(n), plus the earlier links, is 0. Those are in order of lag.
+// As derived, the factors are polynomials in s = n + r. After `for_exponent`, they're in n.
 pub data Rule { lead: Polynomial, earlier: List<Link> }
 
 // The rule collects the terms in x^(s + this), which is the lowest power that a(n) x^s reaches.
@@ -58,6 +58,14 @@ pub fn derive(equation: Equation) -> Rule {
 
 pub fn Rule.for_exponent(self, exponent: Fraction) -> Rule {
   @map_factors(factor => factor.shift(exponent))
+}
+
+// Differentiates each factor. A link whose factor becomes 0 keeps its place.
+pub fn Rule.derivative(self) -> Rule { @map_factors(factor => factor.derivative()) }
+
+// How far back the rule reaches.
+pub fn Rule.span(self) -> Size {
+  if @earlier.last() is some(link) { link.lag } else { 0 }
 }
 
 fn Rule.map_factors(self, change: fn(Polynomial) -> Polynomial) -> Rule {
