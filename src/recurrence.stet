@@ -68,6 +68,14 @@ pub fn Rule.span(self) -> Size {
   if @earlier.last() is some(link) { link.lag } else { 0 }
 }
 
+// Returns false if a series that starts at n = 0 is sure to skip this index. For example, one whose
+// lags are all even has only even indexes.
+pub fn Rule.can_reach(self, index: Fraction) -> Bool {
+  var stride = 0
+  for link in @earlier { stride = stride.gcd(link.lag) }
+  if stride == 0 { index.is_zero() } else { index.div(Fraction(stride)).is_natural() }
+}
+
 fn Rule.map_factors(self, change: fn(Polynomial) -> Polynomial) -> Rule {
   Rule {
     lead: change(@lead),

@@ -1,0 +1,115 @@
+// Finds two independent solutions around 0, and checks them by substitution.
+import ./equation { Equation }
+import ./fraction { Fraction }
+import ./polynomial { Polynomial }
+import ./quadratic { Pair }
+import ./recurrence { Rule }
+import ./substitution { Candidate }
+import ./walk { Recipe, Step, Walk }
+
+// The solution log_constant y1 ln x + x^exponent series, as far as the order that was asked for.
+pub data Solution {
+  exponent: Fraction,
+  series: Polynomial,
+  log_constant: Fraction,
+  cancels_through: Fraction,  // Substituting it leaves no term in this power of x or below.
+  recipe: Recipe,
+  steps: List<Step>,
+}
+
+// What becomes of the smaller exponent's recurrence at n = r1 - r2, where its lead is 0.
+pub type Meeting =
+  | never_met      // The gap isn't whole.
+  | at_start       // The exponents are equal, which needs a logarithm.
+  | passed         // It reads 0 = 0.
+  | blocked(Step)  // It can't hold without a logarithm.
+
+pub data Solutions { order: Size, meeting: Meeting, first: Solution, second: Solution }
+
+pub fn Solutions.gap(self) -> Fraction { @first.exponent.sub(@second.exponent) }
+
+pub fn solve(equation: Equation, exponents: Pair, order: Size) -> Solutions {
+  proved require equation.classify() != :irregular_singular
+  proved require quadratic.solve(equation.indicial()) == :rational(exponents)
+  claim result.pass_check(equation)
+
+  rule = recurrence.derive(equation)
+  first_recipe = Recipe.plain(rule.for_exponent(exponents.larger))
+  second_rule = rule.for_exponent(exponents.smaller)
+  meeting = meet(second_rule, exponents.gap())
+  (second_recipe, log_constant) = match meeting {
+    :never_met | :passed => (Recipe.plain(second_rule), Fraction(0))
+    :at_start => (Recipe.logarithmic(second_rule), Fraction(1))
+    :blocked(step) => (Recipe.plain(second_rule), step.term.logged)
+  }
+
+  solutions = Solutions {
+    order,
+    meeting,
+    first: follow(equation, exponents.larger, first_recipe, Fraction(0), order),
+    second: follow(equation, exponents.smaller, second_recipe, log_constant, order),
+  }
+
+  if not solutions.pass_check(equation) { panic("a solution failed its check, which is a bug") }
+
+  solutions
+}
+
+// This follows the rule all the way to the gap, however few terms were asked for.
+fn meet(rule: Rule, gap: Fraction) -> Meeting {
+  if gap.is_zero() { return :at_start }
+  if not gap.is_whole() { return :never_met }
+  if not rule.can_reach(gap) { return :passed }
+
+  var walk = Walk(Recipe.plain(rule))
+  while not walk.is_spent() {
+    step = walk.advance()
+    if step.row.lead.is_zero() {
+      return if step.term.logged.is_zero() { :passed } else { :blocked(step) }
+    }
+  }
+
+  :passed
+}
+
+fn follow(
+  equation: Equation,
+  exponent: Fraction,
+  recipe: Recipe,
+  log_constant: Fraction,
+  order: Size,
+) -> Solution {
+  steps = recipe.steps(order)
+  Solution {
+    exponent,
+    series: Polynomial([recipe.start.plain] + steps.map(step => step.term.plain)),
+    log_constant,
+    cancels_through: exponent.add(Fraction(order + recurrence.power_offset(equation))),
+    recipe,
+    steps,
+  }
+}
+
+pub fn Solutions.pass_check(self, equation: Equation) -> Bool {
+  @are_independent() and @holds(@first, equation) and @holds(@second, equation)
+}
+
+// Nonzero solutions are independent if they begin with different powers, or just one has ln x.
+fn Solutions.are_independent(self) -> Bool {
+  if @first.series.lowest_power() != 0 or not @first.log_constant.is_zero() { return false }
+  if not @second.log_constant.is_zero() { return @gap().is_natural() }
+
+  @second.series.lowest_power() == 0 and not @gap().is_zero()
+}
+
+fn Solutions.holds(self, solution: Solution, equation: Equation) -> Bool {
+  // If the logarithm starts past the order, so do all the terms that it adds to the equation.
+  logged = if @gap().to_int() is some(gap) and gap <= @order {
+    @first.series.scale(solution.log_constant).raise(gap)
+  } else {
+    Polynomial.zero()
+  }
+
+  y = Candidate { exponent: solution.exponent, plain: solution.series, logged }
+  substitution.cancels_through(equation, y, solution.cancels_through)
+}
