@@ -1,4 +1,4 @@
-// series P Q R [--at POINT]
+// series P Q R [--at POINT] [--order N]
 //
 // Reads the command line, and prints each step of the working as soon as it's known.
 import cli
@@ -9,17 +9,23 @@ import ./parse
 import ./polynomial { Polynomial }
 import ./quadratic
 import ./report
+import ./solve
 
 // Solves P y'' + Q y' + R y = 0 as exact power series, and shows the working.
 // Each coefficient is a polynomial in x, as in: series "x^2" "x" "x^2 - 1/4"
 data Options {
-  p: cli.AnyText,  // the coefficient of y''
-  q: cli.AnyText,  // the coefficient of y'
-  r: cli.AnyText,  // the coefficient of y
-  at: Text = "0",  // the point to expand around, such as 1 or -1/2
+  p: cli.AnyText,    // the coefficient of y''
+  q: cli.AnyText,    // the coefficient of y'
+  r: cli.AnyText,    // the coefficient of y
+  at: Text = "0",    // the point to expand around, such as 1 or -1/2
+  order: Order = 8,  // how many powers past the leading one to print
 }
 
-Options is cli.Cli { p as "P", q as "Q", r as "R", at as "--at POINT" }
+type Order = Int where 0 <= it <= Size.max_items(), "has to be 0 or more, and fit in memory"
+
+Options is cli.Cli {
+  p as "P", q as "Q", r as "R", at as "--at POINT", order as "--order N"
+}
 
 type BadInput { message: Text }
 
@@ -71,8 +77,10 @@ fn run(options: Options) -> Exit {
   roots = quadratic.solve(setting.equation.indicial())
   io.write_stdout(report.exponents(setting, roots))
   match roots {
-    :rational(_) => {
+    :rational(exponents) => {
       io.write_stdout(report.derivation(setting))
+      found = solve.solve(setting.equation, exponents, options.order)
+      io.write_stdout(report.working(setting, found))
       :solved
     }
     :not_rational(surds) => {

@@ -89,6 +89,44 @@ test "exponents that aren't rational are explained, and get no series" with scen
   })
 }
 
+const bessel_report: [u8] = embed "../test/bessel.out"
+
+test "the whole report for Bessel's equation of order 1" with scenarios {
+  with_tool(() => {
+    expect run_command("x^2 x 'x^2 - 1' --order 4")
+      == CommandResult { stdout: bessel_report.utf8_lossy() }
+  })
+}
+
+test "each way that the exponents can differ is explained" with scenarios {
+  with_tool(() => {
+    expect_lines("2x^2 -x 1+x --order 2", 0, [
+      "The factor of b(n) isn't 0 for any n >= 1, so no logarithm is needed.",
+      "y2 = x^(1/2) (1 - x + (1/6)x^2 + O(x^3))",
+      "Substituting y2 cancels every term through x^(5/2).",
+      "The general solution is c1 y1 + c2 y2, for x > 0.",
+    ])
+    expect_lines("1 0 -x --order 3", 0, [
+      "At n = 1 it reads 0 b(1) = 0, which holds, so no logarithm is needed.",
+      "y1 = x (1 + (1/12)x^3 + O(x^4))",
+      "y2 = 1 + (1/6)x^3 + O(x^4)",
+      "The general solution is c1 y1 + c2 y2.",
+    ])
+    expect_lines("1-x^2 -2x 6 --at 1 --order 1", 0, [
+      "That only gives y1 again, so a logarithm is needed.",
+      "-2n^2 b(n) = (n - 3)(n + 2) b(n - 1) - C (-4n a(n) - (2n - 1) a(n - 1))",
+      "y2 = y1 ln(t) - (13/2)t + O(t^2)",
+      "where t = x - 1.",
+    ])
+  })
+}
+
+test "a logarithm is found even if it starts past the order" with scenarios {
+  with_tool(() => {
+    expect_lines("x^2 x x^2-4 --order 0", 0, ["y2 = -(1/16)y1 ln(x) + x^(-2) (1 + O(x))"])
+  })
+}
+
 test "bad input is refused with the reason" with scenarios {
   with_tool(() => {
     expect_refusal("1 'x +' 1", "can't read Q at character 4: expected a number, x or (")
@@ -100,6 +138,10 @@ test "bad input is refused with the reason" with scenarios {
       )
     }
 
+    expect_refusal(
+      "1 0 1 --order -1",
+      "--order: has to be 0 or more, and fit in memory (see --help)",
+    )
     expect run_command("1 0").exit_code == 2
     expect run_command("--help").stdout.contains("usage")
   })

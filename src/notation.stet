@@ -36,17 +36,15 @@ pub fn term(coefficient: Fraction, symbol: Str) -> Text {
 // Writes two symbols side by side. Either may be empty.
 pub fn product(left: Str, right: Str) -> Text { "{left} {right}".trim() }
 
-// Writes "x^2" or "x^(-1/2)", or "1" for the power 0.
+// Writes "x^0", "x^2" or "x^(-1/2)".
 pub fn power(variable: Str, exponent: Fraction) -> Text {
-  if exponent.is_zero() { return "1" }
-  if exponent == Fraction(1) { return variable }
-
   if exponent.is_natural() { "{variable}^{exponent}" } else { "{variable}^({exponent})" }
 }
 
-// Writes a power that's part of a product, where the power 0 is left out.
+// Writes a power that's part of a product, where x^1 is "x" and x^0 is left out.
 pub fn power_factor(variable: Str, exponent: Fraction) -> Text {
-  if exponent.is_zero() { "" } else { power(variable, exponent) }
+  if exponent.is_zero() { return "" }
+  if exponent == Fraction(1) { variable } else { power(variable, exponent) }
 }
 
 // Writes "n", "n + 2" or "n - 1/2".

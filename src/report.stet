@@ -1,9 +1,12 @@
 // Words the working for the student, a numbered step at a time.
+part report_solutions
+
 import ./equation { Equation, PointKind }
 import ./fraction { Fraction }
 import ./notation
 import ./quadratic { Pair, Roots, Surds }
 import ./recurrence { Link, Rule }
+import ./solve { Solution, Solutions }
 
 // The point that's expanded around, and the equation in powers of the distance from it.
 pub data Setting { point: Fraction, equation: Equation }
@@ -151,8 +154,13 @@ fn link_text(link: Link, variable: Str, letter: Str) -> Text {
 
 // Writes a rule with the newest coefficient on the left, and the earlier ones on the right.
 fn rule_text(rule: Rule, variable: Str, letter: Str) -> Text {
-  moved = rule.earlier.map(
-    link => link_text(Link { ..link, factor: link.factor.neg() }, variable, letter)
-  )
-  "{link_text(Link { lag: 0, factor: rule.lead }, variable, letter)} = {notation.sum(moved)}"
+  "{lead_text(rule, variable, letter)} = {notation.sum(moved_right(rule, variable, letter))}"
+}
+
+fn lead_text(rule: Rule, variable: Str, letter: Str) -> Text {
+  link_text(Link { lag: 0, factor: rule.lead }, variable, letter)
+}
+
+fn moved_right(rule: Rule, variable: Str, letter: Str) -> List<Text> {
+  rule.earlier.map(link => link_text(Link { ..link, factor: link.factor.neg() }, variable, letter))
 }
