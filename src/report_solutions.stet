@@ -2,7 +2,10 @@
 part of report
 
 pub fn working(setting: Setting, found: Solutions) -> Text {
-  first_working(found.first) + second_working(setting, found) + answer(setting, found)
+  first_working(found.first)
+    + second_working(setting, found)
+    + endings(setting, found)
+    + answer(setting, found)
 }
 
 fn first_working(first: Solution) -> Text {
@@ -89,38 +92,80 @@ fn step_lines(solution: Solution, letter: Str) -> List<Text> {
   lines
 }
 
+fn endings(setting: Setting, found: Solutions) -> Text {
+  var lines = List<Text>()
+  for (name, solution) in [("y1", found.first), ("y2", found.second)] {
+    if solution.log_constant.is_zero() {
+      lines.append(ending_lines(setting, found, name, solution))
+    }
+  }
+
+  section("6. See if a series ends", lines)
+}
+
+fn ending_lines(setting: Setting, found: Solutions, name: Str, solution: Solution) -> List<Text> {
+  last = solution.last else return ["The series in {name} never ends."]
+  shape = if solution.exponent.is_natural() {
+    "a polynomial of degree {solution.exponent.add(last)}"
+  } else {
+    "{notation.power(setting.variable(), solution.exponent)} times a polynomial of degree {last}"
+  }
+
+  var lines: List<Text> = ["The series in {name} ends at n = {last}, so {name} is {shape}."]
+  if not found.is_complete(solution) { lines.push("Use --order {last} to see all of it.") }
+  lines
+}
+
 fn answer(setting: Setting, found: Solutions) -> Text {
   variable = setting.variable()
-  var lines: List<Text> = [
-    "y1 = {formula(found.first, found.order, variable)}",
-    "y2 = {formula(found.second, found.order, variable)}",
-  ]
+  named = [("y1", found.first), ("y2", found.second)]
+  var lines = named.map(((name, solution)) => "{name} = {formula(found, solution, variable)}")
   if not setting.point.is_zero() {
     lines.push("where t = {notation.offset("x", setting.point.neg())}.")
+    for (name, solution) in named {
+      if found.is_complete(solution) {
+        lines.push("In x, {name} = {in_x(solution, setting.point)}")
+      }
+    }
   }
 
-  for (name, solution) in [("y1", found.first), ("y2", found.second)] {
-    power = notation.power(variable, solution.cancels_through)
-    lines.push("Substituting {name} cancels every term through {power}.")
+  for (name, solution) in named {
+    lines.push(
+      if found.is_complete(solution) {
+        "Substituting {name} cancels every term."
+      } else {
+        "Substituting {name} cancels every term through {notation.power(variable, solution.cancels_through)}."
+      }
+    )
   }
 
-  is_real = found.first.exponent.is_whole()
-    and found.second.exponent.is_whole()
-    and found.second.log_constant.is_zero()
+  is_real = named.all(((_, each)) => each.exponent.is_whole() and each.log_constant.is_zero())
   domain = if is_real { "" } else { ", for {variable} > 0" }
   lines.push("The general solution is c1 y1 + c2 y2{domain}.")
   section("Solutions to order {found.order}", lines)
 }
 
-fn formula(solution: Solution, order: Size, variable: Str) -> Text {
-  terms = notation.terms(solution.series, variable)
-    + ["O({notation.power_factor(variable, Fraction(order).add(Fraction(1)))})"]
-  leading = notation.power_factor(variable, solution.exponent)
-  series: List<Text> = if leading.is_empty() {
-    terms
-  } else {
-    ["{leading} ({notation.sum(terms)})"]
+fn formula(found: Solutions, solution: Solution, variable: Str) -> Text {
+  var terms = notation.terms(solution.series, variable)
+  if not found.is_complete(solution) {
+    terms.push("O({notation.power_factor(variable, Fraction(found.order + 1))})")
   }
 
-  notation.sum([notation.term(solution.log_constant, "y1 ln({variable})")] + series)
+  series = with_leading(notation.power_factor(variable, solution.exponent), terms)
+  notation.sum([notation.term(solution.log_constant, "y1 ln({variable})"), series])
+}
+
+// Writes a complete solution with its polynomial multiplied out in x, as textbooks list them.
+fn in_x(solution: Solution, point: Fraction) -> Text {
+  leading = notation.power_factor("({notation.offset("x", point.neg())})", solution.exponent)
+  with_leading(leading, notation.terms(solution.series.shift(point.neg()), "x"))
+}
+
+// Multiplies a sum by a leading power, which may be empty. The result is empty if the sum is.
+fn with_leading(leading: Str, terms: [Text]) -> Text {
+  if terms.is_empty() { return "" }
+
+  total = notation.sum(terms)
+  if leading.is_empty() { return total }
+  if total == "1" { leading } else { "{leading} ({total})" }
 }

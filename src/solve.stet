@@ -1,4 +1,5 @@
 // Finds two independent solutions around 0, and checks them by substitution.
+import ./ending
 import ./equation { Equation }
 import ./fraction { Fraction }
 import ./polynomial { Polynomial }
@@ -13,6 +14,7 @@ pub data Solution {
   series: Polynomial,
   log_constant: Fraction,
   cancels_through: Fraction,  // Substituting it leaves no term in this power of x or below.
+  last: Fraction?,  // The whole series has no terms past this index. It's none if it never ends.
   recipe: Recipe,
   steps: List<Step>,
 }
@@ -27,6 +29,11 @@ pub type Meeting =
 pub data Solutions { order: Size, meeting: Meeting, first: Solution, second: Solution }
 
 pub fn Solutions.gap(self) -> Fraction { @first.exponent.sub(@second.exponent) }
+
+// Returns true if the series ends within the order, so that none of it is cut off.
+pub fn Solutions.is_complete(self, solution: Solution) -> Bool {
+  solution.last is some(last) and not Fraction(@order).is_below(last)
+}
 
 pub fn solve(equation: Equation, exponents: Pair, order: Size) -> Solutions {
   proved require equation.classify() != :irregular_singular
@@ -85,6 +92,7 @@ fn follow(
     series: Polynomial([recipe.start.plain] + steps.map(step => step.term.plain)),
     log_constant,
     cancels_through: exponent.add(Fraction(order + recurrence.power_offset(equation))),
+    last: if log_constant.is_zero() { ending.of_plain(recipe) } else { none },
     recipe,
     steps,
   }
@@ -111,5 +119,7 @@ fn Solutions.holds(self, solution: Solution, equation: Equation) -> Bool {
   }
 
   y = Candidate { exponent: solution.exponent, plain: solution.series, logged }
+  if @is_complete(solution) { return substitution.solves(equation, y) }
+
   substitution.cancels_through(equation, y, solution.cancels_through)
 }

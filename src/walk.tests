@@ -1,9 +1,4 @@
-import ./helpers { equation_of, number }
-import ./recurrence
-
-fn rule_of(p: Str, q: Str, r: Str, exponent: Str) -> Rule {
-  recurrence.derive(equation_of(p, q, r)).for_exponent(number(exponent))
-}
+import ./helpers { rule_of }
 
 fn plain_terms(recipe: Recipe, order: Size) -> Text {
   recipe.steps(order).map(step => "{step.term.plain}").join(" ")

@@ -48,6 +48,9 @@ Solve x^2 y'' + x y' + (x^2 - 1) y = 0 around x = 0
      n = 3:  3b(3) = 0, so b(3) = 0
      n = 4:  8b(4) = -3/8, so b(4) = -3/64
 
+6. See if a series ends
+   The series in y1 never ends.
+
 Solutions to order 4
    y1 = x (1 - (1/8)x^2 + (1/192)x^4 + O(x^5))
    y2 = -(1/2)y1 ln(x) + x^(-1) (1 - (3/64)x^4 + O(x^5))

@@ -1,0 +1,28 @@
+import ./helpers { rule_of }
+
+fn plain_end(p: Str, q: Str, r: Str, exponent: Str) -> Text {
+  if of_plain(Recipe.plain(rule_of(p, q, r, exponent))) is some(last) { "{last}" } else { "never" }
+}
+
+test "Hermite's equation has one polynomial, of the same parity as its degree" {
+  expect plain_end("1", "-2x", "8", "0") == "4" and plain_end("1", "-2x", "8", "1") == "never"
+  expect plain_end("1", "-2x", "6", "0") == "never" and plain_end("1", "-2x", "6", "1") == "2"
+  expect plain_end("1", "-2x", "-4", "0") == "never" and plain_end("1", "-2x", "1", "0") == "never"
+}
+
+test "an Euler equation's series is a single term" {
+  expect plain_end("x^2", "x", "-1/4", "-1/2") == "0"
+}
+
+test "a far end is found at once if the rule has one link" {
+  expect plain_end("x", "1 - x", "10^20", "0") == "100000000000000000000"
+}
+
+test "with several links, a series may or may not end at a stop" {
+  // This is Legendre's equation of degree 2, around 1/2 and then around 3.
+  expect plain_end("1 - (x + 1/2)^2", "-2x - 1", "6", "0") == "never"
+  expect plain_end("1 - (x + 3)^2", "-2x - 6", "6", "1") == "never"
+
+  // The solution is 1 + x^2 + x^3, which passes the stop at 1.
+  expect plain_end("6x^2 - 25x - 9", "52 - 18x", "18", "0") == "3"
+}
