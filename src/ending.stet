@@ -14,12 +14,23 @@ fn stops(rule: Rule) -> List<Fraction> {
     .filter(index => rule.can_reach(index))
 }
 
+// With one link, each term is a multiple of a single earlier one, so the first stop ends a series
+// and there's no need to walk to it. At a double stop, the terms beside a logarithm may end sooner.
+fn stops_decide(rule: Rule) -> Bool {
+  candidates = stops(rule)
+  rule.earlier.size == 1 and not (candidates.size == 2 and candidates[0] == candidates[1])
+}
+
+// The index at which y1 starts, in the rule for either exponent.
+fn gap_of(rule: Rule) -> Fraction {
+  quadratic.rational_roots(rule.lead).last() else panic("an exponent's rule has a root at 0")
+}
+
 // For a solution with no logarithm, returns the index of its last term, or none if it never ends.
 pub fn of_plain(recipe: Recipe) -> Fraction? {
   candidates = stops(recipe.rule)
 
-  // With one link, each term is a multiple of a single earlier one, so the first stop ends it.
-  if recipe.rule.earlier.size <= 1 { return candidates.first() }
+  if stops_decide(recipe.rule) { return candidates.first() }
 
   last_chance = try candidates.last()
   var walk = Walk(recipe)
@@ -29,4 +40,35 @@ pub fn of_plain(recipe: Recipe) -> Fraction? {
   }
 
   Fraction(walk.last_nonzero)
+}
+
+// For a solution C y1 ln x + x^r g, returns the index of g's last term (0 if it has no term), or
+// none if g never ends.
+//
+// g can end though y1 doesn't, as in e^x ln x. Then y1 keeps feeding the rule, so a span of zeros
+// isn't enough, but four are. Let K be the larger of the gap and the last stop. The equation for g
+// and its derivative are linear in y1 and y1', with a determinant D of degree at most 2 span.
+// - If D is 0, y1 ln x is itself a solution, so g is 0.
+// - Otherwise, if g ends, Cramer's rule makes y1 a rational function, and comparing the highest
+//   powers shows that g ends by the last stop. And if g is 0 from there to K + 4 span, Cramer's
+//   rule gives a rational function that meets both equations up to a polynomial of at most that
+//   degree, all of whose terms are 0. So that function is y1, and g has ended.
+pub fn of_logarithmic(recipe: Recipe) -> Fraction? {
+  rule = recipe.rule
+  gap = gap_of(rule)
+  candidates = stops(rule)
+
+  // With one link, y1 ends at the first stop, and g goes on to the second.
+  if stops_decide(rule) and not candidates.is_empty() { return candidates.get(1) }
+
+  last_chance = candidates.last() else Fraction(0)
+  enough =
+    (if last_chance.is_below(gap) { gap } else { last_chance }).add(Fraction(4 * rule.span()))
+  var walk = Walk(recipe), last = Fraction(0)
+  while Fraction(walk.n).is_below(enough) {
+    if not walk.advance().term.plain.is_zero() { last = Fraction(walk.n) }
+    if last_chance.is_below(last) { return none }
+  }
+
+  last
 }

@@ -26,3 +26,18 @@ test "with several links, a series may or may not end at a stop" {
   // The solution is 1 + x^2 + x^3, which passes the stop at 1.
   expect plain_end("6x^2 - 25x - 9", "52 - 18x", "18", "0") == "3"
 }
+
+// For an equation whose exponents are both 0.
+fn logarithmic_end(p: Str, q: Str, r: Str) -> Text {
+  recipe = Recipe.logarithmic(rule_of(p, q, r, "0"))
+  if of_logarithmic(recipe) is some(last) { "{last}" } else { "never" }
+}
+
+test logarithmic_end {
+  "x", "1", "0"              => "0"      // ln x
+  "x", "1 - 2x", "x - 1"     => "0"      // e^x ln x
+  "x(x - 1)", "3x - 1", "1"  => "0"      // ln x / (1 - x)
+  "x(1 - x)", "1 + 4x", "-6" => "3"      // The hypergeometric equation with a = -2 and b = -3.
+  "x", "1", "x"              => "never"  // Bessel's
+  "x", "1 - x", "10^20"      => "never"  // Laguerre's
+}

@@ -137,7 +137,7 @@ test "a series that ends is printed whole, and in x" with scenarios {
     ])
     expect_lines("1-x^2 -2x 6 --at 1", 0, ["y1 = 1 + 3t + (3/2)t^2", "In x, y1 = -1/2 + (3/2)x^2"])
     expect_lines("'4(x-2)^2' 4x-8 -1 --at 2", 0, [
-      "The series in y2 ends at n = 0, so y2 is t^(-1/2) times a polynomial of degree 0.",
+      "The series in y2 ends at n = 0, so y2 is just t^(-1/2).",
       "y2 = t^(-1/2)",
       "In x, y2 = (x - 2)^(-1/2)",
     ])
@@ -150,6 +150,22 @@ test "a series that ends past the order is noticed, and isn't passed off as whol
       "The series in y2 ends at n = 20, so y2 is a polynomial of degree 20.",
       "Use --order 20 to see all of it.",
       "y2 = 1 - 20x^2 + O(x^3)",
+    ])
+  })
+}
+
+test "the series beside a logarithm can end too" with scenarios {
+  with_tool(() => {
+    expect_lines("x^2-x -x 1", 0, [
+      "The series of b(n) in y2 ends: every b(n) past n = 0 is 0.",
+      "y1 = x",
+      "y2 = y1 ln(x) + 1",
+      "Substituting y2 cancels every term.",
+    ])
+    expect_lines("x 1-2x x-1 --order 2", 0, [
+      "y1 = 1 + x + (1/2)x^2 + O(x^3)",
+      "y2 = y1 ln(x)",
+      "Substituting y2 cancels every term through x^1.",
     ])
   })
 }

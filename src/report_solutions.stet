@@ -93,27 +93,33 @@ fn step_lines(solution: Solution, letter: Str) -> List<Text> {
 }
 
 fn endings(setting: Setting, found: Solutions) -> Text {
-  var lines = List<Text>()
-  for (name, solution) in [("y1", found.first), ("y2", found.second)] {
-    if solution.log_constant.is_zero() {
-      lines.append(ending_lines(setting, found, name, solution))
-    }
-  }
-
-  section("6. See if a series ends", lines)
+  section(
+    "6. See if a series ends",
+    ending_lines(setting, found, "y1", found.first)
+      + ending_lines(setting, found, "y2", found.second),
+  )
 }
 
 fn ending_lines(setting: Setting, found: Solutions, name: Str, solution: Solution) -> List<Text> {
-  last = solution.last else return ["The series in {name} never ends."]
-  shape = if solution.exponent.is_natural() {
-    "a polynomial of degree {solution.exponent.add(last)}"
-  } else {
-    "{notation.power(setting.variable(), solution.exponent)} times a polynomial of degree {last}"
-  }
-
-  var lines: List<Text> = ["The series in {name} ends at n = {last}, so {name} is {shape}."]
+  has_logarithm = not solution.log_constant.is_zero()
+  subject = if has_logarithm { "The series of b(n) in {name}" } else { "The series in {name}" }
+  last = solution.last else return ["{subject} never ends."]
+  var lines: List<Text> = [
+    if has_logarithm {
+      "{subject} ends: every b(n) past n = {last} is 0."
+    } else {
+      "{subject} ends at n = {last}, so {name} is {shape(setting, solution.exponent, last)}."
+    },
+  ]
   if not found.is_complete(solution) { lines.push("Use --order {last} to see all of it.") }
   lines
+}
+
+fn shape(setting: Setting, exponent: Fraction, last: Fraction) -> Text {
+  if exponent.is_natural() { return "a polynomial of degree {exponent.add(last)}" }
+
+  power = notation.power(setting.variable(), exponent)
+  if last.is_zero() { "just {power}" } else { "{power} times a polynomial of degree {last}" }
 }
 
 fn answer(setting: Setting, found: Solutions) -> Text {
@@ -123,7 +129,7 @@ fn answer(setting: Setting, found: Solutions) -> Text {
   if not setting.point.is_zero() {
     lines.push("where t = {notation.offset("x", setting.point.neg())}.")
     for (name, solution) in named {
-      if found.is_complete(solution) {
+      if found.is_complete(solution) and solution.log_constant.is_zero() {
         lines.push("In x, {name} = {in_x(solution, setting.point)}")
       }
     }
@@ -131,7 +137,7 @@ fn answer(setting: Setting, found: Solutions) -> Text {
 
   for (name, solution) in named {
     lines.push(
-      if found.is_complete(solution) {
+      if found.is_exact(solution) {
         "Substituting {name} cancels every term."
       } else {
         "Substituting {name} cancels every term through {notation.power(variable, solution.cancels_through)}."

@@ -14,7 +14,7 @@ pub data Solution {
   series: Polynomial,
   log_constant: Fraction,
   cancels_through: Fraction,  // Substituting it leaves no term in this power of x or below.
-  last: Fraction?,  // The whole series has no terms past this index. It's none if it never ends.
+  last: Fraction?,            // The index at which the whole series ends, or none if it never does.
   recipe: Recipe,
   steps: List<Step>,
 }
@@ -33,6 +33,11 @@ pub fn Solutions.gap(self) -> Fraction { @first.exponent.sub(@second.exponent) }
 // Returns true if the series ends within the order, so that none of it is cut off.
 pub fn Solutions.is_complete(self, solution: Solution) -> Bool {
   solution.last is some(last) and not Fraction(@order).is_below(last)
+}
+
+// Returns true if nothing that's cut off is part of the solution, even through y1.
+pub fn Solutions.is_exact(self, solution: Solution) -> Bool {
+  @is_complete(solution) and (solution.log_constant.is_zero() or @is_complete(@first))
 }
 
 pub fn solve(equation: Equation, exponents: Pair, order: Size) -> Solutions {
@@ -92,7 +97,11 @@ fn follow(
     series: Polynomial([recipe.start.plain] + steps.map(step => step.term.plain)),
     log_constant,
     cancels_through: exponent.add(Fraction(order + recurrence.power_offset(equation))),
-    last: if log_constant.is_zero() { ending.of_plain(recipe) } else { none },
+    last: if log_constant.is_zero() {
+      ending.of_plain(recipe)
+    } else {
+      ending.of_logarithmic(recipe)
+    },
     recipe,
     steps,
   }
@@ -111,15 +120,14 @@ fn Solutions.are_independent(self) -> Bool {
 }
 
 fn Solutions.holds(self, solution: Solution, equation: Equation) -> Bool {
-  // If the logarithm starts past the order, so do all the terms that it adds to the equation.
-  logged = if @gap().to_int() is some(gap) and gap <= @order {
-    @first.series.scale(solution.log_constant).raise(gap)
-  } else {
-    Polynomial.zero()
+  var logged = Polynomial.zero()
+  if not solution.log_constant.is_zero() {
+    gap = @gap().to_int() else panic("a walk counted up to the logarithm")
+    logged = @first.series.scale(solution.log_constant).raise(gap)
   }
 
   y = Candidate { exponent: solution.exponent, plain: solution.series, logged }
-  if @is_complete(solution) { return substitution.solves(equation, y) }
+  if @is_exact(solution) { return substitution.solves(equation, y) }
 
   substitution.cancels_through(equation, y, solution.cancels_through)
 }

@@ -110,3 +110,12 @@ test "there's a logarithm exactly when no second plain series exists" (
   expect found.second.log_constant.is_zero() == has_two
   expect found.second.log_constant == solved(equation, 8).second.log_constant
 }
+
+test "a series is said to end exactly when its terms stop" (sample: Sample) {
+  // These small equations have no stop as far out as 20.
+  found = solved(sample.equation(), 30)
+  for solution in [found.first, found.second] {
+    degree = max(solution.series.degree(), 0)
+    expect solution.last == if degree < 20 { Fraction(degree) } else { none }
+  }
+}

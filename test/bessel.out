@@ -50,6 +50,7 @@ Solve x^2 y'' + x y' + (x^2 - 1) y = 0 around x = 0
 
 6. See if a series ends
    The series in y1 never ends.
+   The series of b(n) in y2 never ends.
 
 Solutions to order 4
    y1 = x (1 - (1/8)x^2 + (1/192)x^4 + O(x^5))
