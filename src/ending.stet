@@ -72,3 +72,23 @@ pub fn of_logarithmic(recipe: Recipe) -> Fraction? {
 
   last
 }
+
+// When y1 and y2 are both endless and have no logarithm, y2 + c y1 may still end. Given y2's rule,
+// this returns the only c for which it could. Taking c for the free coefficient gives that sum.
+pub fn only_multiple(rule: Rule) -> Fraction? {
+  gap = gap_of(rule)
+  last_chance = try stops(rule).last()
+  if not rule.can_reach(gap) or last_chance.is_below(gap) { return none }
+
+  var alone = Walk(Recipe.plain(rule))
+  var with_first = Walk(Recipe { ..Recipe.plain(rule), free: Fraction(1) })
+
+  // The first term of y1 past the last stop has to be canceled. There is one, as y1 is endless.
+  loop {
+    of_second = alone.advance().term.plain
+    of_first = with_first.advance().term.plain.sub(of_second)
+    if last_chance.is_below(Fraction(alone.n)) and not of_first.is_zero() {
+      return of_second.div(of_first).neg()
+    }
+  }
+}

@@ -41,3 +41,9 @@ test logarithmic_end {
   "x", "1", "x"              => "never"  // Bessel's
   "x", "1 - x", "10^20"      => "never"  // Laguerre's
 }
+
+test "the only multiple of y1 that could end the sum" {
+  // Around 1, Hermite's 2x^2 - 1 is 1 + 4t + 2t^2.
+  expect only_multiple(rule_of("1", "-2x - 2", "4", "0")) == Fraction(4)
+  expect only_multiple(rule_of("1", "-2x - 2", "3", "0")) is none
+}

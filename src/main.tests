@@ -130,14 +130,14 @@ test "a logarithm is found even if it starts past the order" with scenarios {
 test "a series that ends is printed whole, and in x" with scenarios {
   with_tool(() => {
     expect_lines("1-x^2 -2x 12 --order 2", 0, [
-      "The series in y1 ends at n = 2, so y1 is a polynomial of degree 3.",
+      "The series in y1 ends at n = 2, so it is a polynomial of degree 3.",
       "The series in y2 never ends.",
       "y1 = x (1 - (5/3)x^2)",
       "Substituting y1 cancels every term.",
     ])
     expect_lines("1-x^2 -2x 6 --at 1", 0, ["y1 = 1 + 3t + (3/2)t^2", "In x, y1 = -1/2 + (3/2)x^2"])
     expect_lines("'4(x-2)^2' 4x-8 -1 --at 2", 0, [
-      "The series in y2 ends at n = 0, so y2 is just t^(-1/2).",
+      "The series in y2 ends at n = 0, so it is just t^(-1/2).",
       "y2 = t^(-1/2)",
       "In x, y2 = (x - 2)^(-1/2)",
     ])
@@ -147,7 +147,7 @@ test "a series that ends is printed whole, and in x" with scenarios {
 test "a series that ends past the order is noticed, and isn't passed off as whole" with scenarios {
   with_tool(() => {
     expect_lines("1 -2x 40 --order 2", 0, [
-      "The series in y2 ends at n = 20, so y2 is a polynomial of degree 20.",
+      "The series in y2 ends at n = 20, so it is a polynomial of degree 20.",
       "Use --order 20 to see all of it.",
       "y2 = 1 - 20x^2 + O(x^3)",
     ])
@@ -166,6 +166,18 @@ test "the series beside a logarithm can end too" with scenarios {
       "y1 = 1 + x + (1/2)x^2 + O(x^3)",
       "y2 = y1 ln(x)",
       "Substituting y2 cancels every term through x^1.",
+    ])
+  })
+}
+
+test "a polynomial that's a sum of two endless series is found" with scenarios {
+  with_tool(() => {
+    expect_lines("1-x^2 -2x 6 --at 1/2 --order 2", 0, [
+      "The series in y1 never ends.",
+      "The series in y2 never ends.",
+      "The series in y2 - 12y1 ends at n = 2, so it is a polynomial of degree 2.",
+      "y2 - 12y1 = 1 - 12t - 12t^2",
+      "In x, y2 - 12y1 = 4 - 12x^2",
     ])
   })
 }

@@ -92,11 +92,20 @@ fn step_lines(solution: Solution, letter: Str) -> List<Text> {
   lines
 }
 
+// The solutions that the report lists, with their names.
+fn named_solutions(found: Solutions) -> List<(Text, Solution)> {
+  var named: List<(Text, Solution)> = [("y1", found.first), ("y2", found.second)]
+  if found.combination is some(sum) {
+    named.push((notation.sum(["y2", notation.term(sum.multiple, "y1")]), sum.solution))
+  }
+
+  named
+}
+
 fn endings(setting: Setting, found: Solutions) -> Text {
   section(
     "6. See if a series ends",
-    ending_lines(setting, found, "y1", found.first)
-      + ending_lines(setting, found, "y2", found.second),
+    named_solutions(found).flat_map(((name, each)) => ending_lines(setting, found, name, each)),
   )
 }
 
@@ -108,7 +117,7 @@ fn ending_lines(setting: Setting, found: Solutions, name: Str, solution: Solutio
     if has_logarithm {
       "{subject} ends: every b(n) past n = {last} is 0."
     } else {
-      "{subject} ends at n = {last}, so {name} is {shape(setting, solution.exponent, last)}."
+      "{subject} ends at n = {last}, so it is {shape(setting, solution.exponent, last)}."
     },
   ]
   if not found.is_complete(solution) { lines.push("Use --order {last} to see all of it.") }
@@ -124,7 +133,7 @@ fn shape(setting: Setting, exponent: Fraction, last: Fraction) -> Text {
 
 fn answer(setting: Setting, found: Solutions) -> Text {
   variable = setting.variable()
-  named = [("y1", found.first), ("y2", found.second)]
+  named = named_solutions(found)
   var lines = named.map(((name, solution)) => "{name} = {formula(found, solution, variable)}")
   if not setting.point.is_zero() {
     lines.push("where t = {notation.offset("x", setting.point.neg())}.")

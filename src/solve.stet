@@ -26,7 +26,16 @@ pub type Meeting =
   | passed         // It reads 0 = 0.
   | blocked(Step)  // It can't hold without a logarithm.
 
-pub data Solutions { order: Size, meeting: Meeting, first: Solution, second: Solution }
+// The solution y2 + multiple y1, where that ends though neither of them does.
+pub data Combination { multiple: Fraction, solution: Solution }
+
+pub data Solutions {
+  order: Size,
+  meeting: Meeting,
+  first: Solution,
+  second: Solution,
+  combination: Combination?,
+}
 
 pub fn Solutions.gap(self) -> Fraction { @first.exponent.sub(@second.exponent) }
 
@@ -55,13 +64,11 @@ pub fn solve(equation: Equation, exponents: Pair, order: Size) -> Solutions {
     :blocked(step) => (Recipe.plain(second_rule), step.term.logged)
   }
 
-  solutions = Solutions {
-    order,
-    meeting,
-    first: follow(equation, exponents.larger, first_recipe, Fraction(0), order),
-    second: follow(equation, exponents.smaller, second_recipe, log_constant, order),
-  }
-
+  first = follow(equation, exponents.larger, first_recipe, Fraction(0), order)
+  second = follow(equation, exponents.smaller, second_recipe, log_constant, order)
+  may_combine = meeting == :passed and first.last is none and second.last is none
+  combination = if may_combine { combine(equation, second, order) } else { none }
+  solutions = Solutions { order, meeting, first, second, combination }
   if not solutions.pass_check(equation) { panic("a solution failed its check, which is a bug") }
 
   solutions
@@ -107,7 +114,16 @@ fn follow(
   }
 }
 
+fn combine(equation: Equation, second: Solution, order: Size) -> Combination? {
+  multiple = try ending.only_multiple(second.recipe.rule)
+  recipe = Recipe { ..second.recipe, free: multiple }
+  solution = follow(equation, second.exponent, recipe, Fraction(0), order)
+  if solution.last is none { none } else { Combination { multiple, solution } }
+}
+
 pub fn Solutions.pass_check(self, equation: Equation) -> Bool {
+  if @combination is some(sum) and not @holds(sum.solution, equation) { return false }
+
   @are_independent() and @holds(@first, equation) and @holds(@second, equation)
 }
 

@@ -119,3 +119,22 @@ test "a series is said to end exactly when its terms stop" (sample: Sample) {
     expect solution.last == if degree < 20 { Fraction(degree) } else { none }
   }
 }
+
+type Degree = Int where 0 <= it <= 12
+
+test "Hermite's polynomial is found around any point" (
+  degree: Degree,
+  halves: Small,
+  order: Order,
+) {
+  hermite = equation_of("1", "-2x", "{2 * degree}").around(Fraction.ratio(halves, 2))
+  found = solved(hermite, order)
+  var candidates: List<Solution> = [found.first, found.second]
+  if found.combination is some(sum) { candidates.push(sum.solution) }
+  degrees = candidates.filter_map(each => each.last.map(last => each.exponent.add(last)))
+  expect degrees == [Fraction(degree)]
+}
+
+test "a stop alone doesn't make a sum end" {
+  expect solved(equation_of("1", "x^2 + 1", "-2x + 5"), 4).combination is none
+}
