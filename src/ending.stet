@@ -26,6 +26,15 @@ fn gap_of(rule: Rule) -> Fraction {
   quadratic.rational_roots(rule.lead).last() else panic("an exponent's rule has a root at 0")
 }
 
+// About how far the rule may have to be followed, to decide on a logarithm and on an ending.
+pub fn farthest_step(rule: Rule) -> Fraction {
+  gap = gap_of(rule)
+  for_logarithm = if rule.can_reach(gap) { gap } else { Fraction(0) }
+  if not stops_decide(rule) and stops(rule).last() is some(stop) { return for_logarithm.max(stop) }
+
+  for_logarithm
+}
+
 // For a solution with no logarithm, returns the index of its last term, or none if it never ends.
 pub fn of_plain(recipe: Recipe) -> Fraction? {
   candidates = stops(recipe.rule)
@@ -55,15 +64,13 @@ pub fn of_plain(recipe: Recipe) -> Fraction? {
 //   degree, all of whose terms are 0. So that function is y1, and g has ended.
 pub fn of_logarithmic(recipe: Recipe) -> Fraction? {
   rule = recipe.rule
-  gap = gap_of(rule)
   candidates = stops(rule)
 
   // With one link, y1 ends at the first stop, and g goes on to the second.
   if stops_decide(rule) and not candidates.is_empty() { return candidates.get(1) }
 
   last_chance = candidates.last() else Fraction(0)
-  enough =
-    (if last_chance.is_below(gap) { gap } else { last_chance }).add(Fraction(4 * rule.span()))
+  enough = last_chance.max(gap_of(rule)).add(Fraction(4 * rule.span()))
   var walk = Walk(recipe), last = Fraction(0)
   while Fraction(walk.n).is_below(enough) {
     if not walk.advance().term.plain.is_zero() { last = Fraction(walk.n) }

@@ -47,3 +47,8 @@ test "the only multiple of y1 that could end the sum" {
   expect only_multiple(rule_of("1", "-2x - 2", "4", "0")) == Fraction(4)
   expect only_multiple(rule_of("1", "-2x - 2", "3", "0")) is none
 }
+
+test "a rule with several links may be followed to its last stop" {
+  expect farthest_step(rule_of("1", "-2x - 2", "2 * 10^6", "0")) == Fraction(1_000_000)
+  expect farthest_step(rule_of("1", "-2x", "2 * 10^6", "0")) == Fraction(0)
+}

@@ -55,6 +55,10 @@ pub fn Fraction.is_below(self, other: Fraction) -> Bool {
   @numerator.mul(other.denominator).compare(other.numerator.mul(@denominator)) < 0
 }
 
+pub fn Fraction.max(self, other: Fraction) -> Fraction {
+  if @is_below(other) { other } else { self }
+}
+
 pub fn Fraction.neg(self) -> Fraction {
   claim result.top() == -@top() and result.bottom() == @bottom()
 

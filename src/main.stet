@@ -61,6 +61,18 @@ fn read_point(text: Str) -> Fraction {
   point.coefficient(0)
 }
 
+// A recurrence with several links takes a few seconds to get this far.
+const many_steps = 3000
+
+// A low order looks quick, so the student is told if the equation itself calls for a long walk.
+fn warn_if_slow(steps: Fraction, order: Order) {
+  if Fraction(max(order, many_steps)).is_below(steps) {
+    io.print_error(
+      "series: this may be slow, as deciding on a logarithm or an ending can take {steps} steps"
+    )
+  }
+}
+
 fn run(options: Options) -> Exit {
   given = read_equation(options)
   point = read_point(options.at)
@@ -79,6 +91,7 @@ fn run(options: Options) -> Exit {
   match roots {
     :rational(exponents) => {
       io.write_stdout(report.derivation(setting))
+      warn_if_slow(solve.farthest_step(setting.equation, exponents), options.order)
       found = solve.solve(setting.equation, exponents, options.order)
       io.write_stdout(report.working(setting, found))
       :solved

@@ -182,6 +182,16 @@ test "a polynomial that's a sum of two endless series is found" with scenarios {
   })
 }
 
+test "a long walk is announced, unless the rule settles it at once" with scenarios {
+  with_tool(() => {
+    walked = run_command("x -5000-x 2")
+    expect walked.exit_code == 0
+    expect walked.stderr
+      == "series: this may be slow, as deciding on a logarithm or an ending can take 5001 steps\n"
+    expect_lines("x 1-x 10^9", 0, ["Use --order 1000000000 to see all of it."])
+  })
+}
+
 test "bad input is refused with the reason" with scenarios {
   with_tool(() => {
     expect_refusal("1 'x +' 1", "can't read Q at character 4: expected a number, x or (")

@@ -74,6 +74,13 @@ pub fn solve(equation: Equation, exponents: Pair, order: Size) -> Solutions {
   solutions
 }
 
+// About how many steps `solve` may take, however low the order is.
+pub fn farthest_step(equation: Equation, exponents: Pair) -> Fraction {
+  rule = recurrence.derive(equation)
+  ending.farthest_step(rule.for_exponent(exponents.larger))
+    .max(ending.farthest_step(rule.for_exponent(exponents.smaller)))
+}
+
 // This follows the rule all the way to the gap, however few terms were asked for.
 fn meet(rule: Rule, gap: Fraction) -> Meeting {
   if gap.is_zero() { return :at_start }
