@@ -1,0 +1,13 @@
+#!/bin/sh
+# Tests the built program at a large order, and with output that can't be written.
+set -eu
+
+"$PROGRAM" 'x^2' x 'x^2 - 1' --order 2000 > out
+grep -qF 'Substituting y2 cancels every term through x^1999.' out
+
+if [ -w /dev/full ]; then
+  code=0
+  "$PROGRAM" 1 0 1 > /dev/full 2> err || code=$?
+  [ "$code" = 3 ]
+  grep -qF 'the output is incomplete' err
+fi
