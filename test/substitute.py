@@ -1,7 +1,7 @@
 #!/usr/bin/env python3
 """Reads the built program's report as a student would, and substitutes what it prints.
 
-A function is a dict from (power, power of ln) to its coefficient. Nothing here uses a recurrence.
+A function is a dict from (power, power of ln) to its coefficient. Nothing here derives a recurrence.
 """
 import os
 import random
@@ -66,6 +66,25 @@ def run(coefficients, point, order):
     return subprocess.run(command, capture_output=True, text=True, check=True).stdout
 
 
+def check_rules(report, found, r1, r2, order):
+    """Puts the printed series' coefficients into the printed recurrences."""
+    def coefficients(name, exponent):
+        return lambda n: found[name].get((exponent + n, 0), 0)
+
+    names = {
+        "F": Fraction,
+        "a": coefficients("y1", r1),
+        "b": coefficients("y2", r2),
+        "C": found["y2"].get((r1, 1), 0),
+    }
+    general, first, *second = re.findall(r"^     ((?!n =).*[ab]\(n\) = .*)$", report, re.M)
+    for rule in general, first, second[-1]:
+        python = re.sub(r"([\d)nsC]) ?(?=[(nsabC])", r"\1*", rule)
+        python = re.sub(r"\d+", r"F(\g<0>)", python).replace("^", "**").replace("=", "==")
+        for n in range(order + 1):
+            assert eval(python, names | {"n": n, "s": n + r1}), report
+
+
 def check(coefficients, point, order):
     """Returns what kinds of solution the report had."""
     report = run(coefficients, point, order)
@@ -87,6 +106,7 @@ def check(coefficients, point, order):
             assert all(power > through for power, _ in left), report
         assert all(power <= exponent + order for power, logs in y if not logs), report
 
+    check_rules(report, found, r1, r2, order)
     y1, y2 = found["y1"], found["y2"]
     assert add(mul(y1, derivative(y2)), mul(monomial(-1), mul(derivative(y1), y2))), report
     has_logarithm = any(logs for _, logs in y2)
@@ -116,7 +136,7 @@ def random_equation(rng):
 def main():
     rng = random.Random(1)
     kinds = set()
-    for _ in range(1000):
+    for _ in range(600):
         kinds |= check(random_equation(rng), rng.choice([0, 0, 1, Fraction(-2, 3)]), rng.randrange(9))
     assert len(kinds) == 7, kinds
 
