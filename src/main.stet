@@ -34,6 +34,7 @@ table Exit    | code: u8 {
   unsupported | 1
   bad_input   | 2
   output_lost | 3
+  pipe_closed | 141
 }
 
 fn read_polynomial(name: Str, text: Str) -> Polynomial {
@@ -113,7 +114,8 @@ fn main() -> u8 {
   exit = run(options) catch e {
     return match e {
       BadInput(bad) => complain(:bad_input, bad.message)
-      io.Error(reason) => complain(:output_lost, "the output is incomplete: {reason}")
+      io.Error(problem) if problem.reason is :closed => Exit.pipe_closed.code
+      io.Error(problem) => complain(:output_lost, "the output is incomplete: {problem}")
     }
   }
 

@@ -5,6 +5,10 @@ set -eu
 "$PROGRAM" 'x^2' x 'x^2 - 1' --order 2000 > out
 grep -qF 'Substituting y2 cancels every term through x^1999.' out
 
+# A reader that has seen enough isn't an error to complain about.
+"$PROGRAM" 1 0 1 --order 1000 2> err | head -n 1 > out
+[ ! -s err ]
+
 if [ -w /dev/full ]; then
   code=0
   "$PROGRAM" 1 0 1 > /dev/full 2> err || code=$?
