@@ -52,3 +52,14 @@ test "a rule with several links may be followed to its last stop" {
   expect farthest_step(rule_of("1", "-2x - 2", "2 * 10^6", "0")) == Fraction(1_000_000)
   expect farthest_step(rule_of("1", "-2x", "2 * 10^6", "0")) == Fraction(0)
 }
+
+test "the series beside a late logarithm ends, though y1 doesn't" {
+  // The solution is x^2/(1 + x) ln x + 1 - x - x^3 - x^4.
+  rule = rule_of(
+    "-3x^7 - 7x^6 - 5x^5 + x^3 - 2x^2 - 2x",
+    "12x^6 + 30x^5 + 22x^4 + 3x^3 - 3x^2 - 2x + 2",
+    "-12x^5 - 42x^4 - 34x^3 - 5x^2 + 4x + 2",
+    "0",
+  )
+  expect of_logarithmic(Recipe.plain(rule)) == Fraction(4)
+}

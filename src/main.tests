@@ -136,6 +136,10 @@ test "a series that ends is printed whole, and in x" with scenarios {
       "Substituting y1 cancels every term.",
     ])
     expect_lines("1-x^2 -2x 6 --at 1", 0, ["y1 = 1 + 3t + (3/2)t^2", "In x, y1 = -1/2 + (3/2)x^2"])
+    expect_lines("2x 1-2x 3", 0, [
+      "The series in y1 ends at n = 1, so it is x^(1/2) times a polynomial of degree 1.",
+      "y1 = x^(1/2) (1 - (2/3)x)",
+    ])
     expect_lines("'4(x-2)^2' 4x-8 -1 --at 2", 0, [
       "The series in y2 ends at n = 0, so it is just t^(-1/2).",
       "y2 = t^(-1/2)",

@@ -138,3 +138,13 @@ test "Hermite's polynomial is found around any point" (
 test "a stop alone doesn't make a sum end" {
   expect solved(equation_of("1", "x^2 + 1", "-2x + 5"), 4).combination is none
 }
+
+test "the check rejects a series that's wrongly said to end" {
+  harmonic = equation_of("1", "0", "1")
+  good = solved(harmonic, 4)
+  cut = Solution { ..good.second, last: Fraction(4) }
+  expect not Solutions { ..good, second: cut }.pass_check(harmonic)
+
+  combination = Combination { multiple: Fraction(0), solution: cut }
+  expect not Solutions { ..good, combination }.pass_check(harmonic)
+}
