@@ -5,6 +5,10 @@
 - **What is "the stated order"?** `--order N` gives each series up to N powers past its leading one.
   Differentiating twice lowers powers, so what cancels in the equation can stop short of that. The
   report therefore states, for each solution, the exact power through which every term cancels.
+- **Should a very long decision be given up?** To decide on a logarithm or an ending, the recurrence
+  may have to be followed far past the order: two million steps for Bessel's equation of order a
+  million, which takes impractically long. The spec sets no limit, so the program goes on, and warns
+  on standard error if it may need more than 3,000 steps and more than the order.
 
 ## Rules that must always hold
 
@@ -15,3 +19,20 @@
 5. My point is called ordinary, regular singular or irregular as my textbook would call it.
 6. At an irregular point, or with exponents that aren't rational, I get the reason and no series.
 7. No number is ever rounded, and none overflows.
+
+## Other rules
+
+- y1 belongs to the larger exponent. An ordinary point is treated like any other, with exponents 1
+  and 0, so there y1 begins with x and y2 with 1.
+- Each series begins with the coefficient 1, except that with equal exponents y2 begins with
+  y1 ln(x). A coefficient that the recurrence leaves free is 0.
+- If neither series ends and there's no logarithm, but y2 plus a multiple of y1 ends, that sum is
+  printed as well.
+- Around a point other than 0, series are in t = x - point. One that's given whole, and has no
+  logarithm, is also written in x. The point can't be infinity.
+- A factor that P, Q and R share doesn't make a point singular. It isn't canceled in the working.
+- An explanation of what's unsupported goes to standard output, after the working that led to it.
+- Products and quotients are read from left to right, so `1/2x` is half of x. Dividing by x is
+  refused. `**` means `^`. The report's first line shows how the equation was read.
+- P can't be 0, a power has to fit in 63 bits, and brackets nest fewer than 1,000 deep.
+- If the reader closes the output pipe, the program ends quietly with 141.
