@@ -75,7 +75,7 @@ fn logarithmic_rule(setting: Setting, found: Solutions) -> List<Text> {
 }
 
 fn step_lines(solution: Solution, letter: Str) -> List<Text> {
-  var lines: List<Text> = ["Starting from {letter}(0) = {solution.recipe.start.plain}:"]
+  var lines: List<Text> = ["Start from {letter}(0) = {solution.recipe.start.plain}."]
   for index, step in solution.steps {
     name = "{letter}({index + 1})"
     value = step.term.plain

@@ -27,7 +27,7 @@ Solve x^2 y'' + x y' + (x^2 - 1) y = 0 around x = 0
 4. Work out y1, for r1 = 1
    With s = n + 1, the rule is
      n(n + 2) a(n) = -a(n - 2)
-   Starting from a(0) = 1:
+   Start from a(0) = 1.
      n = 1:  3a(1) = 0, so a(1) = 0
      n = 2:  8a(2) = -1, so a(2) = -1/8
      n = 3:  15a(3) = 0, so a(3) = 0
@@ -42,7 +42,7 @@ Solve x^2 y'' + x y' + (x^2 - 1) y = 0 around x = 0
      n(n - 2) b(n) = -b(n - 2) - C (2(n - 1) a(n - 2))
    At n = 2 it now reads 0 = -1 - 2C, so C = -1/2.
    b(2) is free, as it only adds a multiple of y1. Take it as 0.
-   Starting from b(0) = 1:
+   Start from b(0) = 1.
      n = 1:  -b(1) = 0, so b(1) = 0
      n = 2:  by choice, b(2) = 0
      n = 3:  3b(3) = 0, so b(3) = 0
