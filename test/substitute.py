@@ -1,69 +1,13 @@
 #!/usr/bin/env python3
 """Reads the built program's report as a student would, and substitutes what it prints.
 
-A function is a dict from (power, power of ln) to its coefficient. Nothing here derives a recurrence.
+Nothing here derives a recurrence.
 """
-import os
 import random
 import re
-import subprocess
 from fractions import Fraction
 
-
-def add(*functions):
-    total = {}
-    for function in functions:
-        for key, value in function.items():
-            total[key] = total.get(key, 0) + value
-    return {key: value for key, value in total.items() if value}
-
-
-def mul(left, right):
-    return add(*({(p + q, k + l): a * b for (q, l), b in right.items()} for (p, k), a in left.items()))
-
-
-def derivative(function):
-    return add(*({(p - 1, k): p * a, (p - 1, k - 1): k * a} for (p, k), a in function.items()))
-
-
-def monomial(coefficient, power=0, logs=0):
-    return add({(Fraction(power), logs): Fraction(coefficient)})
-
-
-def polynomial(coefficients):
-    return add(*(monomial(c, power) for power, c in enumerate(coefficients)))
-
-
-def read_formula(text, y1):
-    """Returns the function that a formula stands for, leaving out its O() term."""
-    tokens = re.findall(r"O\([^)]*\)|ln\(.\)|y1|[xt](?:\^\d+|\^\([^)]*\))?|\d+(?:/\d+)?|\S", text)
-    tokens = tokens[::-1]
-
-    def read_sum():
-        terms = [monomial(1)] if tokens[-1] != "-" else []
-        while tokens and (token := tokens.pop()) != ")":
-            if token in "+-":
-                terms.append(monomial(token + "1"))
-            else:
-                terms[-1] = mul(terms[-1], read_factor(token))
-        return add(*terms)
-
-    def read_factor(token):
-        if token == "(":
-            return read_sum()
-        if token[0] in "xt":
-            return monomial(1, token[2:].strip("()") or 1)
-        named = {"O": {}, "l": monomial(1, logs=1), "y": y1}
-        return named[token[0]] if token[0] in named else monomial(token)
-
-    return read_sum()
-
-
-def run(coefficients, point, order):
-    """The coefficients are in powers of x - point, and the program has to multiply them out."""
-    typed = ["+".join(f"({c})(x-({point}))^{k}" for k, c in enumerate(each)) for each in coefficients]
-    command = [os.environ["PROGRAM"], *typed, f"--at={point}", f"--order={order}"]
-    return subprocess.run(command, capture_output=True, text=True, check=True).stdout
+from reading import add, derivative, monomial, mul, polynomial, read_formula, run
 
 
 def check_rules(report, found, r1, r2, order):

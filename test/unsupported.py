@@ -1,0 +1,102 @@
+#!/usr/bin/env python3
+"""Tries the built program at every kind of point, with every kind of exponent.
+
+It has to solve just the equations that it supports, and give the true reason for the others.
+"""
+import itertools
+import math
+import random
+import re
+from fractions import Fraction
+
+from reading import run
+
+
+def pole_order(numerator, denominator):
+    def lowest(coefficients):
+        return next((power for power, c in enumerate(coefficients) if c), math.inf)
+
+    return max(lowest(denominator) - lowest(numerator), 0)
+
+
+def is_square(number):
+    return number >= 0 and all(math.isqrt(n) ** 2 == n for n in number.as_integer_ratio())
+
+
+def read_surds(report):
+    """Returns the center of the printed roots, and the square of their distance from it."""
+    center, times, i, under = re.search(
+        r"Its roots are r = (?:(\S+) )?\+/- \(?([\d/]+)?\)?(i)? ?(?:sqrt\((\S+)\))?\.\n", report
+    ).groups()
+    return Fraction(center or 0), Fraction(times or 1) ** 2 * Fraction(under or 1) * (-1 if i else 1)
+
+
+def expect_no_series(report, reason):
+    titles = re.findall(r"^\S.*", report, re.M)
+    assert titles[-1] == f"Unsupported: {reason}", report
+    assert not re.search(r"y[12]|[ab]\([n\d]|O\(", report), report
+
+
+def check(coefficients, point):
+    """Returns what kind of point it was, or what was wrong with its exponents."""
+    p, q, r = coefficients
+    poles = pole_order(q, p), pole_order(r, p)
+    if poles[0] > 1 or poles[1] > 2:
+        kind = outcome = "irregular singular"
+    else:
+        kind = "ordinary" if poles == (0, 0) else "regular singular"
+        lowest = next(power for power, c in enumerate(p) if c)
+        q0, r0 = (
+            Fraction(dict(enumerate(each)).get(lowest - shift, 0)) / p[lowest]
+            for each, shift in [(q, 1), (r, 2)]
+        )
+        center = (1 - q0) / 2
+        square = center**2 - r0
+        outcome = kind if is_square(square) else "complex" if square < 0 else "irrational"
+
+    is_supported = outcome in ("ordinary", "regular singular")
+    report = run(coefficients, point, 2, exit_code=0 if is_supported else 1)
+    q_pole, r_pole = (f"has a pole of order {order}" if order else "is finite" for order in poles)
+    assert f" = 0, Q/P {q_pole} and R/P {r_pole}.\n" in report, report
+    assert re.search(rf"So x = {point} is an? {kind} point\.", report), report
+    if is_supported:
+        r1, r2 = map(Fraction, re.search(r"r1 = (\S+) and r2 = (\S+)\.", report).groups())
+        assert r1 >= r2 and r1 + r2 == 1 - q0 and r1 * r2 == r0, report
+        assert "\nSolutions to order 2\n" in report and "Unsupported" not in report, report
+    elif outcome == "irregular singular":
+        expect_no_series(report, "the point is irregular")
+    else:
+        expect_no_series(report, f"the exponents are {outcome}")
+        assert read_surds(report) == (center, square), report
+    return outcome
+
+
+def main():
+    rng = random.Random(1)
+
+    def starting_at(power):
+        if power is None:
+            return [0]
+        values = [1, -1, 2, -2, 3, 6, Fraction(1, 4), Fraction(-4, 9)]
+        return [0] * power + [rng.choice(values) for _ in range(rng.randint(1, 3))]
+
+    # Each order of zero for P, with each for Q and R, which may also be missing.
+    outcomes = set()
+    for powers in itertools.product(range(5), [None, *range(5)], [None, *range(5)]):
+        for point in 0, 2, Fraction(-2, 3):
+            outcomes.add(check([starting_at(power) for power in powers], point))
+    assert len(outcomes) == 5, outcomes
+
+    # Exponents that are rational or just miss, where a float or a word couldn't tell them apart.
+    for root in 3, 2**32, 2**64 - 1, 10**40 + 1, 7**200:
+        for square, outcome in [
+            (Fraction(root**2, 121), "regular singular"),
+            (Fraction(121, root**2), "regular singular"),
+            (Fraction(root**2 + 1, 121), "irrational"),
+            (Fraction(121, root**2 - 1), "irrational"),
+            (Fraction(-(root**2), 121), "complex"),
+        ]:
+            assert check([[0, 0, 1], [0, 1], [-square, 1]], 0) == outcome
+
+
+main()
