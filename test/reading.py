@@ -2,6 +2,7 @@
 
 A function is a dict from (power, power of ln) to its coefficient.
 """
+import functools
 import os
 import re
 import subprocess
@@ -64,3 +65,23 @@ def run(coefficients, point, order, exit_code=0):
     done = subprocess.run(command, capture_output=True, text=True)
     assert done.returncode == exit_code, (command, done)
     return done.stdout
+
+
+@functools.cache
+def compiled(text):
+    python = re.sub(r"y'*", lambda y: "yYZ"[len(y[0]) - 1], text)
+    python = re.sub(r"([\d)nsrxtC]) ?(?=[(nsrxtabCyYZ])", r"\1*", python)
+    return compile(re.sub(r"\d+", r"F(\g<0>)", python).replace("^", "**"), "report", "eval")
+
+
+def evaluate(text, **names):
+    """Returns the value of a printed expression, such as "-2(s - 3) a(n - 2)" or "x y' + 6y".
+
+    The values of y, y' and y'' are named y, Y and Z.
+    """
+    return eval(compiled(text), {"F": Fraction} | names)
+
+
+def section(report, title):
+    """Returns the lines under the title that begins with this text."""
+    return re.search(rf"^{re.escape(title)}.*\n((?: .*\n)+)", report, re.M)[1]

@@ -7,7 +7,8 @@ import random
 import re
 from fractions import Fraction
 
-from reading import add, derivative, monomial, mul, polynomial, read_formula, run
+import working
+from reading import add, derivative, evaluate, monomial, mul, polynomial, read_formula, run
 
 
 def check_rules(report, found, r1, r2, order):
@@ -16,17 +17,18 @@ def check_rules(report, found, r1, r2, order):
         return lambda n: found[name].get((exponent + n, 0), 0)
 
     names = {
-        "F": Fraction,
         "a": coefficients("y1", r1),
         "b": coefficients("y2", r2),
         "C": found["y2"].get((r1, 1), 0),
     }
     general, first, *second = re.findall(r"^     ((?!n =).*[ab]\(n\) = .*)$", report, re.M)
     for rule in general, first, second[-1]:
-        python = re.sub(r"([\d)nsC]) ?(?=[(nsabC])", r"\1*", rule)
-        python = re.sub(r"\d+", r"F(\g<0>)", python).replace("^", "**").replace("=", "==")
+        left, right = rule.split(" = ")
         for n in range(order + 1):
-            assert eval(python, names | {"n": n, "s": n + r1}), report
+            assert evaluate(f"{left} - ({right})", n=n, s=n + r1, **names) == 0, report
+
+    working.check_steps(report, "4.", "a", r1, order, names)
+    working.check_steps(report, "5.", "b", r2, order, names)
 
 
 def check(coefficients, point, order):
@@ -49,7 +51,12 @@ def check(coefficients, point, order):
             assert through == exponent + order + lowest - 2, report
             assert all(power > through for power, _ in left), report
         assert all(power <= exponent + order for power, logs in y if not logs), report
+        if working.check_in_x(report, name, y, exponent, point):
+            kinds.add("in x, with a leading power" if exponent else "in x")
 
+    working.check_equation(report, coefficients, point)
+    working.check_exponents(report, r1, r2)
+    working.check_derivation(report, coefficients)
     check_rules(report, found, r1, r2, order)
     y1, y2 = found["y1"], found["y2"]
     assert add(mul(y1, derivative(y2)), mul(monomial(-1), mul(derivative(y1), y2))), report
@@ -82,7 +89,7 @@ def main():
     kinds = set()
     for _ in range(600):
         kinds |= check(random_equation(rng), rng.choice([0, 0, 1, Fraction(-2, 3)]), rng.randrange(9))
-    assert len(kinds) == 7, kinds
+    assert len(kinds) == 9, kinds
 
     # Large orders, a wide gap and a high degree.
     check([[0, 0, 1], [0, 1], [-1, 0, 1]], 0, 500)
