@@ -1,0 +1,191 @@
+#!/usr/bin/env python3
+"""Compares what the built program decides about logarithms and endings with a plain model.
+
+The order is mostly low, so that the program's own check by substitution can't see the decision.
+A random equation hardly ever has a series that ends, so these are built to have one, or just to miss.
+"""
+import collections
+import random
+import re
+from fractions import Fraction
+
+from model import Model
+from reading import add, derivative, evaluate, monomial, mul, polynomial, read_formula, run, section
+
+
+def printed_endings(report):
+    """Returns each solution's name, with the index at which it's said to end, or None."""
+    lines = re.findall(r"The series (?:of b\(n\) )?in (.*?) (?:never ends|ends.* n = (\d+))", report)
+    return {name: int(last) if last else None for name, last in lines}
+
+
+def check_logarithm(report, model):
+    y2 = read_formula(re.search(r"^   y2 = (.*)", report, re.M)[1], monomial(1))
+    assert y2.get((0, 1), 0) == model.constant, report
+    assert ("so a logarithm is needed" in report) == (model.constant != 0), report
+    assert ("so no logarithm is needed" in report) == (model.constant == 0), report
+    gap = model.gap
+    if gap > 0 and gap.denominator == 1:
+        assert f"At n = {gap} it reads 0 b({gap}) = {-model.left_at_gap}, " in report, report
+        if model.constant:
+            right, constant = re.search(rf"At n = {gap} it now reads 0 = (.*), so C = (.*)\.", report).groups()
+            assert Fraction(constant) == model.constant and evaluate(right, C=model.constant) == 0, report
+            assert evaluate(right, C=0) == -model.left_at_gap, report
+
+
+def check_ending(report, name, last, exponent, has_logarithm, order):
+    """Checks how an ending is worded, and that a series is given whole just if all of it is there."""
+    is_cut = last is None or last > order
+    assert ("O(" in re.search(rf"^   {re.escape(name)} = (.*)", report, re.M)[1]) == is_cut, report
+    if last is None:
+        return
+    said, advice = re.search(rf" in {re.escape(name)} (ends.*)\n( +Use.*)?", section(report, "6.")).groups()
+    assert (advice or "").strip() == (f"Use --order {last} to see all of it." if is_cut else ""), report
+    if has_logarithm:
+        assert said == f"ends: every b(n) past n = {last} is 0.", report
+    elif exponent >= 0 and exponent.denominator == 1:
+        assert said.endswith(f", so it is a polynomial of degree {exponent + last}."), report
+    else:
+        power, degree = re.search(r"so it is (?:just )?(\S+?)(?: times a polynomial of degree (\d+))?\.", said).groups()
+        assert read_formula(power, None) == monomial(1, exponent) and int(degree or 0) == last, report
+
+
+def check(coefficients, point, order):
+    """Returns the kinds of decision that the report had."""
+    report = run(coefficients, point, order)
+    r1, r2 = map(Fraction, re.search(r"r1 = (\S+) and r2 = (\S+)\.", report).groups())
+    endings = printed_endings(report)
+
+    # The model goes well past the gap, and past any end that's reported.
+    reach = max(r1 - r2, *(last or 0 for last in endings.values())) + max(map(len, coefficients))
+    model = Model(coefficients, r1, r2, 2 * int(reach) + 40)
+    check_logarithm(report, model)
+
+    expected = [("y1", model.a, r1), ("y2", model.b, r2)]
+    if combination := model.combination():
+        name = list(endings)[-1]
+        assert read_formula(name.replace("y2", "1"), monomial(1, 1)) == polynomial([1, combination[0]]), report
+        expected.append((name, combination[1], r2))
+    assert endings == {name: model.last_index(series) for name, series, _ in expected}, report
+
+    links = "one link" if len(model.terms) == 2 else "several links" if len(model.terms) > 2 else "no link"
+    kinds = set()
+    if model.gap > order and model.gap.denominator == 1:
+        kinds.add((links, "late logarithm" if model.constant else "late 0 = 0"))
+    for name, _, exponent in expected:
+        last, has_logarithm = endings[name], name == "y2" and model.constant != 0
+        check_ending(report, name, last, exponent, has_logarithm, order)
+        if last is None or last > order:
+            subject = "logarithmic" if has_logarithm else name if len(name) == 2 else "sum"
+            kinds.add((links, f"{subject} never ends" if last is None else f"{subject} ends late"))
+        if has_logarithm and last is not None and endings["y1"] is None:
+            kinds.add((links, "logarithmic ends without y1"))
+    return kinds
+
+
+def minus(function):
+    return mul(monomial(-1), function)
+
+
+def as_lists(*functions):
+    """Divides P, Q and R by the largest power of x that they share, and lists their coefficients."""
+    lowest = min(power for function in functions for power, _ in function)
+    return [
+        [function.get((lowest + k, 0), 0) for k in range(int(max(function, default=(lowest,))[0] - lowest) + 1)]
+        for function in functions
+    ]
+
+
+def small_polynomial(rng, most_degree):
+    """Its constant is 1. Many of its other terms are 0, so that a series may pause and go on."""
+    values = [0, 0, 0, 1, -1, 2, -3, Fraction(1, 2)]
+    return polynomial([1] + [rng.choice(values) for _ in range(rng.randint(0, most_degree))])
+
+
+def exponent(rng):
+    return Fraction(rng.randint(-3, 3), rng.choice([1, 1, 1, 2, 3]))
+
+
+def from_links(rng):
+    """Picks the roots of each link, which are the indexes at which it passes nothing on."""
+    r2, stride = exponent(rng), rng.choice([1, 1, 2, 3])
+    lags = rng.choice([[1], [1], [1], [2], [1, 2], [2, 3], []])
+
+    def index():
+        return r2 + rng.choice([stride, stride, 1, Fraction(1, 2)]) * rng.randint(-1, 5)
+
+    links = {0: [r2, r2 + abs(index() - r2)]}
+    shared = index()
+    for lag in lags:
+        links[stride * lag] = [rng.choice([shared, index()]) for _ in range(rng.choice([0, 1, 2, 2, 2]))]
+
+    # Substituting x^s gives p s(s - 1) + q s + r, which has to be a multiple of the product of s - root.
+    p, q, r = {}, {}, {}
+    for lag, roots in links.items():
+        product = monomial(rng.choice([1, -1, 2]))
+        for root in roots:
+            product = mul(product, polynomial([-root, 1]))
+        c0, c1, c2 = (product.get((power, 0), 0) for power in range(3))
+        p, q, r = add(p, monomial(c2, lag + 2)), add(q, monomial(c1 + c2, lag + 1)), add(r, monomial(c0, lag))
+    return as_lists(p, q, r)
+
+
+def with_finite_solution(rng):
+    """Picks a solution g that ends. It's y1, y2 or a sum, as the other exponent falls."""
+    own = exponent(rng)
+    other = own + rng.choice([1, 1, 1, Fraction(1, 2)]) * rng.randint(-3, 6)
+    g = mul(monomial(1, own), small_polynomial(rng, 7))
+    p = mul(monomial(1, 2), small_polynomial(rng, 2))
+    q = mul(monomial(1, 1), add(small_polynomial(rng, 2), monomial(-own - other)))
+    r = minus(add(mul(p, derivative(derivative(g))), mul(q, derivative(g))))
+    return as_lists(mul(p, g), mul(q, g), r)
+
+
+def with_two_solutions(rng):
+    """Picks y1 = top/bottom and y2 = C y1 ln x + g, where g ends, and finds their equation."""
+    r2, gap = exponent(rng), rng.randint(0, 4)
+    top, bottom = mul(monomial(1, r2 + gap), small_polynomial(rng, 2)), small_polynomial(rng, 2)
+    g = {key: c for key, c in mul(monomial(1, r2), small_polynomial(rng, 6)).items() if key[0] != r2 + gap}
+
+    # Multiplying both by `bottom` gives u and v, which have no denominator.
+    u, v = top, add(mul(mul(top, monomial(rng.choice([0, 1, 1, -2]))), monomial(1, logs=1)), mul(bottom, g))
+    us, vs, bs = ([each, derivative(each), derivative(derivative(each))] for each in (u, v, bottom))
+    p, q, r = (add(mul(us[i], vs[j]), minus(mul(us[j], vs[i]))) for i, j in [(0, 1), (2, 0), (1, 2)])
+    if not p:
+        return with_two_solutions(rng)
+    return as_lists(
+        mul(p, bs[0]),
+        add(mul(monomial(2), mul(p, bs[1])), mul(q, bs[0])),
+        add(mul(p, bs[2]), mul(q, bs[1]), mul(r, bs[0])),
+    )
+
+
+def near_miss(coefficients, rng):
+    """Changes a term that has no say in the kind of point or its exponents."""
+    p, q, r = coefficients
+    power = next(power for power, c in enumerate(p) if c) + rng.randrange(len(p))
+    r = r + [0] * (power + 1 - len(r))
+    r[power] += 1
+    return [p, q, r]
+
+
+def main():
+    rng = random.Random(1)
+    seen = collections.Counter()
+    for build, count in (from_links, 900), (with_finite_solution, 200), (with_two_solutions, 200):
+        for _ in range(count):
+            coefficients = build(rng)
+            if rng.random() < 0.2:
+                coefficients = near_miss(coefficients, rng)
+            seen.update(check(coefficients, rng.choice([0, 0, Fraction(-2, 3)]), rng.choice([0, 0, 1, 2, 6])))
+
+    # Each way to decide has to come up often, or the equations above no longer test it.
+    for links in "one link", "several links":
+        for subject in "y1", "y2", "logarithmic":
+            assert min(seen[links, f"{subject} ends late"], seen[links, f"{subject} never ends"]) >= 15, seen
+        assert min(seen[links, "late logarithm"], seen[links, "late 0 = 0"]) >= 15, seen
+    for kind in "sum ends late", "logarithmic ends without y1":
+        assert seen["several links", kind] >= 15, seen
+
+
+main()

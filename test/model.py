@@ -1,0 +1,70 @@
+"""A slow, plain model of the Frobenius method, which takes no shortcut.
+
+It works out many coefficients of each series, and sees for itself where they stop.
+"""
+from fractions import Fraction
+
+
+class Model:
+    def __init__(self, coefficients, r1, r2, count):
+        self.r1, self.r2, self.gap, self.count = r1, r2, r1 - r2, count
+        p, q, r = coefficients
+        lowest = next(power for power, c in enumerate(p) if c)
+
+        # For each k, the terms of P, Q and R that take x^s to k powers past the lowest that it reaches.
+        self.terms = {}
+        for derivatives, each in enumerate([r, q, p]):
+            for power, c in enumerate(each):
+                if c:
+                    self.terms.setdefault(power - derivatives - lowest + 2, [0, 0, 0])[derivatives] = c
+
+        self.a = self.solve(r1, 1)
+        self.constant, self.left_at_gap = Fraction(0), 0
+        if self.gap == 0:
+            self.constant = Fraction(1)
+        self.b = self.solve(r2, 1 if self.gap else 0)
+
+    def from_power(self, k, s):
+        """What substituting x^s leaves, k powers past the lowest."""
+        r, q, p = self.terms[k]
+        return p * s * (s - 1) + q * s + r
+
+    def from_logarithm(self, n):
+        """What substituting y1 ln x leaves, in the power that decides b(n)."""
+        total = 0
+        for k, (_, q, p) in self.terms.items():
+            if (index := int(n - k - self.gap)) >= 0:
+                total += self.a[index] * (p * (2 * (self.r1 + index) - 1) + q)
+        return total
+
+    def solve(self, exponent, start):
+        is_second = hasattr(self, "a")
+        series = [Fraction(start)]
+        for n in range(1, self.count):
+            left = sum(series[n - k] * self.from_power(k, exponent + n - k) for k in self.terms if 0 < k <= n)
+            if is_second and n == self.gap:
+                self.left_at_gap = left
+                self.constant = -left / Fraction(self.from_logarithm(n))
+                series.append(Fraction(0))
+                continue
+            if is_second and self.constant:
+                left += self.constant * self.from_logarithm(n)
+            series.append(-left / Fraction(self.from_power(0, exponent + n)))
+        return series
+
+    def last_index(self, series):
+        """Returns where a series ends, or None if it has a term in the later half of those found."""
+        last = max((n for n, c in enumerate(series) if c), default=0)
+        return last if last < self.count // 2 else None
+
+    def combination(self):
+        """If y2 + c y1 ends, though neither does, returns c and that series."""
+        if self.constant or self.gap.denominator > 1:
+            return None
+        if self.last_index(self.a) is not None or self.last_index(self.b) is not None:
+            return None
+        a = ([0] * int(self.gap) + self.a)[: self.count]
+        far = max(n for n, c in enumerate(a) if c)
+        multiple = -self.b[far] / a[far]
+        series = [b + multiple * a for a, b in zip(a, self.b)]
+        return None if self.last_index(series) is None else (multiple, series)
