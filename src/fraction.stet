@@ -1,5 +1,6 @@
 // Exact fractions of any size.
 import big { Integer }
+import ./gcd
 
 // It's kept in lowest terms, so `==` compares values.
 pub type Fraction { pub readonly numerator: Integer, pub readonly denominator: Integer }
@@ -141,7 +142,7 @@ fn cancel(left: Integer, right: Integer) -> Canceled {
   claim result.left.value() * result.common.value() == left.value()
   claim result.right.value() * result.common.value() == right.value()
 
-  common = left.magnitude.gcd(right.magnitude).to_integer()
+  common = gcd.of(left.magnitude, right.magnitude).to_integer()
   if common.to_int() == 1 {
     return Canceled { common, left: copy left, right: copy right }
   }
@@ -149,7 +150,6 @@ fn cancel(left: Integer, right: Integer) -> Canceled {
   Canceled { common, left: divide_exactly(left, common), right: divide_exactly(right, common) }
 }
 
-// The library's gcd isn't proved, so this checks that it really divides.
 fn divide_exactly(number: Integer, divisor: Integer) -> Integer {
   claim divisor.value() != 0 and result.value() * divisor.value() == number.value()
 
