@@ -1,10 +1,12 @@
 // Exact fractions of any size.
 import big { Integer }
+import ./divisors { are_coprime }
 import ./gcd
 
 // It's kept in lowest terms, so `==` compares values.
 pub type Fraction { pub readonly numerator: Integer, pub readonly denominator: Integer }
   claim @denominator.value() > 0
+  claim are_coprime(@numerator.value(), @denominator.value())
 
 pub Fraction is Shown {
   fn text(self) -> Text {
@@ -20,6 +22,16 @@ pub spec fn Fraction.is_ratio(self, top: Int, bottom: Int) -> Bool {
   bottom != 0 and @top() * bottom == top * @bottom()
 }
 
+pub proof fn equal_values_are_equal(left: Fraction, right: Fraction) {
+  claim (left == right) == left.is_ratio(right.top(), right.bottom())
+
+  left.numerator.equals_by_value(right.numerator)
+  left.denominator.equals_by_value(right.denominator)
+  if left.is_ratio(right.top(), right.bottom()) {
+    divisors.lowest_terms_are_unique(left.top(), left.bottom(), right.top(), right.bottom())
+  }
+}
+
 pub fn Fraction.new(whole: Int) -> Fraction {
   claim result.top() == whole and result.bottom() == 1
 
@@ -29,6 +41,7 @@ pub fn Fraction.new(whole: Int) -> Fraction {
 pub fn Fraction.of_integer(take whole: Integer) -> Fraction {
   claim result.top() == (old whole).value() and result.bottom() == 1
 
+  proof divisors.coprime_to_one(whole.value())
   Fraction { numerator: whole, denominator: Integer.from_int(1) }
 }
 
@@ -40,7 +53,17 @@ pub fn Fraction.ratio(top: Int, bottom: Int) -> Fraction {
 
 pub fn Fraction.is_zero(self) -> Bool { @numerator.is_zero() }
 pub fn Fraction.is_negative(self) -> Bool { @numerator.negative }
-pub fn Fraction.is_whole(self) -> Bool { @denominator.to_int() == 1 }
+
+pub fn Fraction.is_whole(self) -> Bool {
+  claim result == (@top() % @bottom() == 0)
+
+  proof if @top() % @bottom() == 0 {
+    divisors.coprime_to_one(@top() / @bottom())
+    divisors.lowest_terms_are_unique(@top(), @bottom(), @top() / @bottom(), 1)
+  }
+
+  @denominator.to_int() == 1
+}
 
 // Returns true for 0, 1, 2 and so on.
 pub fn Fraction.is_natural(self) -> Bool { @is_whole() and not @is_negative() }
@@ -63,6 +86,7 @@ pub fn Fraction.max(self, other: Fraction) -> Fraction {
 pub fn Fraction.neg(self) -> Fraction {
   claim result.top() == -@top() and result.bottom() == @bottom()
 
+  proof divisors.signs_are_ignored(@top(), @bottom())
   Fraction { numerator: @numerator.neg(), denominator: @denominator }
 }
 
@@ -83,6 +107,16 @@ pub fn Fraction.add(self, other: Fraction) -> Fraction {
   bottoms = cancel(@denominator, other.denominator)
   sum = @numerator.mul(bottoms.right).add(other.numerator.mul(bottoms.left))
   reduced = cancel(sum, bottoms.common)
+  proof divisors.sum_is_in_lowest_terms(
+    @top(),
+    other.top(),
+    bottoms.left.value(),
+    bottoms.right.value(),
+    reduced.common.value(),
+    reduced.left.value(),
+    reduced.right.value(),
+  )
+
   Fraction {
     numerator: reduced.left,
     denominator: bottoms.left.mul(bottoms.right).mul(reduced.right),
@@ -104,12 +138,28 @@ pub fn Fraction.mul(self, other: Fraction) -> Fraction {
 
   down = cancel(@numerator, other.denominator)
   up = cancel(other.numerator, @denominator)
+  proof {
+    down.keeps_coprime(up)
+    up.keeps_coprime(down)
+    divisors.coprime_products(
+      down.left.value(),
+      up.left.value(),
+      down.right.value(),
+      up.right.value(),
+    )
+  }
+
   Fraction { numerator: down.left.mul(up.left), denominator: down.right.mul(up.right) }
 }
 
 pub fn Fraction.div(self, divisor: Fraction) -> Fraction {
   require not divisor.is_zero()
   claim result.is_ratio(@top() * divisor.bottom(), @bottom() * divisor.top())
+
+  proof {
+    divisors.order_is_ignored(divisor.top(), divisor.bottom())
+    divisors.signs_are_ignored(divisor.bottom(), divisor.top())
+  }
 
   numerator = if divisor.is_negative() { divisor.denominator.neg() } else { divisor.denominator }
   @mul(Fraction { numerator, denominator: divisor.numerator.abs() })
@@ -121,7 +171,15 @@ pub fn Fraction.square_root(self) -> Fraction? {
     root.top() >= 0 and @is_ratio(root.top() * root.top(), root.bottom() * root.bottom())
   }
 
-  Fraction { numerator: try whole_root(@numerator), denominator: try whole_root(@denominator) }
+  numerator = try whole_root(@numerator)
+  denominator = try whole_root(@denominator)
+  proof divisors.coprime_products(
+    numerator.value(),
+    numerator.value(),
+    denominator.value(),
+    denominator.value(),
+  )
+  Fraction { numerator, denominator }
 }
 
 fn whole_root(square: Integer) -> Integer? {
@@ -136,25 +194,53 @@ fn whole_root(square: Integer) -> Integer? {
 // Two numbers, as their greatest common divisor and what's left of each.
 data Canceled { common: Integer, left: Integer, right: Integer }
 
+proof fn Canceled.keeps_coprime(self, other: Canceled) {
+  require are_coprime(@left.value() * @common.value(), other.right.value() * other.common.value())
+  claim are_coprime(@left.value(), other.right.value())
+
+  divisors.coprime_products(
+    @left.value(),
+    @common.value(),
+    other.right.value(),
+    other.common.value(),
+  )
+}
+
 fn cancel(left: Integer, right: Integer) -> Canceled {
   proved require right.value() > 0
   claim result.common.value() > 0 and result.right.value() > 0
   claim result.left.value() * result.common.value() == left.value()
   claim result.right.value() * result.common.value() == right.value()
+  claim are_coprime(result.left.value(), result.right.value())
 
   common = gcd.of(left.magnitude, right.magnitude).to_integer()
+  proof divisors.signs_are_ignored(left.value(), right.value())
   if common.to_int() == 1 {
     return Canceled { common, left: copy left, right: copy right }
   }
 
-  Canceled { common, left: divide_exactly(left, common), right: divide_exactly(right, common) }
+  spec parts = divisors.cofactors(left.value(), right.value())
+  prove left.value() == parts.first * common.value()
+    and right.value() == parts.second * common.value()
+  rest = Canceled {
+    common,
+    left: divide_exactly(left, common),
+    right: divide_exactly(right, common),
+  }
+
+  proof divisors.cofactors_are_coprime(
+    left.value(),
+    right.value(),
+    rest.left.value(),
+    rest.right.value(),
+  )
+  rest
 }
 
 fn divide_exactly(number: Integer, divisor: Integer) -> Integer {
-  claim divisor.value() != 0 and result.value() * divisor.value() == number.value()
+  proved require divisor.value() > 0 and number.value() % divisor.value() == 0
+  claim result.value() * divisor.value() == number.value()
 
   division = number.div_rem_truncated(divisor) else panic("a common divisor isn't 0")
-  if not division.remainder.is_zero() { panic("a common divisor leaves no remainder") }
-
   division.quotient
 }
