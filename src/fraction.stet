@@ -2,6 +2,7 @@
 import big { Integer }
 import ./divisors { are_coprime }
 import ./gcd
+import ./rationals { Rational }
 
 // It's kept in lowest terms, so `==` compares values.
 pub type Fraction { pub readonly numerator: Integer, pub readonly denominator: Integer }
@@ -14,7 +15,9 @@ pub Fraction is Shown {
   }
 }
 
-// The claims below are cross-multiplied, since a claim has only whole numbers.
+pub spec fn Fraction.value(self) -> Rational { Rational { top: @top(), bottom: @bottom() } }
+
+// Each operation is also claimed in whole numbers, cross-multiplied, as a check on `rationals`.
 pub spec fn Fraction.top(self) -> Int { @numerator.value() }
 pub spec fn Fraction.bottom(self) -> Int { @denominator.value() }
 
@@ -51,7 +54,13 @@ pub fn Fraction.ratio(top: Int, bottom: Int) -> Fraction {
   Fraction(top).div(Fraction(bottom))
 }
 
-pub fn Fraction.is_zero(self) -> Bool { @numerator.is_zero() }
+pub fn Fraction.is_zero(self) -> Bool {
+  claim result == @value().is_zero()
+
+  proof rationals.zero_and_one(@value())
+  @numerator.is_zero()
+}
+
 pub fn Fraction.is_negative(self) -> Bool { @numerator.negative }
 
 pub fn Fraction.is_whole(self) -> Bool {
@@ -85,6 +94,7 @@ pub fn Fraction.max(self, other: Fraction) -> Fraction {
 
 pub fn Fraction.neg(self) -> Fraction {
   claim result.top() == -@top() and result.bottom() == @bottom()
+  claim result.value() == @value().neg() by { result.value().equals_ratio(-@top(), @bottom()) }
 
   proof divisors.signs_are_ignored(@top(), @bottom())
   Fraction { numerator: @numerator.neg(), denominator: @denominator }
@@ -100,6 +110,10 @@ pub fn Fraction.add(self, other: Fraction) -> Fraction {
     @top() * other.bottom() + other.top() * @bottom(),
     @bottom() * other.bottom(),
   )
+  claim result.value() == @value().add(other.value()) by {
+    result.value()
+      .equals_ratio(@top() * other.bottom() + other.top() * @bottom(), @bottom() * other.bottom())
+  }
 
   if @is_zero() { return other }
   if other.is_zero() { return self }
@@ -128,6 +142,7 @@ pub fn Fraction.sub(self, other: Fraction) -> Fraction {
     @top() * other.bottom() - other.top() * @bottom(),
     @bottom() * other.bottom(),
   )
+  claim result.value() == @value().sub(other.value())
 
   @add(other.neg())
 }
@@ -135,6 +150,9 @@ pub fn Fraction.sub(self, other: Fraction) -> Fraction {
 // Canceling crosswise first is quick when one side is small, as a recurrence's factors are.
 pub fn Fraction.mul(self, other: Fraction) -> Fraction {
   claim result.is_ratio(@top() * other.top(), @bottom() * other.bottom())
+  claim result.value() == @value().mul(other.value()) by {
+    result.value().equals_ratio(@top() * other.top(), @bottom() * other.bottom())
+  }
 
   down = cancel(@numerator, other.denominator)
   up = cancel(other.numerator, @denominator)
@@ -155,6 +173,9 @@ pub fn Fraction.mul(self, other: Fraction) -> Fraction {
 pub fn Fraction.div(self, divisor: Fraction) -> Fraction {
   require not divisor.is_zero()
   claim result.is_ratio(@top() * divisor.bottom(), @bottom() * divisor.top())
+  claim result.value() == @value().div(divisor.value()) by {
+    result.value().equals_ratio(@top() * divisor.bottom(), @bottom() * divisor.top())
+  }
 
   proof {
     divisors.order_is_ignored(divisor.top(), divisor.bottom())

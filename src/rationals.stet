@@ -1,0 +1,170 @@
+// The rational numbers and their laws, for claims to use. None of this is built.
+import ./divisors { are_coprime }
+
+// Each number has just one form, so `==` compares values.
+pub spec data Rational { top: Int, bottom: Int } where bottom > 0 and are_coprime(top, bottom)
+
+pub spec fn ratio(top: Int, bottom: Int) -> Rational {
+  opaque
+
+  require bottom != 0
+  claim result.top * bottom == top * result.bottom
+
+  sign = if bottom < 0 { -1 } else { 1 }
+  parts = divisors.cofactors(sign * top, sign * bottom)
+  proof divisors.cofactors_are_coprime(sign * top, sign * bottom, parts.first, parts.second)
+  Rational { top: parts.first, bottom: parts.second }
+}
+
+pub spec fn whole(n: Int) -> Rational {
+  proof divisors.coprime_to_one(n)
+
+  Rational { top: n, bottom: 1 }
+}
+
+pub spec fn Rational.is_zero(self) -> Bool { self == whole(0) }
+
+pub spec fn Rational.neg(self) -> Rational { whole(-1).mul(self) }
+pub spec fn Rational.sub(self, other: Rational) -> Rational { @add(other.neg()) }
+
+pub spec fn Rational.add(self, other: Rational) -> Rational {
+  opaque
+  ratio(@top * other.bottom + other.top * @bottom, @bottom * other.bottom)
+}
+
+pub spec fn Rational.mul(self, other: Rational) -> Rational {
+  opaque
+  ratio(@top * other.top, @bottom * other.bottom)
+}
+
+// A quotient by 0 is taken as 0.
+pub spec fn Rational.div(self, divisor: Rational) -> Rational {
+  opaque
+  if divisor.top == 0 { whole(0) } else { ratio(@top * divisor.bottom, @bottom * divisor.top) }
+}
+
+pub proof fn Rational.equals_ratio(self, top: Int, bottom: Int) {
+  require bottom != 0
+  claim (self == ratio(top, bottom)) == (@top * bottom == top * @bottom)
+
+  other = ratio(top, bottom)
+  if @top * bottom == top * @bottom {
+    prove (@top * other.bottom - other.top * @bottom) * bottom == 0
+    divisors.lowest_terms_are_unique(@top, @bottom, other.top, other.bottom)
+  }
+}
+
+proof fn equal_ratios(a: Int, b: Int, c: Int, d: Int) {
+  require b != 0, d != 0, a * d == c * b
+  claim ratio(a, b) == ratio(c, d)
+
+  x = ratio(a, b)
+  prove (x.top * d - c * x.bottom) * b == 0
+  x.equals_ratio(c, d)
+}
+
+// The rules for a sum and a product also hold of a ratio that isn't in lowest terms.
+proof fn with_ratio(a: Int, b: Int, y: Rational) {
+  require b != 0
+  claim ratio(a, b).add(y) == ratio(a * y.bottom + y.top * b, b * y.bottom)
+  claim ratio(a, b).mul(y) == ratio(a * y.top, b * y.bottom)
+
+  x = ratio(a, b)
+  unfold x.add(y)
+  unfold x.mul(y)
+  equal_ratios(
+    x.top * y.bottom + y.top * x.bottom,
+    x.bottom * y.bottom,
+    a * y.bottom + y.top * b,
+    b * y.bottom,
+  )
+  equal_ratios(x.top * y.top, x.bottom * y.bottom, a * y.top, b * y.bottom)
+}
+
+pub proof fn commute(a: Rational, b: Rational) {
+  claim a.add(b) == b.add(a) and a.mul(b) == b.mul(a)
+}
+
+pub proof fn associate(a: Rational, b: Rational, c: Rational) {
+  claim a.add(b).add(c) == a.add(b.add(c))
+  claim a.mul(b).mul(c) == a.mul(b.mul(c))
+
+  commute(a, b.add(c))
+  commute(a, b.mul(c))
+  with_ratio(a.top * b.bottom + b.top * a.bottom, a.bottom * b.bottom, c)
+  with_ratio(b.top * c.bottom + c.top * b.bottom, b.bottom * c.bottom, a)
+  with_ratio(a.top * b.top, a.bottom * b.bottom, c)
+  with_ratio(b.top * c.top, b.bottom * c.bottom, a)
+}
+
+pub proof fn distribute(a: Rational, b: Rational, c: Rational) {
+  claim a.add(b).mul(c) == a.mul(c).add(b.mul(c))
+  claim c.mul(a.add(b)) == c.mul(a).add(c.mul(b))
+
+  commute(a, c)
+  commute(b, c)
+  commute(a.add(b), c)
+  right = b.mul(c)
+  unfold a.add(b)
+  unfold a.mul(c)
+  unfold b.mul(c)
+  with_ratio(a.top * b.bottom + b.top * a.bottom, a.bottom * b.bottom, c)
+  with_ratio(a.top * c.top, a.bottom * c.bottom, right)
+  equal_ratios(
+    (a.top * b.bottom + b.top * a.bottom) * c.top,
+    a.bottom * b.bottom * c.bottom,
+    a.top * c.top * right.bottom + right.top * (a.bottom * c.bottom),
+    a.bottom * c.bottom * right.bottom,
+  )
+}
+
+pub proof fn zero_and_one(a: Rational) {
+  claim a.is_zero() == (a.top == 0)
+  claim a.add(whole(0)) == a and whole(0).add(a) == a
+  claim a.mul(whole(1)) == a and whole(1).mul(a) == a
+  claim a.mul(whole(0)).is_zero() and whole(0).mul(a).is_zero()
+
+  a.equals_ratio(a.top, a.bottom)
+  a.equals_ratio(0, a.bottom)
+  whole(0).equals_ratio(0, a.bottom)
+}
+
+pub proof fn wholes(m: Int, n: Int) {
+  claim whole(m).add(whole(n)) == whole(m + n) and whole(m).mul(whole(n)) == whole(m * n)
+
+  whole(m + n).equals_ratio(m + n, 1)
+  whole(m * n).equals_ratio(m * n, 1)
+}
+
+pub proof fn subtract(a: Rational, b: Rational) {
+  claim a.sub(b).add(b) == a and a.add(b).sub(b) == a
+  claim a.sub(b).is_zero() == (a == b)
+
+  wholes(-1, 1)
+  distribute(whole(-1), whole(1), b)
+  zero_and_one(a)
+  zero_and_one(b)
+  commute(b, b.neg())
+  associate(a, b.neg(), b)
+  associate(a, b, b.neg())
+}
+
+pub proof fn divide(a: Rational, b: Rational) {
+  require not b.is_zero()
+  claim a.div(b).mul(b) == a and b.mul(a.div(b)) == a
+  claim a.div(b).is_zero() == a.is_zero()
+
+  zero_and_one(b)
+  with_ratio(a.top * b.bottom, a.bottom * b.top, b)
+  a.equals_ratio(a.top * b.bottom * b.top, a.bottom * b.top * b.bottom)
+  commute(a.div(b), b)
+  zero_product(a.div(b), b)
+}
+
+pub proof fn zero_product(a: Rational, b: Rational) {
+  claim a.mul(b).is_zero() == (a.is_zero() or b.is_zero())
+
+  zero_and_one(a)
+  zero_and_one(b)
+  whole(0).equals_ratio(a.top * b.top, a.bottom * b.bottom)
+}
