@@ -1,6 +1,7 @@
 // The equation P y'' + Q y' + R y = 0, and what kind of point 0 is for it.
 import ./fraction { Fraction }
 import ./polynomial { Polynomial }
+import ./rationals { Rational }
 
 pub data Equation { p: Polynomial, q: Polynomial, r: Polynomial } where not p.is_zero()
 
@@ -8,6 +9,13 @@ pub type PointKind = ordinary | regular_singular | irregular_singular
 
 // The same equation in t = x - point. All the rest of the program works around 0.
 pub fn Equation.around(self, point: Fraction) -> Equation {
+  claim every t: Rational {
+    x = t.add(point.value())
+    result.p.value_at(t) == @p.value_at(x)
+      and result.q.value_at(t) == @q.value_at(x)
+      and result.r.value_at(t) == @r.value_at(x)
+  }
+
   Equation { p: @p.shift(point), q: @q.shift(point), r: @r.shift(point) }
 }
 

@@ -1,18 +1,52 @@
 // Polynomials in one variable, with exact coefficients.
+part proofs/polynomial
+
 import ./fraction { Fraction }
+import ./rationals { Rational, whole }
 
 // The coefficients start with the constant. The last isn't 0, so `==` compares values.
 pub type Polynomial { pub readonly coefficients: List<Fraction> }
   claim @coefficients.is_empty() or not @coefficients[@coefficients.size - 1].is_zero()
 
+// The sum of each coefficient times its power of x.
+pub spec fn sum_at(coefficients: [Fraction], x: Rational) -> Rational {
+  opaque
+
+  claim if coefficients.is_empty() { result == whole(0) }
+
+  last = coefficients.last() else return whole(0)
+  degree = coefficients.size - 1
+  sum_at(coefficients[..degree], x).add(last.value().mul(x.power(degree)))
+}
+
+pub spec fn item(coefficients: [Fraction], power: Int) -> Rational {
+  if 0 <= power < coefficients.size { coefficients[power].value() } else { whole(0) }
+}
+
+pub spec fn Polynomial.value_at(self, x: Rational) -> Rational { sum_at(@coefficients, x) }
+
 pub fn Polynomial.new(take coefficients: List<Fraction>) -> Polynomial {
+  claim result.coefficients.is_prefix_of(old coefficients)
+  claim every power in 0..(old coefficients).size {
+    item(result.coefficients, power) == item(old coefficients, power)
+  }
+
+  claim every x: Rational { result.value_at(x) == sum_at(old coefficients, x) } by {
+    trailing_zeros(old coefficients, result.coefficients.size, x)
+  }
+
   last = coefficients.find_last_where(each => not each.is_zero()) else return Polynomial.zero()
   coefficients.truncate(last + 1)
   Polynomial { coefficients }
 }
 
 pub fn Polynomial.zero() -> Polynomial { Polynomial { coefficients: [] } }
-pub fn Polynomial.constant(value: Fraction) -> Polynomial { Polynomial([value]) }
+
+pub fn Polynomial.constant(value: Fraction) -> Polynomial {
+  claim every x: Rational { result.value_at(x) == value.value() } by { short_sums([value], x) }
+
+  Polynomial([value])
+}
 
 pub fn Polynomial.of_ints(coefficients: [Int]) -> Polynomial {
   Polynomial(coefficients.map(each => Fraction(each)))
@@ -25,6 +59,8 @@ pub fn Polynomial.degree(self) -> Int { @coefficients.size - 1 }
 
 // Any power may be asked for. Those that the polynomial doesn't have are 0.
 pub fn Polynomial.coefficient(self, power: Int) -> Fraction {
+  claim result.value() == item(@coefficients, power)
+
   if 0 <= power < @coefficients.size { @coefficients[power] } else { Fraction(0) }
 }
 
@@ -34,6 +70,16 @@ pub fn Polynomial.lowest_power(self) -> Int? {
 }
 
 pub fn Polynomial.add(self, other: Polynomial) -> Polynomial {
+  claim every x: Rational { result.value_at(x) == @value_at(x).add(other.value_at(x)) } by {
+    terms_add(
+      @coefficients,
+      other.coefficients,
+      result.coefficients,
+      max(@coefficients.size, other.coefficients.size),
+      x,
+    )
+  }
+
   size = max(@coefficients.size, other.coefficients.size)
   Polynomial(List.filled_by(size, power => @coefficient(power).add(other.coefficient(power))))
 }
@@ -45,10 +91,24 @@ pub fn Polynomial.scale(self, factor: Fraction) -> Polynomial {
 pub fn Polynomial.neg(self) -> Polynomial { Polynomial(@coefficients.map(each => each.neg())) }
 
 pub fn Polynomial.mul(self, other: Polynomial) -> Polynomial {
+  claim every x: Rational { result.value_at(x) == @value_at(x).mul(other.value_at(x)) } by {
+    rows(self, other, @coefficients.size, x)
+  }
+
   var product = List.filled(@coefficients.size + other.coefficients.size, Fraction(0))
+  proof product_starts(self, other, product)
   for i, left in @coefficients {
+    invariant is_product_up_to(self, other, i, 0, product)
+
+    proof row_ends(self, other, i)
     if left.is_zero() { continue }
-    for j, right in other.coefficients { product[i + j] = product[i + j].add(left.mul(right)) }
+    for j, right in other.coefficients {
+      invariant is_product_up_to(self, other, i, j, product)
+
+      spec before = product
+      product[i + j] = product[i + j].add(left.mul(right))
+      proof product_grows_by_term(self, other, i, j, before, product)
+    }
   }
 
   Polynomial(product)
@@ -77,17 +137,49 @@ pub fn Polynomial.derivative(self) -> Polynomial {
 }
 
 pub fn Polynomial.at(self, point: Fraction) -> Fraction {
+  claim result.value() == @value_at(point.value()) by {
+    horner_is_right(@coefficients, 0, point.value())
+  }
+
   var value = Fraction(0)
-  for each in reverse @coefficients { value = value.mul(point).add(each) }
+  for power, each in reverse @coefficients {
+    invariant value.value() == horner(@coefficients, power, point.value())
+
+    value = value.mul(point).add(each)
+  }
+
   value
 }
 
 // For p(x), returns p(x + offset).
 pub fn Polynomial.shift(self, offset: Fraction) -> Polynomial {
+  claim every x: Rational { result.value_at(x) == @value_at(x.add(offset.value())) } by {
+    rationals.zero_and_one(x)
+    horner_is_right(@coefficients, 0, x.add(offset.value()))
+  }
+
   if offset.is_zero() { return self }
 
   moved = Polynomial([offset, Fraction(1)])
+  prove every x: Rational { moved.value_at(x) == x.add(offset.value()) } by {
+    short_sums(moved.coefficients, x)
+    rationals.zero_and_one(x)
+  }
+
   var shifted = Polynomial.zero()
-  for each in reverse @coefficients { shifted = moved.mul(shifted).add(Polynomial.constant(each)) }
+  for power, each in reverse @coefficients {
+    invariant every x: Rational {
+      shifted.value_at(x) == horner(@coefficients, power, x.add(offset.value()))
+    }
+
+    prove every x: Rational {
+      moved.value_at(x).mul(shifted.value_at(x)) == shifted.value_at(x).mul(moved.value_at(x))
+    } by {
+      rationals.commute(moved.value_at(x), shifted.value_at(x))
+    }
+
+    shifted = moved.mul(shifted).add(Polynomial.constant(each))
+  }
+
   shifted
 }

@@ -168,3 +168,32 @@ pub proof fn zero_product(a: Rational, b: Rational) {
   zero_and_one(b)
   whole(0).equals_ratio(a.top * b.top, a.bottom * b.bottom)
 }
+
+pub proof fn regroup(a: Rational, b: Rational, c: Rational, d: Rational) {
+  claim a.add(b).add(c.add(d)) == a.add(c).add(b.add(d))
+  claim a.mul(b).mul(c.mul(d)) == a.mul(c).mul(b.mul(d))
+
+  associate(a, b, c.add(d))
+  associate(a, b, c.mul(d))
+  associate(b, c, d)
+  commute(b, c)
+  associate(c, b, d)
+  associate(a, c, b.add(d))
+  associate(a, c, b.mul(d))
+}
+
+pub spec fn Rational.power(self, n: Int) -> Rational {
+  if n <= 0 { whole(1) } else { @mul(@power(n - 1)) }
+}
+
+pub proof fn powers_multiply(x: Rational, m: Int, n: Int) {
+  require m >= 0, n >= 0
+  claim x.power(m + n) == x.power(m).mul(x.power(n))
+
+  if m == 0 {
+    zero_and_one(x.power(n))
+  } else {
+    powers_multiply(x, m - 1, n)
+    associate(x, x.power(m - 1), x.power(n))
+  }
+}

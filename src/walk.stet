@@ -6,6 +6,7 @@
 //   rule(logged) = 0
 //   rule(plain) + rule'(logged) = 0
 import ./fraction { Fraction }
+import ./rationals
 import ./recurrence { Rule }
 
 pub data Term { plain: Fraction, logged: Fraction }
@@ -26,6 +27,12 @@ pub fn Row.solve(self, free: Fraction) -> Term {
   // A logarithm starts if the row reads "0 times plain(n) = something else", and only then.
   claim if @logged_right.is_zero() {
     (not result.logged.is_zero()) == (@lead.is_zero() and not @plain_right.is_zero())
+  } by {
+    if @lead.is_zero() {
+      rationals.divide(@plain_right.value(), @slope.value())
+    } else {
+      rationals.divide(@logged_right.value(), @lead.value())
+    }
   }
 
   if @lead.is_zero() {
