@@ -50,6 +50,9 @@ pub fn Fraction.of_integer(take whole: Integer) -> Fraction {
 
 pub fn Fraction.ratio(top: Int, bottom: Int) -> Fraction {
   require bottom != 0
+  claim result.value() == rationals.ratio(top, bottom) by {
+    result.value().equals_ratio(top, bottom)
+  }
 
   Fraction(top).div(Fraction(bottom))
 }
@@ -192,6 +195,17 @@ pub fn Fraction.square_root(self) -> Fraction? {
     root.top() >= 0 and @is_ratio(root.top() * root.top(), root.bottom() * root.bottom())
   }
 
+  claim if result is some(root) { root.value().mul(root.value()) == @value() } by {
+    if result is some(root) { root.value().squares_by_parts() }
+  }
+
+  claim every x: Rational {
+    if result is none { x.mul(x) != @value() }
+  } by {
+    x.squares_by_parts()
+    prove rationals.whole(x.bottom).top == x.bottom
+  }
+
   numerator = try whole_root(@numerator)
   denominator = try whole_root(@denominator)
   proof divisors.coprime_products(
@@ -208,8 +222,30 @@ fn whole_root(square: Integer) -> Integer? {
     root.value() >= 0 and root.value() * root.value() == square.value()
   }
 
+  claim every x: Rational {
+    if result is none { x.top * x.top != square.value() }
+  }
+
+  // The library's square root isn't proved, so this checks that it's the one just below.
   root = square.magnitude.sqrt().to_integer()
+  next = root.add_int(1)
+  if root.mul(root).compare(square.abs()) > 0 or next.mul(next).compare(square.abs()) <= 0 {
+    panic("a square root is rounded down")
+  }
+
+  proof no_square_between(root.value())
   if root.mul(root).compare(square) == 0 { root } else { none }
+}
+
+proof fn no_square_between(n: Int) {
+  require n >= 0
+  claim every x: Rational {
+    0 <= x.top * x.top <= n * n or x.top * x.top >= (n + 1) * (n + 1)
+  } by {
+    size = max(x.top, -x.top)
+    product_grows(size, size, n, n)
+    product_grows(n + 1, n + 1, size, size)
+  }
 }
 
 // Two numbers, as their greatest common divisor and what's left of each.

@@ -25,6 +25,14 @@ pub spec fn item(coefficients: [Fraction], power: Int) -> Rational {
 
 pub spec fn Polynomial.value_at(self, x: Rational) -> Rational { sum_at(@coefficients, x) }
 
+pub proof fn Polynomial.as_quadratic(self, x: Rational) {
+  require @coefficients.size <= 3
+  claim @value_at(x)
+    == item(@coefficients, 2).mul(x).add(item(@coefficients, 1)).mul(x).add(item(@coefficients, 0))
+
+  short_sums(@coefficients, x)
+}
+
 pub fn Polynomial.new(take coefficients: List<Fraction>) -> Polynomial {
   claim result.coefficients.is_prefix_of(old coefficients)
   claim every power in 0..(old coefficients).size {

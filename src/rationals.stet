@@ -24,6 +24,10 @@ pub spec fn whole(n: Int) -> Rational {
 
 pub spec fn Rational.is_zero(self) -> Bool { self == whole(0) }
 
+pub spec fn Rational.is_below(self, other: Rational) -> Bool {
+  @top * other.bottom < other.top * @bottom
+}
+
 pub spec fn Rational.neg(self) -> Rational { whole(-1).mul(self) }
 pub spec fn Rational.sub(self, other: Rational) -> Rational { @add(other.neg()) }
 
@@ -196,4 +200,42 @@ pub proof fn powers_multiply(x: Rational, m: Int, n: Int) {
     powers_multiply(x, m - 1, n)
     associate(x, x.power(m - 1), x.power(n))
   }
+}
+
+pub proof fn Rational.squares_by_parts(self) {
+  claim @mul(self).top == @top * @top and @mul(self).bottom == @bottom * @bottom
+
+  divisors.coprime_products(@top, @top, @bottom, @bottom)
+  Rational { top: @top * @top, bottom: @bottom * @bottom }.equals_ratio(
+    @top * @top,
+    @bottom * @bottom,
+  )
+}
+
+// Adding to both sides keeps their order.
+pub proof fn order_is_kept(a: Rational, b: Rational, c: Rational) {
+  claim c.add(a).is_below(c.add(b)) == a.is_below(b)
+
+  (x, y) = (c.add(a), c.add(b))
+  unfold c.add(a)
+  unfold c.add(b)
+  (u, v) = (y.top * x.bottom - x.top * y.bottom, b.top * a.bottom - a.top * b.bottom)
+  prove u * (c.bottom * c.bottom * a.bottom * b.bottom)
+    == v * (c.bottom * c.bottom * x.bottom * y.bottom)
+  scaling_keeps_order(0, u, c.bottom * c.bottom * a.bottom * b.bottom)
+  scaling_keeps_order(0, v, c.bottom * c.bottom * x.bottom * y.bottom)
+}
+
+pub proof fn negate(a: Rational, b: Rational) {
+  claim a.neg().top == -a.top and a.neg().bottom == a.bottom
+  claim a.neg().mul(b) == a.mul(b).neg() and a.mul(b.neg()) == a.mul(b).neg()
+  claim a.add(b).neg() == a.neg().add(b.neg())
+
+  divisors.signs_are_ignored(a.top, a.bottom)
+  Rational { top: -a.top, bottom: a.bottom }.equals_ratio(-a.top, a.bottom)
+  associate(whole(-1), a, b)
+  associate(whole(-1), b, a)
+  commute(a, b.neg())
+  commute(a, b)
+  distribute(a, b, whole(-1))
 }
