@@ -1,7 +1,7 @@
 // The equation P y'' + Q y' + R y = 0, and what kind of point 0 is for it.
 import ./fraction { Fraction }
-import ./polynomial { Polynomial }
-import ./rationals { Rational }
+import ./polynomial { Polynomial, item }
+import ./rationals { Rational, whole }
 
 pub data Equation { p: Polynomial, q: Polynomial, r: Polynomial } where not p.is_zero()
 
@@ -56,9 +56,62 @@ pub fn Equation.limit(self, power: Int, numerator: Polynomial) -> Fraction {
   numerator.coefficient(@zero_order() - power).div(@p.coefficient(@zero_order()))
 }
 
+// True if a solution can begin with x^r. That is, where P begins with x^m, substituting x^r leaves
+// no term in x^(r + m - 2). At a point that isn't irregular, it can't leave a lower one.
+pub spec fn Equation.is_exponent(self, r: Rational) -> Bool {
+  opaque
+
+  m = @p.coefficients.find_where(each => each.top() != 0) else 0
+  from_p = item(@p.coefficients, m).mul(r.sub(whole(1))).mul(r)
+  from_q = item(@q.coefficients, m - 1).mul(r)
+  from_p.add(from_q).add(item(@r.coefficients, m - 2)).is_zero()
+}
+
+pub spec fn Equation.has_exponents(self, larger: Rational, smaller: Rational) -> Bool {
+  not larger.is_below(smaller)
+    and every r: Rational { @is_exponent(r) == (r == larger or r == smaller) }
+}
+
 // The quadratic whose roots are the leading exponents: r(r - 1) + r lim x Q/P + lim x^2 R/P.
 pub fn Equation.indicial(self) -> Polynomial {
   require @classify() != :irregular_singular
+  claim result.degree() == 2
+  claim every r: Rational { result.value_at(r).is_zero() == @is_exponent(r) } by {
+    result.as_quadratic(r)
+    m = @zero_order()
+    prove @p.coefficients.find_where(each => each.top() != 0) == m
+    divided_by_lowest(
+      item(@p.coefficients, m),
+      item(@q.coefficients, m - 1),
+      item(@r.coefficients, m - 2),
+      r,
+    )
+  }
 
   Polynomial([@limit(2, @r), @limit(1, @q).sub(Fraction(1)), Fraction(1)])
+}
+
+proof fn divided_by_lowest(p: Rational, q: Rational, r: Rational, x: Rational) {
+  spec slope = q.div(p).sub(whole(1))
+
+  require not p.is_zero()
+
+  claim whole(1).mul(x).add(slope).mul(x).add(r.div(p)).is_zero()
+    == p.mul(x.sub(whole(1))).mul(x).add(q.mul(x)).add(r).is_zero()
+
+  rationals.zero_and_one(x)
+  rationals.divide(q, p)
+  rationals.divide(r, p)
+  rationals.zero_product(p, x.add(slope).mul(x).add(r.div(p)))
+  rationals.distribute(x.add(slope).mul(x), r.div(p), p)
+  rationals.associate(p, x.add(slope), x)
+  rationals.commute(q.div(p), whole(1).neg())
+  rationals.associate(x, whole(1).neg(), q.div(p))
+  rationals.distribute(x.sub(whole(1)), q.div(p), p)
+  rationals.distribute(p.mul(x.sub(whole(1))), q, x)
+}
+
+// The point isn't irregular, and an exponent is rational. If one is, so is the other.
+pub spec fn Equation.is_supported(self) -> Bool {
+  stays_finite(1, @q, @p) and stays_finite(2, @r, @p) and any r: Rational { @is_exponent(r) }
 }

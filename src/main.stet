@@ -79,7 +79,24 @@ fn run(options: Options) -> Exit {
   point = read_point(options.at)
   io.write_stdout(report.heading(given, point))
 
-  setting = report.Setting { point, equation: given.around(point) }
+  explain(report.Setting { point, equation: given.around(point) }, options.order)
+}
+
+fn explain(setting: report.Setting, order: Order) -> Exit {
+  spec is_supported = setting.equation.is_supported()
+
+  // A series is worked out and written for every equation that's supported, and for no other.
+  claim if not is_supported { report.working never called }
+  claim if succeeds and is_supported { result == :solved and report.working called }
+  claim if succeeds and not is_supported { result == :unsupported }
+
+  // No reason is given that isn't true.
+  claim if is_supported {
+    report.irregular_point never called and report.exponents_not_rational never called
+  }
+
+  claim before report.irregular_point() { setting.equation.classify() == :irregular_singular }
+
   kind = setting.equation.classify()
   io.write_stdout(report.classification(setting, kind))
   if kind == :irregular_singular {
@@ -91,9 +108,10 @@ fn run(options: Options) -> Exit {
   io.write_stdout(report.exponents(setting, roots))
   match roots {
     :rational(exponents) => {
+      prove setting.equation.is_exponent(exponents.larger.value())
       io.write_stdout(report.derivation(setting))
-      warn_if_slow(solve.farthest_step(setting.equation, exponents), options.order)
-      found = solve.solve(setting.equation, exponents, options.order)
+      warn_if_slow(solve.farthest_step(setting.equation, exponents), order)
+      found = solve.solve(setting.equation, exponents, order)
       io.write_stdout(report.working(setting, found))
       :solved
     }

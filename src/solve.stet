@@ -51,8 +51,9 @@ pub fn Solutions.is_exact(self, solution: Solution) -> Bool {
 
 pub fn solve(equation: Equation, exponents: Pair, order: Size) -> Solutions {
   proved require equation.classify() != :irregular_singular
-  proved require quadratic.solve(equation.indicial()) == :rational(exponents)
+  proved require equation.has_exponents(exponents.larger.value(), exponents.smaller.value())
   claim result.pass_check(equation)
+  claim equation.has_exponents(result.first.exponent.value(), result.second.exponent.value())
 
   rule = recurrence.derive(equation)
   first_recipe = Recipe.plain(rule.for_exponent(exponents.larger))
@@ -105,6 +106,10 @@ fn follow(
   log_constant: Fraction,
   order: Size,
 ) -> Solution {
+  claim result.exponent == exponent
+    and result.log_constant == log_constant
+    and result.recipe == recipe
+
   steps = recipe.steps(order)
   Solution {
     exponent,
