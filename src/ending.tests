@@ -42,6 +42,16 @@ test logarithmic_end {
   "x", "1 - x", "10^20"      => "never"  // Laguerre's
 }
 
+test "the series beside a logarithm may go on after more than a span of zeros" {
+  // With a span of 2, the first terms that aren't 0 are at n = 3 and at n = 4.
+  expect logarithmic_end("x - 3x^2 - 4x^3", "1 - 5x - 9x^2", "-1 - 7x") == "never"
+  expect logarithmic_end("x - 3x^2 + x^3", "1 - 5x + 9x^2", "-1 + 6x") == "never"
+
+  // The exponents are 2 and 0, and no term comes between n = 2 and n = 6.
+  late = rule_of("x - 2x^3", "-1 - 3x^2", "-2x", "0")
+  expect of_logarithmic(Recipe.plain(late)) is none
+}
+
 test "the only multiple of y1 that could end the sum" {
   // Around 1, Hermite's 2x^2 - 1 is 1 + 4t + 2t^2.
   expect only_multiple(rule_of("1", "-2x - 2", "4", "0")) == Fraction(4)

@@ -12,6 +12,9 @@ pub data Contribution { monomial: Polynomial, derivatives: Size, link: Link }
 // Says that lead times a(n), plus the earlier links, is 0. Those are in order of lag.
 // As derived, the factors are polynomials in s = n + r. After `for_exponent`, they're in n.
 pub data Rule { lead: Polynomial, earlier: List<Link> }
+  where every i, link in earlier {
+    link.lag > if i == 0 { 0 } else { earlier[i - 1].lag }
+  }
 
 // The rule collects the terms in x^(s + this), which is the lowest power that a(n) x^s reaches.
 pub fn power_offset(equation: Equation) -> Int { equation.zero_order() - 2 }

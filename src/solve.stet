@@ -4,7 +4,7 @@ import ./equation { Equation }
 import ./fraction { Fraction }
 import ./polynomial { Polynomial }
 import ./quadratic { Pair }
-import ./recurrence { Rule }
+import ./recurrence { Link, Rule }
 import ./substitution { Candidate }
 import ./walk { Recipe, Step, Walk }
 
@@ -148,6 +148,11 @@ fn Solutions.are_independent(self) -> Bool {
 }
 
 fn Solutions.holds(self, solution: Solution, equation: Equation) -> Bool {
+  if not is_rule_of(equation, solution.exponent, solution.recipe.rule) { return false }
+  if @is_complete(solution) and solution.last != Fraction(max(solution.series.degree(), 0)) {
+    return false
+  }
+
   var logged = Polynomial.zero()
   if not solution.log_constant.is_zero() {
     gap = @gap().to_int() else panic("a walk counted up to the logarithm")
@@ -158,4 +163,20 @@ fn Solutions.holds(self, solution: Solution, equation: Equation) -> Bool {
   if @is_exact(solution) { return substitution.solves(equation, y) }
 
   substitution.cancels_through(equation, y, solution.cancels_through)
+}
+
+// What's decided past the order rests on the whole rule, though the printed terms may use only a
+// part of it. Each factor is at most a quadratic, so it's right if it's right for three powers.
+fn is_rule_of(equation: Equation, exponent: Fraction, rule: Rule) -> Bool {
+  links = [Link { lag: 0, factor: rule.lead }] + rule.earlier
+  if links.any(link => link.factor.degree() > 2) { return false }
+
+  for n in 0..3 {
+    var added = List.filled(rule.span() + 1, Fraction(0))
+    for link in links { added[link.lag] = link.factor.at(Fraction(n + link.lag)) }
+    left = substitution.left_by_power(equation, exponent.add(Fraction(n)))
+    if left != Polynomial(added).raise(equation.zero_order()) { return false }
+  }
+
+  true
 }

@@ -148,3 +148,22 @@ test "the check rejects a series that's wrongly said to end" {
   combination = Combination { multiple: Fraction(0), solution: cut }
   expect not Solutions { ..good, combination }.pass_check(harmonic)
 }
+
+test "the check rejects a wrong end within the order" {
+  legendre = equation_of("1 - x^2", "-2x", "6")
+  good = solved(legendre, 4)
+  second = Solution { ..good.second, last: Fraction(each(0, 1, 3, 4)) }
+  expect not Solutions { ..good, second }.pass_check(legendre)
+}
+
+test "the check rejects a rule that's wrong only past the order" {
+  equation = equation_of("1 + x^9", "0", "1")
+  good = solved(equation, 2)
+  other = each(
+    equation_of("1", "0", "1"),
+    equation_of("1 + 2x^9", "0", "1"),
+    equation_of("1 + x^9", "x^8", "1"),
+    equation_of("1 + x^9", "0", "1 + x^20"),
+  )
+  expect not good.pass_check(other)
+}

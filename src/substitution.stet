@@ -22,6 +22,12 @@ pub fn cancels_through(equation: Equation, y: Candidate, power: Fraction) -> Boo
   })
 }
 
+// Substituting x^exponent leaves x^(exponent - 2) times this.
+pub fn left_by_power(equation: Equation, exponent: Fraction) -> Polynomial {
+  y = Candidate { exponent, plain: Polynomial.of_ints([1]), logged: Polynomial.zero() }
+  residual(equation, y).plain
+}
+
 // Works out P y'' + Q y' + R y.
 fn residual(equation: Equation, y: Candidate) -> Candidate {
   slope = y.derivative()
