@@ -37,6 +37,7 @@ pub proof fn equal_values_are_equal(left: Fraction, right: Fraction) {
 
 pub fn Fraction.new(whole: Int) -> Fraction {
   claim result.top() == whole and result.bottom() == 1
+  claim result.value() == rationals.whole(whole)
 
   Fraction.of_integer(Integer.from_int(whole))
 }
@@ -64,10 +65,15 @@ pub fn Fraction.is_zero(self) -> Bool {
   @numerator.is_zero()
 }
 
-pub fn Fraction.is_negative(self) -> Bool { @numerator.negative }
+pub fn Fraction.is_negative(self) -> Bool {
+  claim result == (@top() < 0)
+
+  @numerator.sign() < 0
+}
 
 pub fn Fraction.is_whole(self) -> Bool {
   claim result == (@top() % @bottom() == 0)
+  claim result == (@bottom() == 1)
 
   proof if @top() % @bottom() == 0 {
     divisors.coprime_to_one(@top() / @bottom())
@@ -78,7 +84,11 @@ pub fn Fraction.is_whole(self) -> Bool {
 }
 
 // Returns true for 0, 1, 2 and so on.
-pub fn Fraction.is_natural(self) -> Bool { @is_whole() and not @is_negative() }
+pub fn Fraction.is_natural(self) -> Bool {
+  claim result == (@bottom() == 1 and @top() >= 0)
+
+  @is_whole() and not @is_negative()
+}
 
 // Returns none if it isn't whole, or is too large.
 pub fn Fraction.to_int(self) -> Int? {

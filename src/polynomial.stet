@@ -139,7 +139,22 @@ pub fn Polynomial.raise(self, power: Int) -> Polynomial {
   Polynomial(List.filled(power, Fraction(0)) + @coefficients)
 }
 
+// The derivative of c x^2 + b x + a is 2 c x + b.
+pub spec fn Polynomial.quadratic_slope(self, x: Rational) -> Rational {
+  item(@coefficients, 2).mul(whole(2)).mul(x).add(item(@coefficients, 1))
+}
+
 pub fn Polynomial.derivative(self) -> Polynomial {
+  claim every x: Rational {
+    if @coefficients.size <= 3 { result.value_at(x) == @quadratic_slope(x) }
+  } by {
+    short_sums(result.coefficients, x)
+    rationals.zero_and_one(item(@coefficients, 1))
+    rationals.zero_and_one(whole(2))
+    prove item(result.coefficients, 0) == item(@coefficients, 1)
+    prove item(result.coefficients, 1) == item(@coefficients, 2).mul(whole(2))
+  }
+
   size = max(@degree(), 0)
   Polynomial(List.filled_by(size, power => @coefficients[power + 1].mul(Fraction(power + 1))))
 }

@@ -239,3 +239,10 @@ pub proof fn negate(a: Rational, b: Rational) {
   commute(a, b)
   distribute(a, b, whole(-1))
 }
+
+pub proof fn takes_nothing(a: Rational) {
+  claim a.sub(whole(0)) == a
+
+  wholes(-1, 0)
+  zero_and_one(a)
+}

@@ -1,7 +1,10 @@
 // Derives the rule that links each coefficient of y = sum of a(n) x^(n + r) to earlier ones.
+part proofs/recurrence
+
 import ./equation { Equation }
 import ./fraction { Fraction }
 import ./polynomial { Polynomial }
+import ./rationals { Rational, whole }
 
 // One term of a rule: factor times a(n - lag).
 pub data Link { lag: Size, factor: Polynomial }
@@ -15,6 +18,50 @@ pub data Rule { lead: Polynomial, earlier: List<Link> }
   where every i, link in earlier {
     link.lag > if i == 0 { 0 } else { earlier[i - 1].lag }
   }
+
+// What follows says what a rule in n means, by the textbook and with no shortcut.
+
+// An index of any size.
+pub spec data Index { n: Int }
+
+// The coefficient a(n) of the plain series that starts from a(0) = 1. It's 0 where the lead is 0.
+pub spec fn Rule.term(self, n: Int) -> Rational {
+  opaque
+
+  decreases (max(n, 0), @earlier.size + 1)
+
+  if n <= 0 {
+    return whole(if n == 0 { 1 } else { 0 })
+  }
+
+  @moved_right(n, @earlier.size).div(@lead.value_at(whole(n)))
+}
+
+// What the first `count` links put on the right of "lead times a(n) =".
+pub spec fn Rule.moved_right(self, n: Int, count: Int) -> Rational {
+  opaque
+
+  decreases (max(n, 0), max(count, 0))
+
+  if n <= 0 or count <= 0 or count > @earlier.size { return whole(0) }
+  link = @earlier[count - 1]
+  @moved_right(n, count - 1).sub(link.factor.value_at(whole(n)).mul(@term(n - link.lag)))
+}
+
+pub spec fn Rule.right_side(self, n: Int) -> Rational { @moved_right(n, @earlier.size) }
+
+// At n, the rule reads "0 times a(n) = something that isn't 0".
+pub spec fn Rule.is_blocked_at(self, n: Int) -> Bool {
+  @lead.value_at(whole(n)).is_zero() and not @right_side(n).is_zero()
+}
+
+pub spec fn Rule.is_blocked(self) -> Bool {
+  any at: Index { @is_blocked_at(at.n) }
+}
+
+pub spec fn Rule.has_lead_roots(self, one: Rational, other: Rational) -> Bool {
+  every n: Rational { @lead.value_at(n).is_zero() == (n == one or n == other) }
+}
 
 // The rule collects the terms in x^(s + this), which is the lowest power that a(n) x^s reaches.
 pub fn power_offset(equation: Equation) -> Int { equation.zero_order() - 2 }
@@ -60,11 +107,21 @@ pub fn derive(equation: Equation) -> Rule {
 }
 
 pub fn Rule.for_exponent(self, exponent: Fraction) -> Rule {
+  claim every n: Rational {
+    result.lead.value_at(n) == @lead.value_at(n.add(exponent.value()))
+  }
+
   @map_factors(factor => factor.shift(exponent))
 }
 
 // Differentiates each factor. A link whose factor becomes 0 keeps its place.
-pub fn Rule.derivative(self) -> Rule { @map_factors(factor => factor.derivative()) }
+pub fn Rule.derivative(self) -> Rule {
+  claim every n: Rational {
+    if @lead.coefficients.size <= 3 { result.lead.value_at(n) == @lead.quadratic_slope(n) }
+  }
+
+  @map_factors(factor => factor.derivative())
+}
 
 // How far back the rule reaches.
 pub fn Rule.span(self) -> Size {
@@ -74,9 +131,29 @@ pub fn Rule.span(self) -> Size {
 // Returns false if a series that starts at n = 0 is sure to skip this index. For example, one whose
 // lags are all even has only even indexes.
 pub fn Rule.can_reach(self, index: Fraction) -> Bool {
+  claim if result { index.bottom() == 1 and index.top() >= 0 }
+  claim if not result and index.bottom() == 1 {
+    @term(index.top()).is_zero() and @right_side(index.top()).is_zero()
+  }
+
   var stride = 0
-  for link in @earlier { stride = stride.gcd(link.lag) }
-  if stride == 0 { index.is_zero() } else { index.div(Fraction(stride)).is_natural() }
+  for at, link in @earlier {
+    invariant stride >= 0 and (stride == 0) == (at == 0)
+    invariant every each in @earlier[..at] { each.lag % stride == 0 }
+
+    spec before = stride
+    stride = stride.gcd(link.lag)
+    prove every each in @earlier[..at] { each.lag % stride == 0 } by {
+      divides_through(stride, before, each.lag)
+    }
+  }
+
+  proof skips(self, stride, index.top())
+  if stride == 0 { return index.is_zero() }
+
+  strides = index.div(Fraction(stride))
+  proof counts_strides(index.value(), stride)
+  strides.is_natural()
 }
 
 fn Rule.map_factors(self, change: fn(Polynomial) -> Polynomial) -> Rule {

@@ -4,7 +4,8 @@ import ./equation { Equation }
 import ./fraction { Fraction }
 import ./polynomial { Polynomial }
 import ./quadratic { Pair }
-import ./recurrence { Link, Rule }
+import ./rationals { Rational, whole }
+import ./recurrence { Index, Link, Rule }
 import ./substitution { Candidate }
 import ./walk { Recipe, Step, Walk }
 
@@ -26,6 +27,18 @@ pub type Meeting =
   | passed         // It reads 0 = 0.
   | blocked(Step)  // It can't hold without a logarithm.
 
+pub spec fn Meeting.is_true_of(self, rule: Rule, gap: Rational) -> Bool {
+  match self {
+    :never_met => gap.bottom != 1 and not rule.is_blocked()
+    :at_start => gap.is_zero() and not rule.is_blocked()
+    :passed => gap.bottom == 1 and gap.top > 0 and not rule.is_blocked()
+    :blocked(step) => gap.bottom == 1
+      and rule.is_blocked_at(gap.top)
+      and rule.is_blocked()
+      and step.is_at(rule, gap.top)
+  }
+}
+
 // The solution y2 + multiple y1, where that ends though neither of them does.
 pub data Combination { multiple: Fraction, solution: Solution }
 
@@ -35,6 +48,10 @@ pub data Solutions {
   first: Solution,
   second: Solution,
   combination: Combination?,
+}
+
+pub spec fn Solutions.gap_value(self) -> Rational {
+  @first.exponent.value().sub(@second.exponent.value())
 }
 
 pub fn Solutions.gap(self) -> Fraction { @first.exponent.sub(@second.exponent) }
@@ -54,11 +71,28 @@ pub fn solve(equation: Equation, exponents: Pair, order: Size) -> Solutions {
   proved require equation.has_exponents(exponents.larger.value(), exponents.smaller.value())
   claim result.pass_check(equation)
   claim equation.has_exponents(result.first.exponent.value(), result.second.exponent.value())
+  claim result.meeting.is_true_of(result.second.recipe.rule, result.gap_value())
+
+  // There's a logarithm if the exponents are equal or y2's recurrence is blocked, and only then.
+  claim result.first.log_constant.value().is_zero() and not result.first.recipe.rule.is_blocked()
+  claim result.second.log_constant.value().is_zero()
+    != (result.gap_value().is_zero() or result.second.recipe.rule.is_blocked())
+  claim if result.meeting is :blocked(step) { result.second.log_constant == step.term.logged }
 
   rule = recurrence.derive(equation)
+  if quadratic.solve(rule.lead) != :rational(exponents) { panic("the lead is 0 at the exponents") }
+
   first_recipe = Recipe.plain(rule.for_exponent(exponents.larger))
   second_rule = rule.for_exponent(exponents.smaller)
-  meeting = meet(second_rule, exponents.gap())
+  gap = exponents.gap()
+  proof roots_move(
+    rule,
+    first_recipe.rule,
+    second_rule,
+    exponents.larger.value(),
+    exponents.smaller.value(),
+  )
+  meeting = meet(second_rule, gap)
   (second_recipe, log_constant) = match meeting {
     :never_met | :passed => (Recipe.plain(second_rule), Fraction(0))
     :at_start => (Recipe.logarithmic(second_rule), Fraction(1))
@@ -75,6 +109,37 @@ pub fn solve(equation: Equation, exponents: Pair, order: Size) -> Solutions {
   solutions
 }
 
+// In the rule for the smaller exponent, the lead is 0 at 0 and at the gap. In the other, it's never
+// 0 after n = 0.
+proof fn roots_move(rule: Rule, first: Rule, second: Rule, larger: Rational, smaller: Rational) {
+  require rule.has_lead_roots(larger, smaller), not larger.is_below(smaller)
+  require every n: Rational { first.lead.value_at(n) == rule.lead.value_at(n.add(larger)) }
+  require every n: Rational {
+    second.lead.value_at(n) == rule.lead.value_at(n.add(smaller))
+  }
+
+  claim second.has_lead_roots(whole(0), larger.sub(smaller)) and larger.sub(smaller).top >= 0
+  claim not first.is_blocked()
+
+  rationals.subtract(larger, smaller)
+  rationals.zero_and_one(smaller)
+  rationals.zero_and_one(larger)
+  rationals.commute(larger.sub(smaller), smaller)
+  rationals.order_is_kept(larger.sub(smaller), whole(0), smaller)
+  prove every n: Rational {
+    second.lead.value_at(n).is_zero() == (n == whole(0) or n == larger.sub(smaller))
+  } by {
+    rationals.subtract(n, smaller)
+    rationals.subtract(whole(0), smaller)
+  }
+
+  prove every at: Index { not first.is_blocked_at(at.n) } by {
+    first.basics(at.n)
+    rationals.commute(whole(at.n), larger)
+    rationals.order_is_kept(whole(0), whole(at.n), larger)
+  }
+}
+
 // About how many steps `solve` may take, however low the order is.
 pub fn farthest_step(equation: Equation, exponents: Pair) -> Fraction {
   rule = recurrence.derive(equation)
@@ -84,14 +149,27 @@ pub fn farthest_step(equation: Equation, exponents: Pair) -> Fraction {
 
 // This follows the rule all the way to the gap, however few terms were asked for.
 fn meet(rule: Rule, gap: Fraction) -> Meeting {
+  proved require rule.has_lead_roots(whole(0), gap.value()) and gap.top() >= 0
+  claim result.is_true_of(rule, gap.value())
+
+  prove every at: Index {
+    if rule.is_blocked_at(at.n) { at.n > 0 and gap.value() == whole(at.n) }
+  } by {
+    rule.basics(at.n)
+  }
+
   if gap.is_zero() { return :at_start }
   if not gap.is_whole() { return :never_met }
   if not rule.can_reach(gap) { return :passed }
 
   var walk = Walk(Recipe.plain(rule))
   while not walk.is_spent() {
+    invariant walk.rule == rule and walk.is_plain() and walk.n < gap.top()
+
     step = walk.advance()
+    prove step.row.lead.value().is_zero() == (walk.n == gap.top())
     if step.row.lead.is_zero() {
+      prove rule.is_blocked() == rule.is_blocked_at(Index { n: walk.n }.n)
       return if step.term.logged.is_zero() { :passed } else { :blocked(step) }
     }
   }

@@ -6,8 +6,8 @@
 //   rule(logged) = 0
 //   rule(plain) + rule'(logged) = 0
 import ./fraction { Fraction }
-import ./rationals
-import ./recurrence { Rule }
+import ./rationals { Rational, whole }
+import ./recurrence { Index, Rule }
 
 pub data Term { plain: Fraction, logged: Fraction }
 
@@ -18,6 +18,14 @@ pub fn Term.is_zero(self) -> Bool { @plain.is_zero() and @logged.is_zero() }
 //   lead logged(n) = logged_right
 //   lead plain(n) + slope logged(n) = plain_right
 pub data Row { lead: Fraction, slope: Fraction, plain_right: Fraction, logged_right: Fraction }
+
+// It's what the rule reads at n, where no logarithm has started sooner.
+pub spec fn Row.is_at(self, rule: Rule, n: Int) -> Bool {
+  @lead.value() == rule.lead.value_at(whole(n))
+    and @plain_right.value() == rule.right_side(n)
+    and @logged_right.value().is_zero()
+    and (rule.lead.coefficients.size > 3 or @slope.value() == rule.lead.quadratic_slope(whole(n)))
+}
 
 // Where the lead is 0, the row says nothing about plain(n), which is then `free`.
 pub fn Row.solve(self, free: Fraction) -> Term {
@@ -35,6 +43,20 @@ pub fn Row.solve(self, free: Fraction) -> Term {
     }
   }
 
+  // Until then, the row is divided by its lead. Where one starts, it makes up the right side.
+  claim if @logged_right.is_zero() and @lead.is_zero() {
+    result.plain == free and result.logged.value().mul(@slope.value()) == @plain_right.value()
+  } by {
+    rationals.divide(@plain_right.value(), @slope.value())
+  }
+
+  claim if @logged_right.is_zero() and not @lead.is_zero() {
+    result.plain.value() == @plain_right.value().div(@lead.value())
+  } by {
+    rationals.zero_and_one(@slope.value())
+    rationals.takes_nothing(@plain_right.value())
+  }
+
   if @lead.is_zero() {
     return Term { plain: free, logged: @plain_right.div(@slope) }
   }
@@ -46,11 +68,25 @@ pub fn Row.solve(self, free: Fraction) -> Term {
 // A term, and the row that gave it.
 pub data Step { row: Row, term: Term }
 
+// A logarithm starts just if the rule is blocked, and its constant then makes up the right side.
+pub spec fn Step.is_at(self, rule: Rule, n: Int) -> Bool {
+  @row.is_at(rule, n)
+    and @term.logged.value().is_zero() != rule.is_blocked_at(n)
+    and (not rule.is_blocked_at(n)
+      or @term.logged.value().mul(@row.slope.value()) == rule.right_side(n))
+}
+
 // All that's needed to produce a solution: its rule in n, its term for n = 0, and what to choose
 // for a later coefficient that the rule leaves free.
 pub data Recipe { rule: Rule, start: Term, free: Fraction }
 
+pub spec fn Recipe.is_plain(self) -> Bool {
+  @start.plain.value() == whole(1) and @start.logged.value().is_zero() and @free.value().is_zero()
+}
+
 pub fn Recipe.plain(rule: Rule) -> Recipe {
+  claim result.is_plain() and result.rule == rule
+
   Recipe { rule, start: Term { plain: Fraction(1), logged: Fraction(0) }, free: Fraction(0) }
 }
 
@@ -61,15 +97,34 @@ pub fn Recipe.logarithmic(rule: Rule) -> Recipe {
 
 // It keeps only the terms that the rule can still reach, since it may go far past what's printed.
 pub type Walk {
-  rule: Rule,
+  pub readonly rule: Rule,
   derivative: Rule,
   free: Fraction,
   recent: Deque<Term>,   // The newest is first.
   pub readonly n: Size,  // The index of the newest term.
   pub readonly last_nonzero: Size,
 }
+  claim every n: Rational {
+    if @rule.lead.coefficients.size <= 3 {
+      @derivative.lead.value_at(n) == @rule.lead.quadratic_slope(n)
+    }
+  }
+
+// So far this has given just the terms of the rule's plain series, with no logarithm.
+pub spec fn Walk.is_plain(self) -> Bool {
+  @free.value().is_zero()
+    and every back, each in @recent.items() {
+      each.plain.value() == @rule.term(@n - back) and each.logged.value().is_zero()
+    }
+    and @last_nonzero <= @n
+    and not @rule.term(@last_nonzero).is_zero()
+    and every k in @last_nonzero + 1..=@n { @rule.term(k).is_zero() }
+}
 
 pub fn Walk.new(recipe: Recipe) -> Walk {
+  claim result.rule == recipe.rule and result.n == 0 and result.last_nonzero == 0
+  claim if recipe.is_plain() { result.is_plain() } by { recipe.rule.basics(0) }
+
   var recent = Deque<Term>()
   recent.push_front(recipe.start)
   rule = recipe.rule
@@ -77,8 +132,18 @@ pub fn Walk.new(recipe: Recipe) -> Walk {
 }
 
 pub fn Walk.advance(edit self) -> Step {
+  claim @n == old @n + 1 and @rule == old @rule
+  claim if (old self).is_plain() { result.is_at(@rule, @n) }
+  claim if (old self).is_plain() and not @rule.is_blocked_at(@n) { @is_plain() }
+
+  spec before = self
   row = @next_row()
   term = row.solve(@free)
+  proof @rule.basics(@n + 1)
+  prove if before.is_plain() and not @rule.is_blocked_at(@n + 1) {
+    term.plain.value() == @rule.term(@n + 1) and term.logged.value().is_zero()
+  }
+
   @n += 1
   if not term.is_zero() { @last_nonzero = @n }
   @recent.push_front(term)
@@ -87,17 +152,49 @@ pub fn Walk.advance(edit self) -> Step {
 }
 
 // Returns true if the rule can reach only zeros, so that it will give nothing else.
-pub fn Walk.is_spent(self) -> Bool { @n - @last_nonzero >= @rule.span() }
+pub fn Walk.is_spent(self) -> Bool {
+  claim every later: Index {
+    if result and @is_plain() and later.n > @last_nonzero {
+      @rule.term(later.n).is_zero() and (later.n <= @n or @rule.right_side(later.n).is_zero())
+    }
+  } by {
+    @rule.stays_zero(@last_nonzero, later.n)
+  }
+
+  @n - @last_nonzero >= @rule.span()
+}
 
 fn Walk.next_row(self) -> Row {
+  claim if @is_plain() { result.is_at(@rule, @n + 1) }
+
   n = Fraction(@n + 1)
   var plain_right = Fraction(0), logged_right = Fraction(0)
+  proof @rule.basics(@n + 1)
   for index, link in @rule.earlier {
-    if link.lag > @n + 1 { break }
+    invariant if @is_plain() {
+      plain_right.value() == @rule.moved_right(@n + 1, index) and logged_right.value().is_zero()
+    }
+
+    if link.lag > @n + 1 {
+      proof @rule.reaches_before_start(@n + 1, index)
+      break
+    }
 
     term = @recent[link.lag - 1]
     factor = link.factor.at(n)
     slope = @derivative.earlier[index].factor.at(n)
+    proof {
+      unfold @rule.moved_right(@n + 1, index + 1)
+      prove if @is_plain() {
+        term.plain.value() == @rule.term(@n + 1 - link.lag) and term.logged.value().is_zero()
+      }
+
+      rationals.zero_and_one(slope.value())
+      rationals.zero_and_one(factor.value())
+      rationals.takes_nothing(plain_right.value().sub(factor.value().mul(term.plain.value())))
+      rationals.takes_nothing(whole(0))
+    }
+
     plain_right = plain_right.sub(factor.mul(term.plain)).sub(slope.mul(term.logged))
     logged_right = logged_right.sub(factor.mul(term.logged))
   }

@@ -1,0 +1,126 @@
+part of recurrence
+
+proof fn divides_through(a: Int, b: Int, c: Int) {
+  require a > 0, b > 0, b % a == 0, c % b == 0
+  claim c % a == 0
+
+  prove c == (c / b * (b / a)) * a
+}
+
+proof fn counts_strides(index: Rational, stride: Int) {
+  spec strides = index.div(whole(stride))
+
+  require stride > 0
+
+  claim (strides.bottom == 1 and strides.top >= 0)
+    == (index.bottom == 1 and index.top >= 0 and index.top % stride == 0)
+
+  rationals.divide(index, whole(stride))
+  rationals.wholes(strides.top, stride)
+  unfold index.div(whole(stride))
+  whole(index.top / stride).equals_ratio(index.top, stride)
+}
+
+pub proof fn Rule.lags_rise(self, i: Int, j: Int) {
+  require 0 <= i <= j < @earlier.size
+  decreases j - i
+  claim @earlier[i].lag >= 1 and @earlier[i].lag + (j - i) <= @earlier[j].lag
+
+  if i < j { @lags_rise(i, j - 1) }
+}
+
+// Links that reach only zeros add nothing.
+pub proof fn Rule.adds_nothing(self, n: Int, from: Int, count: Int) {
+  require 0 <= from <= count <= @earlier.size
+  require every i in from..count { @term(n - @earlier[i].lag).is_zero() }
+  decreases count
+  claim @moved_right(n, count) == @moved_right(n, from)
+
+  unfold @moved_right(n, count)
+  unfold @moved_right(n, from)
+  if from < count {
+    @adds_nothing(n, from, count - 1)
+    rationals.zero_and_one(@earlier[count - 1].factor.value_at(whole(n)))
+    rationals.takes_nothing(@moved_right(n, count - 1))
+  }
+}
+
+pub proof fn Rule.reaches_before_start(self, n: Int, from: Int) {
+  require 0 <= from < @earlier.size, @earlier[from].lag > n
+  claim @right_side(n) == @moved_right(n, from)
+
+  prove every i in from..@earlier.size { @term(n - @earlier[i].lag).is_zero() } by {
+    @lags_rise(from, i)
+    @basics(n - @earlier[i].lag)
+  }
+
+  @adds_nothing(n, from, @earlier.size)
+}
+
+pub proof fn Rule.basics(self, n: Int) {
+  claim @term(0) == whole(1) and @moved_right(n, 0).is_zero()
+  claim if n < 0 { @term(n).is_zero() }
+  claim if n <= 0 { @right_side(n).is_zero() }
+  claim if n > 0 { @term(n) == @right_side(n).div(@lead.value_at(whole(n))) }
+  claim if n != 0 {
+    @term(n).is_zero() == (@right_side(n).is_zero() or @lead.value_at(whole(n)).is_zero())
+  }
+
+  unfold @term(n)
+  unfold @term(0)
+  unfold @moved_right(n, 0)
+  unfold @moved_right(n, @earlier.size)
+  lead = @lead.value_at(whole(n))
+  if lead.is_zero() {
+    unfold @right_side(n).div(lead)
+  } else {
+    rationals.divide(@right_side(n), lead)
+  }
+}
+
+// A series has no term off its stride. With no link, the stride is 0.
+proof fn skips(rule: Rule, stride: Int, n: Int) {
+  require stride >= 0, (stride == 0) == rule.earlier.is_empty()
+  require every link in rule.earlier { link.lag % stride == 0 }
+  decreases max(n, 0)
+  claim if n < 0 or (if stride == 0 { n != 0 } else { n % stride != 0 }) {
+    rule.term(n).is_zero() and rule.right_side(n).is_zero()
+  }
+
+  rule.basics(n)
+  if n > 0 and stride > 0 and n % stride != 0 {
+    prove every i in 0..rule.earlier.size { rule.term(n - rule.earlier[i].lag).is_zero() } by {
+      rule.lags_rise(i, i)
+      skips(rule, stride, n - rule.earlier[i].lag)
+      stays_off_stride(n, rule.earlier[i].lag, stride)
+    }
+
+    rule.adds_nothing(n, 0, rule.earlier.size)
+  }
+}
+
+proof fn stays_off_stride(n: Int, lag: Int, stride: Int) {
+  require stride > 0, lag % stride == 0, n % stride != 0
+  claim (n - lag) % stride != 0
+
+  prove n == ((n - lag) / stride + lag / stride) * stride + (n - lag) % stride
+}
+
+// Once a span of terms after `last` is 0, so is everything later.
+pub proof fn Rule.stays_zero(self, last: Int, n: Int) {
+  require 0 <= last < n
+  require every k in last + 1..=last + @span() { @term(k).is_zero() }
+  decreases n - last
+  claim @term(n).is_zero()
+  claim if n > last + @span() { @right_side(n).is_zero() }
+
+  if n > last + @span() {
+    prove every i in 0..@earlier.size { @term(n - @earlier[i].lag).is_zero() } by {
+      @lags_rise(i, @earlier.size - 1)
+      @stays_zero(last, n - @earlier[i].lag)
+    }
+
+    @adds_nothing(n, 0, @earlier.size)
+    @basics(n)
+  }
+}
