@@ -1,22 +1,53 @@
 // Decides whether a series ends, however far past the printed terms that may be.
+part proofs/ending
+
 import ./fraction { Fraction }
+import ./polynomial { Polynomial }
 import ./quadratic
-import ./recurrence { Rule }
+import ./rationals { Rational, whole }
+import ./recurrence { Index, Rule }
 import ./walk { Recipe, Walk }
 
 // The only indexes at which a series can end, in rising order, with a double root twice.
 // If a(k) is the last term, the rule at n = k + span has nothing else left in it, so the factor of
 // its oldest link has to be 0 there.
 fn stops(rule: Rule) -> List<Fraction> {
+  claim every stop in result { stop.bottom() == 1 and stop.top() >= 0 }
+  claim result.size <= 2 and every stop in result {
+    result[0].top() <= stop.top() <= result[result.size - 1].top()
+  }
+
+  claim every at: Index {
+    if is_stop(rule, at.n) and not rule.term(at.n).is_zero() {
+      any stop in result { stop.top() == at.n }
+    }
+  } by {
+    if rule.earlier.is_empty() {
+      rule.adds_nothing(at.n, 0, 0)
+      rule.basics(at.n)
+    }
+  }
+
+  claim if rule.earlier.size == 1 {
+    every at: Index {
+      (is_stop(rule, at.n) and at.n >= 0 and at.n % rule.span() == 0)
+        == any stop in result { stop.top() == at.n }
+    }
+  }
+
   oldest = rule.earlier.last() else return [Fraction(0)]
-  quadratic.rational_roots(oldest.factor)
-    .map(root => root.sub(Fraction(oldest.lag)))
-    .filter(index => rule.can_reach(index))
+  roots = quadratic.rational_roots(oldest.factor)
+  indexes = roots.map(root => root.sub(Fraction(oldest.lag)))
+  prove every i, index in indexes { index.value() == roots[i].value().sub(whole(oldest.lag)) }
+  proof moved_back(oldest.factor, roots, indexes, oldest.lag)
+  indexes.filter(index => rule.can_reach(index))
 }
 
 // With one link, each term is a multiple of a single earlier one, so the first stop ends a series
 // and there's no need to walk to it. At a double stop, the terms beside a logarithm may end sooner.
 fn stops_decide(rule: Rule) -> Bool {
+  claim if result { rule.earlier.size == 1 }
+
   candidates = stops(rule)
   rule.earlier.size == 1 and not (candidates.size == 2 and candidates[0] == candidates[1])
 }
@@ -37,14 +68,32 @@ pub fn farthest_step(rule: Rule) -> Fraction {
 
 // For a solution with no logarithm, returns the index of its last term, or none if it never ends.
 pub fn of_plain(recipe: Recipe) -> Fraction? {
-  candidates = stops(recipe.rule)
+  spec is_plain = recipe.is_plain() and not recipe.rule.is_blocked()
+  claim if is_plain { recipe.rule.has_ending(result) }
 
-  if stops_decide(recipe.rule) { return candidates.first() }
+  candidates = stops(recipe.rule)
+  proof ends_only_at_stops(recipe.rule)
+
+  if stops_decide(recipe.rule) {
+    proof if is_plain and candidates.size > 0 { first_stop_ends(recipe.rule, candidates[0].top()) }
+    return candidates.first()
+  }
 
   last_chance = try candidates.last()
+  prove every at: Index {
+    if is_plain and recipe.rule.ends_at(at.n) { at.n <= last_chance.top() }
+  }
+
   var walk = Walk(recipe)
   while not walk.is_spent() {
+    invariant walk.rule == recipe.rule and if is_plain { walk.is_plain() }
+
     _ = walk.advance()
+    prove if is_plain { not recipe.rule.is_blocked_at(Index { n: walk.n }.n) }
+    prove if is_plain {
+      not recipe.rule.term(Index { n: walk.last_nonzero }.n).is_zero()
+    }
+
     if last_chance.is_below(Fraction(walk.last_nonzero)) { return none }
   }
 

@@ -59,6 +59,19 @@ pub spec fn Rule.is_blocked(self) -> Bool {
   any at: Index { @is_blocked_at(at.n) }
 }
 
+// The plain series has a term at this index, and none after it.
+pub spec fn Rule.ends_at(self, last: Int) -> Bool {
+  not @term(last).is_zero() and every later: Index { later.n <= last or @term(later.n).is_zero() }
+}
+
+// This is the index of the plain series' last term, or none if it has no last term.
+pub spec fn Rule.has_ending(self, last: Fraction?) -> Bool {
+  match last {
+    some(index) => index.bottom() == 1 and @ends_at(index.top())
+    none => every index: Index { not @ends_at(index.n) }
+  }
+}
+
 pub spec fn Rule.has_lead_roots(self, one: Rational, other: Rational) -> Bool {
   every n: Rational { @lead.value_at(n).is_zero() == (n == one or n == other) }
 }
@@ -132,6 +145,10 @@ pub fn Rule.span(self) -> Size {
 // lags are all even has only even indexes.
 pub fn Rule.can_reach(self, index: Fraction) -> Bool {
   claim if result { index.bottom() == 1 and index.top() >= 0 }
+  claim if @earlier.size == 1 {
+    result == (index.bottom() == 1 and index.top() >= 0 and index.top() % @span() == 0)
+  }
+
   claim if not result and index.bottom() == 1 {
     @term(index.top()).is_zero() and @right_side(index.top()).is_zero()
   }
@@ -139,6 +156,7 @@ pub fn Rule.can_reach(self, index: Fraction) -> Bool {
   var stride = 0
   for at, link in @earlier {
     invariant stride >= 0 and (stride == 0) == (at == 0)
+    invariant if at == 1 { stride == @earlier[0].lag }
     invariant every each in @earlier[..at] { each.lag % stride == 0 }
 
     spec before = stride

@@ -79,6 +79,12 @@ pub fn solve(equation: Equation, exponents: Pair, order: Size) -> Solutions {
     != (result.gap_value().is_zero() or result.second.recipe.rule.is_blocked())
   claim if result.meeting is :blocked(step) { result.second.log_constant == step.term.logged }
 
+  // A series with no logarithm is said to end where it does, or else to be endless.
+  claim result.first.recipe.rule.has_ending(result.first.last)
+  claim if result.second.log_constant.value().is_zero() {
+    result.second.recipe.rule.has_ending(result.second.last)
+  }
+
   rule = recurrence.derive(equation)
   if quadratic.solve(rule.lead) != :rational(exponents) { panic("the lead is 0 at the exponents") }
 
@@ -187,6 +193,9 @@ fn follow(
   claim result.exponent == exponent
     and result.log_constant == log_constant
     and result.recipe == recipe
+  claim if log_constant.value().is_zero() and recipe.is_plain() and not recipe.rule.is_blocked() {
+    recipe.rule.has_ending(result.last)
+  }
 
   steps = recipe.steps(order)
   Solution {

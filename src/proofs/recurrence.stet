@@ -79,7 +79,7 @@ pub proof fn Rule.basics(self, n: Int) {
 }
 
 // A series has no term off its stride. With no link, the stride is 0.
-proof fn skips(rule: Rule, stride: Int, n: Int) {
+pub proof fn skips(rule: Rule, stride: Int, n: Int) {
   require stride >= 0, (stride == 0) == rule.earlier.is_empty()
   require every link in rule.earlier { link.lag % stride == 0 }
   decreases max(n, 0)

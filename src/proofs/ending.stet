@@ -1,0 +1,131 @@
+part of ending
+
+// The oldest link, if there is one, passes nothing on from a(n).
+spec fn is_stop(rule: Rule, n: Int) -> Bool {
+  oldest = rule.earlier.last() else return true
+  oldest.factor.value_at(whole(n + oldest.lag)).is_zero()
+}
+
+proof fn moved_back(factor: Polynomial, roots: [Fraction], indexes: [Fraction], lag: Int) {
+  require every x: Rational {
+    factor.value_at(x).is_zero() == any root in roots { root.value() == x }
+  }
+
+  require roots.size <= 2, roots.size < 2 or not roots[1].value().is_below(roots[0].value())
+  require indexes.size == roots.size
+  require every i, index in indexes { index.value() == roots[i].value().sub(whole(lag)) }
+  claim indexes.size < 2 or not indexes[1].value().is_below(indexes[0].value())
+  claim every at: Index {
+    factor.value_at(whole(at.n + lag)).is_zero()
+      == any index in indexes { index.value() == whole(at.n) }
+  } by {
+    rationals.wholes(at.n, lag)
+    rationals.subtract(whole(at.n), whole(lag))
+    if roots.size > 0 {
+      rationals.subtract(roots[0].value(), whole(lag))
+      prove indexes[0].value() == roots[0].value().sub(whole(lag))
+    }
+
+    if roots.size > 1 {
+      rationals.subtract(roots[1].value(), whole(lag))
+      prove indexes[1].value() == roots[1].value().sub(whole(lag))
+    }
+  }
+
+  if roots.size == 2 {
+    back = whole(lag).neg()
+    rationals.commute(roots[0].value(), back)
+    rationals.commute(roots[1].value(), back)
+    rationals.order_is_kept(roots[1].value(), roots[0].value(), back)
+  }
+}
+
+// If the newer links reach only zeros, the right side is 0 just if the oldest passes nothing on.
+proof fn only_the_oldest(rule: Rule, n: Int) {
+  spec newer = rule.earlier.size - 1
+
+  require n >= 0, newer >= 0
+  require every i in 0..newer { rule.term(n + rule.span() - rule.earlier[i].lag).is_zero() }
+
+  claim rule.right_side(n + rule.span()).is_zero() == (is_stop(rule, n) or rule.term(n).is_zero())
+
+  at = n + rule.span()
+  factor = rule.earlier[newer].factor.value_at(whole(at))
+  rule.lags_rise(newer, newer)
+  rule.adds_nothing(at, 0, newer)
+  rule.basics(at)
+  unfold rule.moved_right(at, newer + 1)
+  rationals.subtract(whole(0), factor.mul(rule.term(n)))
+  rationals.zero_product(factor, rule.term(n))
+}
+
+proof fn ends_only_at_stops(rule: Rule) {
+  claim every last: Index {
+    if not rule.is_blocked() and rule.ends_at(last.n) { is_stop(rule, last.n) }
+  } by {
+    if not rule.is_blocked() and rule.ends_at(last.n) and not rule.earlier.is_empty() {
+      at = Index { n: last.n + rule.span() }
+      rule.lags_rise(0, rule.earlier.size - 1)
+      prove every i in 0..rule.earlier.size - 1 {
+        rule.term(at.n - rule.earlier[i].lag).is_zero()
+      } by {
+        rule.lags_rise(i, rule.earlier.size - 1)
+        prove rule.term(Index { n: at.n - rule.earlier[i].lag }.n).is_zero()
+      }
+
+      rule.basics(last.n)
+      rule.basics(at.n)
+      only_the_oldest(rule, last.n)
+      prove rule.term(at.n).is_zero() and not rule.is_blocked_at(at.n)
+    }
+  }
+}
+
+// With one link, a series has a term at each multiple of the lag, up to the first stop.
+proof fn goes_on(rule: Rule, n: Int) {
+  require rule.earlier.size == 1, not rule.is_blocked(), n >= 0, n % rule.span() == 0
+  require every at: Index {
+    if 0 <= at.n < n and at.n % rule.span() == 0 { not is_stop(rule, at.n) }
+  }
+
+  decreases n
+  claim not rule.term(n).is_zero()
+
+  rule.basics(n)
+  if n > 0 {
+    before = Index { n: n - rule.span() }
+    prove before.n == (n / rule.span() - 1) * rule.span()
+    prove before.n >= 0 and before.n % rule.span() == 0
+    goes_on(rule, before.n)
+    only_the_oldest(rule, before.n)
+    prove not rule.is_blocked_at(Index { n }.n)
+  }
+}
+
+proof fn first_stop_ends(rule: Rule, stop: Int) {
+  require rule.earlier.size == 1,
+    not rule.is_blocked(),
+    stop >= 0,
+    stop % rule.span() == 0,
+    is_stop(rule, stop)
+  require every at: Index {
+    if 0 <= at.n < stop and at.n % rule.span() == 0 { not is_stop(rule, at.n) }
+  }
+
+  claim rule.ends_at(stop)
+
+  span = rule.span()
+  goes_on(rule, stop)
+  only_the_oldest(rule, stop)
+  rule.basics(stop + span)
+  prove every k in stop + 1..=stop + span { rule.term(k).is_zero() } by {
+    if k < stop + span {
+      division_is_unique(k, span, stop / span, k - stop)
+      recurrence.skips(rule, span, k)
+    }
+  }
+
+  prove every later: Index { later.n <= stop or rule.term(later.n).is_zero() } by {
+    if later.n > stop { rule.stays_zero(stop, later.n) }
+  }
+}
