@@ -61,7 +61,6 @@ pub proof fn same_divisor(x: Int, y: Int, a: Int, b: Int, c: Int, d: Int) {
   sign = a * d - b * c
   if x != 0 or y != 0 {
     w = weights(x, y)
-    prove x == sign * (d * u - b * v) and y == sign * (a * v - c * u)
     at_most_combination(
       u,
       v,
@@ -91,16 +90,10 @@ proof fn coprime_by(a: Int, b: Int, x: Int, y: Int) {
   at_most_combination(a, b, x, y)
 }
 
-pub proof fn coprime_to_one(a: Int) {
-  claim are_coprime(a, 1)
-
-  coprime_by(a, 1, 0, 1)
-}
+pub proof fn coprime_to_one(a: Int) { claim are_coprime(a, 1) }
 
 pub proof fn order_is_ignored(a: Int, b: Int) {
   claim greatest_divisor(b, a) == greatest_divisor(a, b)
-
-  same_divisor(a, b, 0, 1, 1, 0)
 }
 
 pub proof fn signs_are_ignored(a: Int, b: Int) {
@@ -176,7 +169,6 @@ proof fn sum_is_coprime(a: Int, b: Int, c: Int, d: Int, g: Int) {
 
   order_is_ignored(b, d)
   order_is_ignored(a, b)
-  order_is_ignored(a * d, b)
   coprime_to_product(a, b, g)
   coprime_to_product(b, a, d)
   same_divisor(a * d, b, 1, c, 0, 1)
@@ -191,5 +183,4 @@ pub proof fn lowest_terms_are_unique(a: Int, b: Int, c: Int, d: Int) {
   prove d == b * (u.first * c + u.second * d)
   prove b == d * (v.first * a + v.second * b)
   prove b <= d
-  prove d <= b
 }

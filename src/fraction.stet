@@ -45,15 +45,12 @@ pub fn Fraction.new(whole: Int) -> Fraction {
 pub fn Fraction.of_integer(take whole: Integer) -> Fraction {
   claim result.top() == (old whole).value() and result.bottom() == 1
 
-  proof divisors.coprime_to_one(whole.value())
   Fraction { numerator: whole, denominator: Integer.from_int(1) }
 }
 
 pub fn Fraction.ratio(top: Int, bottom: Int) -> Fraction {
   require bottom != 0
-  claim result.value() == rationals.ratio(top, bottom) by {
-    result.value().equals_ratio(top, bottom)
-  }
+  claim result.value() == rationals.ratio(top, bottom)
 
   Fraction(top).div(Fraction(bottom))
 }
@@ -74,11 +71,6 @@ pub fn Fraction.is_negative(self) -> Bool {
 pub fn Fraction.is_whole(self) -> Bool {
   claim result == (@top() % @bottom() == 0)
   claim result == (@bottom() == 1)
-
-  proof if @top() % @bottom() == 0 {
-    divisors.coprime_to_one(@top() / @bottom())
-    divisors.lowest_terms_are_unique(@top(), @bottom(), @top() / @bottom(), 1)
-  }
 
   @denominator.to_int() == 1
 }
@@ -212,7 +204,6 @@ pub fn Fraction.square_root(self) -> Fraction? {
   claim every x: Rational {
     if result is none { x.mul(x) != @value() }
   } by {
-    x.squares_by_parts()
     prove rationals.whole(x.bottom).top == x.bottom
   }
 
@@ -251,10 +242,6 @@ proof fn no_square_between(n: Int) {
   require n >= 0
   claim every x: Rational {
     0 <= x.top * x.top <= n * n or x.top * x.top >= (n + 1) * (n + 1)
-  } by {
-    size = max(x.top, -x.top)
-    product_grows(size, size, n, n)
-    product_grows(n + 1, n + 1, size, size)
   }
 }
 

@@ -29,11 +29,7 @@ fn of_words(left: u64, right: u64) -> u64 {
   claim result == greatest_divisor(left, right)
 
   var x = left, y = right
-  while y != 0 {
-    invariant greatest_divisor(x, y) == greatest_divisor(left, right)
-
-    (x, y) = (y, x % y)
-  }
+  while y != 0 { (x, y) = (y, x % y) }
 
   x
 }
@@ -62,7 +58,6 @@ fn shorten(larger: Nat, smaller: Nat) -> (Nat, Nat)? {
       proof {
         big.prefix_value_step(x, last)
         big.prefix_value_step(y, last)
-        prove limbs_value(x[..last]) == limbs_value(x) and limbs_value(y[..last]) == limbs_value(y)
       }
 
       x.truncate(last)
@@ -129,7 +124,6 @@ fn Leap.apply(self, edit x: [u64], edit y: [u64]) -> Bool {
 
     spec x_before = x
     spec y_before = y
-    prove x[i] == (old x)[i] and y[i] == (old y)[i]
     x_total = i128(x[i]) * @a - i128(y[i]) * @b + x_carry
     y_total = i128(y[i]) * @d - i128(x[i]) * @c + y_carry
     x[i] = u64.wrap(x_total)

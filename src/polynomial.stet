@@ -106,11 +106,13 @@ pub fn Polynomial.mul(self, other: Polynomial) -> Polynomial {
   var product = List.filled(@coefficients.size + other.coefficients.size, Fraction(0))
   proof product_starts(self, other, product)
   for i, left in @coefficients {
+    // The product so far has the first i terms on the left, each times all of the right.
     invariant is_product_up_to(self, other, i, 0, product)
 
     proof row_ends(self, other, i)
     if left.is_zero() { continue }
     for j, right in other.coefficients {
+      // It also has term i times the first j terms on the right.
       invariant is_product_up_to(self, other, i, j, product)
 
       spec before = product
@@ -151,8 +153,6 @@ pub fn Polynomial.derivative(self) -> Polynomial {
     short_sums(result.coefficients, x)
     rationals.zero_and_one(item(@coefficients, 1))
     rationals.zero_and_one(whole(2))
-    prove item(result.coefficients, 0) == item(@coefficients, 1)
-    prove item(result.coefficients, 1) == item(@coefficients, 2).mul(whole(2))
   }
 
   size = max(@degree(), 0)
@@ -197,8 +197,6 @@ pub fn Polynomial.shift(self, offset: Fraction) -> Polynomial {
 
     prove every x: Rational {
       moved.value_at(x).mul(shifted.value_at(x)) == shifted.value_at(x).mul(moved.value_at(x))
-    } by {
-      rationals.commute(moved.value_at(x), shifted.value_at(x))
     }
 
     shifted = moved.mul(shifted).add(Polynomial.constant(each))

@@ -53,7 +53,6 @@ pub proof fn Rational.equals_ratio(self, top: Int, bottom: Int) {
 
   other = ratio(top, bottom)
   if @top * bottom == top * @bottom {
-    prove (@top * other.bottom - other.top * @bottom) * bottom == 0
     divisors.lowest_terms_are_unique(@top, @bottom, other.top, other.bottom)
   }
 }
@@ -63,7 +62,6 @@ proof fn equal_ratios(a: Int, b: Int, c: Int, d: Int) {
   claim ratio(a, b) == ratio(c, d)
 
   x = ratio(a, b)
-  prove (x.top * d - c * x.bottom) * b == 0
   x.equals_ratio(c, d)
 }
 
@@ -74,8 +72,6 @@ proof fn with_ratio(a: Int, b: Int, y: Rational) {
   claim ratio(a, b).mul(y) == ratio(a * y.top, b * y.bottom)
 
   x = ratio(a, b)
-  unfold x.add(y)
-  unfold x.mul(y)
   equal_ratios(
     x.top * y.bottom + y.top * x.bottom,
     x.bottom * y.bottom,
@@ -93,8 +89,6 @@ pub proof fn associate(a: Rational, b: Rational, c: Rational) {
   claim a.add(b).add(c) == a.add(b.add(c))
   claim a.mul(b).mul(c) == a.mul(b.mul(c))
 
-  commute(a, b.add(c))
-  commute(a, b.mul(c))
   with_ratio(a.top * b.bottom + b.top * a.bottom, a.bottom * b.bottom, c)
   with_ratio(b.top * c.bottom + c.top * b.bottom, b.bottom * c.bottom, a)
   with_ratio(a.top * b.top, a.bottom * b.bottom, c)
@@ -105,13 +99,8 @@ pub proof fn distribute(a: Rational, b: Rational, c: Rational) {
   claim a.add(b).mul(c) == a.mul(c).add(b.mul(c))
   claim c.mul(a.add(b)) == c.mul(a).add(c.mul(b))
 
-  commute(a, c)
   commute(b, c)
-  commute(a.add(b), c)
   right = b.mul(c)
-  unfold a.add(b)
-  unfold a.mul(c)
-  unfold b.mul(c)
   with_ratio(a.top * b.bottom + b.top * a.bottom, a.bottom * b.bottom, c)
   with_ratio(a.top * c.top, a.bottom * c.bottom, right)
   equal_ratios(
@@ -129,15 +118,11 @@ pub proof fn zero_and_one(a: Rational) {
   claim a.mul(whole(0)).is_zero() and whole(0).mul(a).is_zero()
 
   a.equals_ratio(a.top, a.bottom)
-  a.equals_ratio(0, a.bottom)
   whole(0).equals_ratio(0, a.bottom)
 }
 
 pub proof fn wholes(m: Int, n: Int) {
   claim whole(m).add(whole(n)) == whole(m + n) and whole(m).mul(whole(n)) == whole(m * n)
-
-  whole(m + n).equals_ratio(m + n, 1)
-  whole(m * n).equals_ratio(m * n, 1)
 }
 
 pub proof fn subtract(a: Rational, b: Rational) {
@@ -148,7 +133,6 @@ pub proof fn subtract(a: Rational, b: Rational) {
   distribute(whole(-1), whole(1), b)
   zero_and_one(a)
   zero_and_one(b)
-  commute(b, b.neg())
   associate(a, b.neg(), b)
   associate(a, b, b.neg())
 }
@@ -158,10 +142,8 @@ pub proof fn divide(a: Rational, b: Rational) {
   claim a.div(b).mul(b) == a and b.mul(a.div(b)) == a
   claim a.div(b).is_zero() == a.is_zero()
 
-  zero_and_one(b)
   with_ratio(a.top * b.bottom, a.bottom * b.top, b)
   a.equals_ratio(a.top * b.bottom * b.top, a.bottom * b.top * b.bottom)
-  commute(a.div(b), b)
   zero_product(a.div(b), b)
 }
 
@@ -170,7 +152,6 @@ pub proof fn zero_product(a: Rational, b: Rational) {
 
   zero_and_one(a)
   zero_and_one(b)
-  whole(0).equals_ratio(a.top * b.top, a.bottom * b.bottom)
 }
 
 pub proof fn regroup(a: Rational, b: Rational, c: Rational, d: Rational) {
@@ -180,7 +161,6 @@ pub proof fn regroup(a: Rational, b: Rational, c: Rational, d: Rational) {
   associate(a, b, c.add(d))
   associate(a, b, c.mul(d))
   associate(b, c, d)
-  commute(b, c)
   associate(c, b, d)
   associate(a, c, b.add(d))
   associate(a, c, b.mul(d))
@@ -194,9 +174,7 @@ pub proof fn powers_multiply(x: Rational, m: Int, n: Int) {
   require m >= 0, n >= 0
   claim x.power(m + n) == x.power(m).mul(x.power(n))
 
-  if m == 0 {
-    zero_and_one(x.power(n))
-  } else {
+  if m > 0 {
     powers_multiply(x, m - 1, n)
     associate(x, x.power(m - 1), x.power(n))
   }
@@ -206,10 +184,6 @@ pub proof fn Rational.squares_by_parts(self) {
   claim @mul(self).top == @top * @top and @mul(self).bottom == @bottom * @bottom
 
   divisors.coprime_products(@top, @top, @bottom, @bottom)
-  Rational { top: @top * @top, bottom: @bottom * @bottom }.equals_ratio(
-    @top * @top,
-    @bottom * @bottom,
-  )
 }
 
 // Adding to both sides keeps their order.
@@ -217,8 +191,6 @@ pub proof fn order_is_kept(a: Rational, b: Rational, c: Rational) {
   claim c.add(a).is_below(c.add(b)) == a.is_below(b)
 
   (x, y) = (c.add(a), c.add(b))
-  unfold c.add(a)
-  unfold c.add(b)
   (u, v) = (y.top * x.bottom - x.top * y.bottom, b.top * a.bottom - a.top * b.bottom)
   prove u * (c.bottom * c.bottom * a.bottom * b.bottom)
     == v * (c.bottom * c.bottom * x.bottom * y.bottom)
@@ -235,8 +207,6 @@ pub proof fn negate(a: Rational, b: Rational) {
   Rational { top: -a.top, bottom: a.bottom }.equals_ratio(-a.top, a.bottom)
   associate(whole(-1), a, b)
   associate(whole(-1), b, a)
-  commute(a, b.neg())
-  commute(a, b)
   distribute(a, b, whole(-1))
 }
 

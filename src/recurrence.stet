@@ -159,11 +159,7 @@ pub fn Rule.can_reach(self, index: Fraction) -> Bool {
     invariant if at == 1 { stride == @earlier[0].lag }
     invariant every each in @earlier[..at] { each.lag % stride == 0 }
 
-    spec before = stride
     stride = stride.gcd(link.lag)
-    prove every each in @earlier[..at] { each.lag % stride == 0 } by {
-      divides_through(stride, before, each.lag)
-    }
   }
 
   proof skips(self, stride, index.top())

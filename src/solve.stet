@@ -160,8 +160,6 @@ fn meet(rule: Rule, gap: Fraction) -> Meeting {
 
   prove every at: Index {
     if rule.is_blocked_at(at.n) { at.n > 0 and gap.value() == whole(at.n) }
-  } by {
-    rule.basics(at.n)
   }
 
   if gap.is_zero() { return :at_start }
@@ -173,9 +171,7 @@ fn meet(rule: Rule, gap: Fraction) -> Meeting {
     invariant walk.rule == rule and walk.is_plain() and walk.n < gap.top()
 
     step = walk.advance()
-    prove step.row.lead.value().is_zero() == (walk.n == gap.top())
     if step.row.lead.is_zero() {
-      prove rule.is_blocked() == rule.is_blocked_at(Index { n: walk.n }.n)
       return if step.term.logged.is_zero() { :passed } else { :blocked(step) }
     }
   }

@@ -46,8 +46,6 @@ pub fn Row.solve(self, free: Fraction) -> Term {
   // Until then, the row is divided by its lead. Where one starts, it makes up the right side.
   claim if @logged_right.is_zero() and @lead.is_zero() {
     result.plain == free and result.logged.value().mul(@slope.value()) == @plain_right.value()
-  } by {
-    rationals.divide(@plain_right.value(), @slope.value())
   }
 
   claim if @logged_right.is_zero() and not @lead.is_zero() {
@@ -136,13 +134,9 @@ pub fn Walk.advance(edit self) -> Step {
   claim if (old self).is_plain() { result.is_at(@rule, @n) }
   claim if (old self).is_plain() and not @rule.is_blocked_at(@n) { @is_plain() }
 
-  spec before = self
   row = @next_row()
   term = row.solve(@free)
   proof @rule.basics(@n + 1)
-  prove if before.is_plain() and not @rule.is_blocked_at(@n + 1) {
-    term.plain.value() == @rule.term(@n + 1) and term.logged.value().is_zero()
-  }
 
   @n += 1
   if not term.is_zero() { @last_nonzero = @n }
@@ -169,7 +163,6 @@ fn Walk.next_row(self) -> Row {
 
   n = Fraction(@n + 1)
   var plain_right = Fraction(0), logged_right = Fraction(0)
-  proof @rule.basics(@n + 1)
   for index, link in @rule.earlier {
     invariant if @is_plain() {
       plain_right.value() == @rule.moved_right(@n + 1, index) and logged_right.value().is_zero()
@@ -184,7 +177,6 @@ fn Walk.next_row(self) -> Row {
     factor = link.factor.at(n)
     slope = @derivative.earlier[index].factor.at(n)
     proof {
-      unfold @rule.moved_right(@n + 1, index + 1)
       prove if @is_plain() {
         term.plain.value() == @rule.term(@n + 1 - link.lag) and term.logged.value().is_zero()
       }

@@ -26,16 +26,11 @@ proof fn moved_back(factor: Polynomial, roots: [Fraction], indexes: [Fraction], 
       prove indexes[0].value() == roots[0].value().sub(whole(lag))
     }
 
-    if roots.size > 1 {
-      rationals.subtract(roots[1].value(), whole(lag))
-      prove indexes[1].value() == roots[1].value().sub(whole(lag))
-    }
+    if roots.size > 1 { rationals.subtract(roots[1].value(), whole(lag)) }
   }
 
   if roots.size == 2 {
     back = whole(lag).neg()
-    rationals.commute(roots[0].value(), back)
-    rationals.commute(roots[1].value(), back)
     rationals.order_is_kept(roots[1].value(), roots[0].value(), back)
   }
 }
@@ -51,10 +46,7 @@ proof fn only_the_oldest(rule: Rule, n: Int) {
 
   at = n + rule.span()
   factor = rule.earlier[newer].factor.value_at(whole(at))
-  rule.lags_rise(newer, newer)
   rule.adds_nothing(at, 0, newer)
-  rule.basics(at)
-  unfold rule.moved_right(at, newer + 1)
   rationals.subtract(whole(0), factor.mul(rule.term(n)))
   rationals.zero_product(factor, rule.term(n))
 }
@@ -65,7 +57,8 @@ proof fn ends_only_at_stops(rule: Rule) {
   } by {
     if not rule.is_blocked() and rule.ends_at(last.n) and not rule.earlier.is_empty() {
       at = Index { n: last.n + rule.span() }
-      rule.lags_rise(0, rule.earlier.size - 1)
+
+      // A span past the last term, every link but the oldest reaches a zero.
       prove every i in 0..rule.earlier.size - 1 {
         rule.term(at.n - rule.earlier[i].lag).is_zero()
       } by {
@@ -73,10 +66,8 @@ proof fn ends_only_at_stops(rule: Rule) {
         prove rule.term(Index { n: at.n - rule.earlier[i].lag }.n).is_zero()
       }
 
-      rule.basics(last.n)
       rule.basics(at.n)
       only_the_oldest(rule, last.n)
-      prove rule.term(at.n).is_zero() and not rule.is_blocked_at(at.n)
     }
   }
 }
@@ -94,11 +85,8 @@ proof fn goes_on(rule: Rule, n: Int) {
   rule.basics(n)
   if n > 0 {
     before = Index { n: n - rule.span() }
-    prove before.n == (n / rule.span() - 1) * rule.span()
-    prove before.n >= 0 and before.n % rule.span() == 0
     goes_on(rule, before.n)
     only_the_oldest(rule, before.n)
-    prove not rule.is_blocked_at(Index { n }.n)
   }
 }
 
@@ -119,10 +107,7 @@ proof fn first_stop_ends(rule: Rule, stop: Int) {
   only_the_oldest(rule, stop)
   rule.basics(stop + span)
   prove every k in stop + 1..=stop + span { rule.term(k).is_zero() } by {
-    if k < stop + span {
-      division_is_unique(k, span, stop / span, k - stop)
-      recurrence.skips(rule, span, k)
-    }
+    if k < stop + span { recurrence.skips(rule, span, k) }
   }
 
   prove every later: Index { later.n <= stop or rule.term(later.n).is_zero() } by {

@@ -2,14 +2,6 @@ part of polynomial
 
 // Lemmas about `sum_at`.
 
-proof fn next_term(coefficients: [Fraction], at: Int, x: Rational) {
-  require 0 <= at < coefficients.size
-  claim sum_at(coefficients[..at + 1], x)
-    == sum_at(coefficients[..at], x).add(coefficients[at].value().mul(x.power(at)))
-
-  unfold sum_at(coefficients[..at + 1], x)
-}
-
 proof fn trailing_zeros(coefficients: [Fraction], kept: Int, x: Rational) {
   require 0 <= kept <= coefficients.size
   require every i in kept..coefficients.size { coefficients[i].value().is_zero() }
@@ -18,7 +10,6 @@ proof fn trailing_zeros(coefficients: [Fraction], kept: Int, x: Rational) {
 
   if kept < coefficients.size {
     trailing_zeros(coefficients, kept + 1, x)
-    next_term(coefficients, kept, x)
     rationals.zero_and_one(x.power(kept))
     rationals.zero_and_one(sum_at(coefficients[..kept], x))
   }
@@ -34,9 +25,7 @@ proof fn next_lower_term(coefficients: [Fraction], at: Int, x: Rational) {
   claim lower_terms(coefficients, at + 1, x)
     == lower_terms(coefficients, at, x).add(item(coefficients, at).mul(x.power(at)))
 
-  if at < coefficients.size {
-    next_term(coefficients, at, x)
-  } else {
+  if at >= coefficients.size {
     rationals.zero_and_one(x.power(at))
     rationals.zero_and_one(lower_terms(coefficients, at, x))
   }
@@ -55,9 +44,7 @@ proof fn terms_add(
   claim lower_terms(total, count, x)
     == lower_terms(left, count, x).add(lower_terms(right, count, x))
 
-  if count == 0 {
-    rationals.zero_and_one(whole(0))
-  } else {
+  if count > 0 {
     at = count - 1
     terms_add(left, right, total, at, x)
     next_lower_term(left, at, x)
@@ -89,18 +76,14 @@ proof fn one_term_grows(
   claim sum_at(after[..count], x) == sum_at(before[..count], x).add(more.mul(x.power(at)))
 
   last = count - 1
-  next_term(before, last, x)
-  next_term(after, last, x)
   (lower, term, added) =
     (sum_at(before[..last], x), before[last].value().mul(x.power(last)), more.mul(x.power(at)))
   rationals.associate(lower, term, added)
   if last == at {
-    prove after[..at] == before[..at]
     rationals.distribute(before[at].value(), more, x.power(at))
   } else {
     one_term_grows(before, after, at, more, last, x)
     rationals.associate(lower, added, term)
-    rationals.commute(term, added)
   }
 }
 
@@ -151,7 +134,6 @@ proof fn row_ends(p: Polynomial, q: Polynomial, i: Int) {
       }
   } by {
     rows(p, q, i, x)
-    rows(p, q, i + 1, x)
     next_lower_term(p.coefficients, i, x)
     rationals.distribute(
       lower_terms(p.coefficients, i, x),
@@ -218,10 +200,8 @@ proof fn horner_is_right(coefficients: [Fraction], from: Int, x: Rational) {
   } else {
     (higher, term) = (horner(coefficients, from + 1, x), coefficients[from].value())
     horner_is_right(coefficients, from + 1, x)
-    next_term(coefficients, from, x)
     rationals.distribute(higher.mul(x), term, x.power(from))
     rationals.associate(higher, x, x.power(from))
-    rationals.commute(higher.mul(x.power(from + 1)), term.mul(x.power(from)))
     rationals.associate(
       sum_at(coefficients[..from], x),
       term.mul(x.power(from)),

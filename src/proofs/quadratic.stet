@@ -8,7 +8,6 @@ proof fn difference_of_squares(u: Rational, d: Rational) {
   rationals.distribute(u, d, d)
   rationals.negate(d, u.add(d))
   rationals.negate(d.mul(u), d.mul(d))
-  rationals.commute(u, d)
   rationals.associate(u.mul(u).add(u.mul(d)), u.mul(d).neg(), d.mul(d).neg())
   rationals.subtract(u.mul(u), u.mul(d))
 }
@@ -26,7 +25,6 @@ proof fn completes_the_square(quadratic: Polynomial, center: Rational, square: R
   (p, q) = (b.div(a), c.div(a))
   prove p == center.neg().add(center.neg()) by {
     half = ratio(-1, 2)
-    half.equals_ratio(-1, 2)
     rationals.negate(half, half)
     rationals.negate(p, half)
     whole(1).equals_ratio(-half.top * half.bottom * 2, half.bottom * half.bottom)
@@ -86,7 +84,6 @@ proof fn has_two_roots(quadratic: Polynomial, center: Rational, distance: Ration
     rationals.zero_product(u.sub(distance), u.add(distance))
     rationals.negate(center, distance)
     rationals.negate(center, distance.neg())
-    rationals.negate(distance, distance)
     rationals.negate(distance.neg(), distance)
     rationals.associate(x, center.neg(), distance.neg())
     rationals.associate(x, center.neg(), distance)
@@ -110,7 +107,6 @@ proof fn low_degree(polynomial: Polynomial, x: Rational) {
   polynomial.as_quadratic(x)
   rationals.zero_and_one(x)
   rationals.zero_and_one(slope)
-  rationals.zero_and_one(constant)
   if not slope.is_zero() {
     q = constant.div(slope)
     rationals.divide(constant, slope)

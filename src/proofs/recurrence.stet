@@ -1,12 +1,5 @@
 part of recurrence
 
-proof fn divides_through(a: Int, b: Int, c: Int) {
-  require a > 0, b > 0, b % a == 0, c % b == 0
-  claim c % a == 0
-
-  prove c == (c / b * (b / a)) * a
-}
-
 proof fn counts_strides(index: Rational, stride: Int) {
   spec strides = index.div(whole(stride))
 
@@ -17,7 +10,6 @@ proof fn counts_strides(index: Rational, stride: Int) {
 
   rationals.divide(index, whole(stride))
   rationals.wholes(strides.top, stride)
-  unfold index.div(whole(stride))
   whole(index.top / stride).equals_ratio(index.top, stride)
 }
 
@@ -36,8 +28,6 @@ pub proof fn Rule.adds_nothing(self, n: Int, from: Int, count: Int) {
   decreases count
   claim @moved_right(n, count) == @moved_right(n, from)
 
-  unfold @moved_right(n, count)
-  unfold @moved_right(n, from)
   if from < count {
     @adds_nothing(n, from, count - 1)
     rationals.zero_and_one(@earlier[count - 1].factor.value_at(whole(n)))
@@ -48,11 +38,6 @@ pub proof fn Rule.adds_nothing(self, n: Int, from: Int, count: Int) {
 pub proof fn Rule.reaches_before_start(self, n: Int, from: Int) {
   require 0 <= from < @earlier.size, @earlier[from].lag > n
   claim @right_side(n) == @moved_right(n, from)
-
-  prove every i in from..@earlier.size { @term(n - @earlier[i].lag).is_zero() } by {
-    @lags_rise(from, i)
-    @basics(n - @earlier[i].lag)
-  }
 
   @adds_nothing(n, from, @earlier.size)
 }
@@ -66,16 +51,8 @@ pub proof fn Rule.basics(self, n: Int) {
     @term(n).is_zero() == (@right_side(n).is_zero() or @lead.value_at(whole(n)).is_zero())
   }
 
-  unfold @term(n)
-  unfold @term(0)
-  unfold @moved_right(n, 0)
-  unfold @moved_right(n, @earlier.size)
   lead = @lead.value_at(whole(n))
-  if lead.is_zero() {
-    unfold @right_side(n).div(lead)
-  } else {
-    rationals.divide(@right_side(n), lead)
-  }
+  if not lead.is_zero() { rationals.divide(@right_side(n), lead) }
 }
 
 // A series has no term off its stride. With no link, the stride is 0.
@@ -90,20 +67,11 @@ pub proof fn skips(rule: Rule, stride: Int, n: Int) {
   rule.basics(n)
   if n > 0 and stride > 0 and n % stride != 0 {
     prove every i in 0..rule.earlier.size { rule.term(n - rule.earlier[i].lag).is_zero() } by {
-      rule.lags_rise(i, i)
       skips(rule, stride, n - rule.earlier[i].lag)
-      stays_off_stride(n, rule.earlier[i].lag, stride)
     }
 
     rule.adds_nothing(n, 0, rule.earlier.size)
   }
-}
-
-proof fn stays_off_stride(n: Int, lag: Int, stride: Int) {
-  require stride > 0, lag % stride == 0, n % stride != 0
-  claim (n - lag) % stride != 0
-
-  prove n == ((n - lag) / stride + lag / stride) * stride + (n - lag) % stride
 }
 
 // Once a span of terms after `last` is 0, so is everything later.
@@ -116,7 +84,6 @@ pub proof fn Rule.stays_zero(self, last: Int, n: Int) {
 
   if n > last + @span() {
     prove every i in 0..@earlier.size { @term(n - @earlier[i].lag).is_zero() } by {
-      @lags_rise(i, @earlier.size - 1)
       @stays_zero(last, n - @earlier[i].lag)
     }
 
