@@ -24,7 +24,7 @@ fn stops(rule: Rule) -> List<Fraction> {
   } by {
     if rule.earlier.is_empty() {
       rule.adds_nothing(at.n, 0, 0)
-      rule.basics(at.n)
+      rule.term_facts(at.n)
     }
   }
 

@@ -15,9 +15,10 @@ pub Fraction is Shown {
   }
 }
 
+// Each operation is claimed of this value. It's also claimed in whole numbers, cross-multiplied,
+// which would show up a mistake in how `rationals` defines it.
 pub spec fn Fraction.value(self) -> Rational { Rational { top: @top(), bottom: @bottom() } }
 
-// Each operation is also claimed in whole numbers, cross-multiplied, as a check on `rationals`.
 pub spec fn Fraction.top(self) -> Int { @numerator.value() }
 pub spec fn Fraction.bottom(self) -> Int { @denominator.value() }
 

@@ -86,6 +86,7 @@ fn leading_bits(limbs: [u64], zeros: Int) -> u64 {
 // read can't make a whole remainder negative.
 const least_remainder = 1 << 32
 
+// Takes Euclid's steps on the leading bits. It's `shorten` that makes sure of the result.
 fn leap_from(left: u64, right: u64) -> Leap {
   var leap = Leap { a: 1, b: 0, c: 0, d: 1 }, x = left, y = right
   while y > 0 {

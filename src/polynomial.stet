@@ -19,6 +19,7 @@ pub spec fn sum_at(coefficients: [Fraction], x: Rational) -> Rational {
   sum_at(coefficients[..degree], x).add(last.value().mul(x.power(degree)))
 }
 
+// The value of a power's coefficient, which is 0 outside the list.
 pub spec fn item(coefficients: [Fraction], power: Int) -> Rational {
   if 0 <= power < coefficients.size { coefficients[power].value() } else { whole(0) }
 }

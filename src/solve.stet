@@ -1,4 +1,6 @@
 // Finds two independent solutions around 0, and checks them by substitution.
+part proofs/solve
+
 import ./ending
 import ./equation { Equation }
 import ./fraction { Fraction }
@@ -85,6 +87,7 @@ pub fn solve(equation: Equation, exponents: Pair, order: Size) -> Solutions {
     result.second.recipe.rule.has_ending(result.second.last)
   }
 
+  // `derive` isn't proved, so what the claims need of its rule is checked.
   rule = recurrence.derive(equation)
   if quadratic.solve(rule.lead) != :rational(exponents) { panic("the lead is 0 at the exponents") }
 
@@ -113,37 +116,6 @@ pub fn solve(equation: Equation, exponents: Pair, order: Size) -> Solutions {
   if not solutions.pass_check(equation) { panic("a solution failed its check, which is a bug") }
 
   solutions
-}
-
-// In the rule for the smaller exponent, the lead is 0 at 0 and at the gap. In the other, it's never
-// 0 after n = 0.
-proof fn roots_move(rule: Rule, first: Rule, second: Rule, larger: Rational, smaller: Rational) {
-  require rule.has_lead_roots(larger, smaller), not larger.is_below(smaller)
-  require every n: Rational { first.lead.value_at(n) == rule.lead.value_at(n.add(larger)) }
-  require every n: Rational {
-    second.lead.value_at(n) == rule.lead.value_at(n.add(smaller))
-  }
-
-  claim second.has_lead_roots(whole(0), larger.sub(smaller)) and larger.sub(smaller).top >= 0
-  claim not first.is_blocked()
-
-  rationals.subtract(larger, smaller)
-  rationals.zero_and_one(smaller)
-  rationals.zero_and_one(larger)
-  rationals.commute(larger.sub(smaller), smaller)
-  rationals.order_is_kept(larger.sub(smaller), whole(0), smaller)
-  prove every n: Rational {
-    second.lead.value_at(n).is_zero() == (n == whole(0) or n == larger.sub(smaller))
-  } by {
-    rationals.subtract(n, smaller)
-    rationals.subtract(whole(0), smaller)
-  }
-
-  prove every at: Index { not first.is_blocked_at(at.n) } by {
-    first.basics(at.n)
-    rationals.commute(whole(at.n), larger)
-    rationals.order_is_kept(whole(0), whole(at.n), larger)
-  }
 }
 
 // About how many steps `solve` may take, however low the order is.

@@ -121,7 +121,7 @@ pub spec fn Walk.is_plain(self) -> Bool {
 
 pub fn Walk.new(recipe: Recipe) -> Walk {
   claim result.rule == recipe.rule and result.n == 0 and result.last_nonzero == 0
-  claim if recipe.is_plain() { result.is_plain() } by { recipe.rule.basics(0) }
+  claim if recipe.is_plain() { result.is_plain() } by { recipe.rule.term_facts(0) }
 
   var recent = Deque<Term>()
   recent.push_front(recipe.start)
@@ -136,7 +136,7 @@ pub fn Walk.advance(edit self) -> Step {
 
   row = @next_row()
   term = row.solve(@free)
-  proof @rule.basics(@n + 1)
+  proof @rule.term_facts(@n + 1)
 
   @n += 1
   if not term.is_zero() { @last_nonzero = @n }

@@ -66,7 +66,7 @@ proof fn ends_only_at_stops(rule: Rule) {
         prove rule.term(Index { n: at.n - rule.earlier[i].lag }.n).is_zero()
       }
 
-      rule.basics(at.n)
+      rule.term_facts(at.n)
       only_the_oldest(rule, last.n)
     }
   }
@@ -82,7 +82,7 @@ proof fn goes_on(rule: Rule, n: Int) {
   decreases n
   claim not rule.term(n).is_zero()
 
-  rule.basics(n)
+  rule.term_facts(n)
   if n > 0 {
     before = Index { n: n - rule.span() }
     goes_on(rule, before.n)
@@ -105,7 +105,7 @@ proof fn first_stop_ends(rule: Rule, stop: Int) {
   span = rule.span()
   goes_on(rule, stop)
   only_the_oldest(rule, stop)
-  rule.basics(stop + span)
+  rule.term_facts(stop + span)
   prove every k in stop + 1..=stop + span { rule.term(k).is_zero() } by {
     if k < stop + span { recurrence.skips(rule, span, k) }
   }

@@ -42,7 +42,8 @@ pub proof fn Rule.reaches_before_start(self, n: Int, from: Int) {
   @adds_nothing(n, from, @earlier.size)
 }
 
-pub proof fn Rule.basics(self, n: Int) {
+// What the definition of a term says at the start, and about when a term is 0.
+pub proof fn Rule.term_facts(self, n: Int) {
   claim @term(0) == whole(1) and @moved_right(n, 0).is_zero()
   claim if n < 0 { @term(n).is_zero() }
   claim if n <= 0 { @right_side(n).is_zero() }
@@ -64,7 +65,7 @@ pub proof fn skips(rule: Rule, stride: Int, n: Int) {
     rule.term(n).is_zero() and rule.right_side(n).is_zero()
   }
 
-  rule.basics(n)
+  rule.term_facts(n)
   if n > 0 and stride > 0 and n % stride != 0 {
     prove every i in 0..rule.earlier.size { rule.term(n - rule.earlier[i].lag).is_zero() } by {
       skips(rule, stride, n - rule.earlier[i].lag)
@@ -88,6 +89,6 @@ pub proof fn Rule.stays_zero(self, last: Int, n: Int) {
     }
 
     @adds_nothing(n, 0, @earlier.size)
-    @basics(n)
+    @term_facts(n)
   }
 }
