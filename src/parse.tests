@@ -13,6 +13,7 @@ test reread {
   ".1x + 2."              => "(1/10)x + 2"
   "1/2x"                  => "(1/2)x"
   "x^2/4/3"               => "(1/12)x^2"
+  "x^(2) - 10^(3)"        => "x^2 - 1000"
   " x ^ 0 - 1 "           => "0"
   "100000000000000000001" => "100000000000000000001"
 }
