@@ -50,3 +50,76 @@ test "what's written reads back the same" (ratios: List<(i8, u8)>) {
   written = Polynomial(ratios.map(((top, bottom)) => Fraction.ratio(top, Int(bottom) + 1)))
   expect polynomial(notation.expanded(written, "x")) == written
 }
+
+type Digit = Int where 0 <= it <= 9
+type Power = Int where 0 <= it <= 3
+
+// A formula as a student means it. The Bool of a product or a power picks one of its two spellings.
+type Formula =
+  | digit(Digit)
+  | tenths(Digit)
+  | x
+  | negated(Formula)
+  | sum(Formula, Formula)
+  | difference(Formula, Formula)
+  | product(Formula, Formula, Bool)
+  | third(Formula)
+  | power(Formula, Power, Bool)
+
+fn Formula.at(self, x: Fraction) -> Fraction {
+  match self {
+    :digit(n) => Fraction(n)
+    :tenths(n) => Fraction.ratio(n, 10)
+    :x => x
+    :negated(inner) => inner.at(x).neg()
+    :sum(left, right) => left.at(x).add(right.at(x))
+    :difference(left, right) => left.at(x).sub(right.at(x))
+    :product(left, right, _) => left.at(x).mul(right.at(x))
+    :third(inner) => inner.at(x).div(Fraction(3))
+    :power(base, count, _) => {
+      factor = base.at(x)
+      var total = Fraction(1)
+      for _ in 0..count { total = total.mul(factor) }
+      total
+    }
+  }
+}
+
+// How tightly the place that a formula is typed in binds it, from the loosest up.
+type Place = anywhere | term | factor | base
+
+// Types the brackets that the place needs, and spare ones where the next of `spare` is true.
+fn Formula.typed(self, place: Place, edit spare: List<Bool>) -> Text {
+  (text, fits): (Text, Place) = match self {
+    :digit(n) => ("{n}", :base)
+    :tenths(n) => ("0.{n}", :base)
+    :x => ("x", :base)
+    :negated(inner) => ("-" + inner.typed(:factor, edit spare), :factor)
+    :sum(left, right) =>
+      ("{left.typed(:anywhere, edit spare)} + {right.typed(:term, edit spare)}", :anywhere)
+    :difference(left, right) =>
+      ("{left.typed(:anywhere, edit spare)}-{right.typed(:term, edit spare)}", :anywhere)
+    :product(left, right, has_star) => {
+      after = right.typed(:factor, edit spare)
+      can_join = not has_star and after[0] is 'x' | '('
+      (left.typed(:term, edit spare) + (if can_join { "" } else { "*" }) + after, :term)
+    }
+    :third(inner) =>
+      ("{inner.typed(:term, edit spare)}/{Formula.digit(3).typed(:factor, edit spare)}", :term)
+    :power(base, count, has_stars) => {
+      exponent = Formula.digit(count).typed(:base, edit spare)
+      (base.typed(:base, edit spare) + (if has_stars { "**" } else { "^" }) + exponent, :factor)
+    }
+  }
+
+  if spare.pop() == true or Int(fits) < Int(place) { "( {text} )" } else { text }
+}
+
+test "a formula is read as it's meant, whatever brackets it has to spare" (
+  formula: Formula,
+  spare: List<Bool>,
+) {
+  var choices = spare
+  x = Fraction.ratio(1009, 17)
+  expect polynomial(formula.typed(:anywhere, edit choices)).at(x) == formula.at(x)
+}
