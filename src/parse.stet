@@ -3,7 +3,7 @@
 //   sum     = product, then any number of: + product, or - product
 //   product = signed, then any number of: * signed, / signed, or a power that begins with x or (
 //   signed  = + signed, - signed, or power
-//   power   = atom, then perhaps ^ or ** and a whole number
+//   power   = atom, then perhaps ^ or ** and an atom that comes to a whole number
 //   atom    = number, x, or ( sum )
 import big { Integer }
 import scan { Scanner }
@@ -90,13 +90,16 @@ fn read_power(edit input: Scanner) -> Polynomial {
   base = read_atom(edit input)
   if not (input.eat_token("^") or input.eat_token("**")) { return base }
 
-  _ = input.skip_to_token()
+  if input.skip_to_token() is not some('0'..='9' | '(') { fail here(input, :bad_exponent) }
+
   offset = input.offset()
-  exponent = read_number(edit input) else fail ParseError { mistake: :bad_exponent, offset }
-  if not exponent.is_whole() { fail ParseError { mistake: :bad_exponent, offset } }
+  exponent = read_atom(edit input)
+  if exponent.degree() > 0 or not exponent.coefficient(0).is_natural() {
+    fail ParseError { mistake: :bad_exponent, offset }
+  }
 
   // No memory could hold a power past this.
-  count = exponent.to_int() else fail ParseError { mistake: :huge_exponent, offset }
+  count = exponent.coefficient(0).to_int() else fail ParseError { mistake: :huge_exponent, offset }
   base.pow(count)
 }
 

@@ -36,6 +36,10 @@ test mistake_in {
   "(x + 1"                 => (:unclosed, 6)
   "x^-1"                   => (:bad_exponent, 2)
   "x^0.5"                  => (:bad_exponent, 2)
+  "x^(-1)"                 => (:bad_exponent, 2)
+  "x^(1/2)"                => (:bad_exponent, 2)
+  "2^(x + 1)"              => (:bad_exponent, 2)
+  "2^x"                    => (:bad_exponent, 2)
   "x^99999999999999999999" => (:huge_exponent, 2)
   "1/(x - x)"              => (:divides_by_zero, 2)
   "1 - 1/x^2"              => (:divides_by_x, 6)
@@ -44,6 +48,7 @@ test mistake_in {
 test "deep brackets are refused, and don't overflow the stack" {
   expect reread("(".repeat(100) + "x" + ")".repeat(100)) == "x"
   expect polynomial("(".repeat(100_000)) fails ParseError { mistake: :too_deep, .. }
+  expect polynomial("1/1^(".repeat(100_000)) fails ParseError { mistake: :too_deep, .. }
 }
 
 test "what's written reads back the same" (ratios: List<(i8, u8)>) {
