@@ -10,8 +10,10 @@ grep -qF 'Substituting y2 cancels every term through x^1999.' out
 [ ! -s err ]
 
 if [ -w /dev/full ]; then
-  code=0
-  "$PROGRAM" 1 0 1 > /dev/full 2> err || code=$?
-  [ "$code" = 3 ]
-  grep -qF 'the output is incomplete' err
+  for arguments in '1 0 1' --help; do
+    code=0
+    "$PROGRAM" $arguments > /dev/full 2> err || code=$?
+    [ "$code" = 3 ]
+    grep -qF 'the output is incomplete' err
+  done
 fi
