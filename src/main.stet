@@ -30,7 +30,7 @@ Options is cli.Cli {
 type BadInput { message: Text }
 
 table Exit    | code: u8 {
-  solved      | 0
+  done        | 0
   unsupported | 1
   bad_input   | 2
   output_lost | 3
@@ -74,7 +74,15 @@ fn warn_if_slow(steps: Fraction, order: Order) {
   }
 }
 
-fn run(options: Options) -> Exit {
+fn run() -> Exit {
+  // The help is written here, so that losing it is reported like losing any other output.
+  options = cli.read<Options>("series", prints_help: false) catch e {
+    if e.reason is not :help { fail e }
+
+    for line in e.help { io.write_stdout("{line}\n") }
+    return :done
+  }
+
   given = read_equation(options)
   point = read_point(options.at)
   io.write_stdout(report.heading(given, point))
@@ -87,7 +95,7 @@ fn explain(setting: report.Setting, order: Order) -> Exit {
 
   // A series is worked out and written for every equation that's supported, and for no other.
   claim if not is_supported { report.working never called }
-  claim if succeeds and is_supported { result == :solved and report.working called }
+  claim if succeeds and is_supported { result == :done and report.working called }
   claim if succeeds and not is_supported { result == :unsupported }
 
   // No reason is given that isn't true.
@@ -113,7 +121,7 @@ fn explain(setting: report.Setting, order: Order) -> Exit {
       warn_if_slow(solve.farthest_step(setting.equation, exponents), order)
       found = solve.solve(setting.equation, exponents, order)
       io.write_stdout(report.working(setting, found))
-      :solved
+      :done
     }
     :not_rational(surds) => {
       io.write_stdout(report.exponents_not_rational(surds))
@@ -128,9 +136,9 @@ fn complain(exit: Exit, message: Str) -> u8 {
 }
 
 fn main() -> u8 {
-  options = cli.read<Options>("series") catch e { return cli.report(e) }
-  exit = run(options) catch e {
+  exit = run() catch e {
     return match e {
+      cli.Error(mistake) => cli.report(mistake)
       BadInput(bad) => complain(:bad_input, bad.message)
       io.Error(problem) if problem.reason is :closed => Exit.pipe_closed.code
       io.Error(problem) => complain(:output_lost, "the output is incomplete: {problem}")
