@@ -38,6 +38,13 @@ test "a series that stops before a huge gap needs no logarithm" {
   expect solved(equation_of("x", "-10^30 - x", "2"), 3).meeting == :passed
 }
 
+test "a far stop that's double, or comes before the gap, is found without walking to it" {
+  // These are the hypergeometric equation with a = b = -10^9, and Kummer's with a = -10^9.
+  double = solved(equation_of("x(1 - x)", "1/2 + (2 * 10^9 - 1)x", "-10^18"), 3)
+  expect double.second.last == Fraction(1_000_000_000)
+  expect solved(equation_of("x", "-10^30 - x", "10^9"), 3).meeting == :passed
+}
+
 test "the check rejects wrong answers" {
   bessel = equation_of("x^2", "x", "x^2 - 1")
   good = solved(bessel, 4)
