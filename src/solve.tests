@@ -127,6 +127,47 @@ test "a series is said to end exactly when its terms stop" (sample: Sample) {
   }
 }
 
+type Leaps = Int where 0 <= it <= 2
+
+// A whole number that's near 0, or much too far to walk to.
+data Spot { leaps: Leaps, offset: Small }
+
+fn Spot.number(self) -> Fraction { Fraction(@leaps * 1_000_000_000_000 + @offset) }
+
+fn first_natural(numbers: [Fraction]) -> Fraction? {
+  numbers.filter(each => each.is_natural()).min_by(each => each.to_int() else panic("it fits"))
+}
+
+// The hypergeometric equation with a = -one, b = -other and c = 1 - gap has the exponents gap
+// and 0. What a textbook says of it is known at once, except for the constant of a logarithm.
+test "a rule with one link is walked far only to find a logarithm's constant" (
+  one: Spot,
+  other: Spot,
+  whole_gap: Spot,
+  has_half: Bool,
+) {
+  stops = [one.number(), each(one, other).number()]
+  gap = whole_gap.number().abs().add(Fraction.ratio(if has_half { 1 } else { 0 }, 2))
+  has_logarithm = gap.is_whole() and not stops.any(stop => stop.is_natural() and stop.is_below(gap))
+  equation = equation_of(
+    "x(1 - x)",
+    "1 - {gap} + ({stops[0]} + {stops[1]} - 1)x",
+    "-({stops[0]})({stops[1]})",
+  )
+  expect farthest_step(equation, Pair { larger: gap, smaller: Fraction(0) })
+    == if has_logarithm { gap } else { Fraction(0) }
+  if has_logarithm and whole_gap.leaps > 0 { return }
+
+  found = solved(equation, 4)
+  expect found.second.log_constant.is_zero() != has_logarithm
+  expect found.first.last == first_natural(stops.map(stop => stop.sub(gap)))
+  if not has_logarithm {
+    expect found.second.last == first_natural(stops)
+  } else if stops.all(stop => gap.is_below(stop)) {
+    expect found.second.last == stops[0].max(stops[1])
+  }
+}
+
 type Degree = Int where 0 <= it <= 12
 
 test "Hermite's polynomial is found around any point" (
