@@ -44,12 +44,20 @@ fn stops(rule: Rule) -> List<Fraction> {
 }
 
 // With one link, each term is a multiple of a single earlier one, so the first stop ends a series
-// and there's no need to walk to it. At a double stop, the terms beside a logarithm may end sooner.
-fn stops_decide(rule: Rule) -> Bool {
-  claim if result { rule.earlier.size == 1 }
+// and there's no need to walk to it.
+fn stops_decide(rule: Rule) -> Bool { rule.earlier.size == 1 }
 
-  candidates = stops(rule)
-  rule.earlier.size == 1 and not (candidates.size == 2 and candidates[0] == candidates[1])
+// Returns false if the plain series is sure to put nothing on the rule's right side at this index.
+pub fn may_reach(rule: Rule, index: Fraction) -> Bool {
+  claim if not result and index.bottom() == 1 { rule.right_side(index.top()).is_zero() }
+
+  if not rule.can_reach(index) { return false }
+  if stops_decide(rule) and stops(rule).first() is some(stop) and stop.is_below(index) {
+    proof nothing_passes(rule, stop.top(), index.top())
+    return false
+  }
+
+  true
 }
 
 // The index at which y1 starts, in the rule for either exponent.
@@ -60,7 +68,7 @@ fn gap_of(rule: Rule) -> Fraction {
 // About how far the rule may have to be followed, to decide on a logarithm and on an ending.
 pub fn farthest_step(rule: Rule) -> Fraction {
   gap = gap_of(rule)
-  for_logarithm = if rule.can_reach(gap) { gap } else { Fraction(0) }
+  for_logarithm = if may_reach(rule, gap) { gap } else { Fraction(0) }
   if not stops_decide(rule) and stops(rule).last() is some(stop) { return for_logarithm.max(stop) }
 
   for_logarithm
@@ -114,12 +122,20 @@ pub fn of_plain(recipe: Recipe) -> Fraction? {
 pub fn of_logarithmic(recipe: Recipe) -> Fraction? {
   rule = recipe.rule
   candidates = stops(rule)
+  gap = gap_of(rule)
 
-  // With one link, y1 ends at the first stop, and g goes on to the second.
-  if stops_decide(rule) and not candidates.is_empty() { return candidates.get(1) }
+  // With one link, y1 ends at the first stop, and g goes on to the second. At a double stop past
+  // the gap, g's term is C times y1's times a sum of negative numbers, so it isn't 0. At the gap
+  // it's chosen as 0, so g ends with the term before.
+  if stops_decide(rule) and not candidates.is_empty() {
+    second_stop = try candidates.get(1)
+    if gap.is_below(second_stop) { return second_stop }
+
+    return gap.sub(Fraction(rule.span())).max(Fraction(0))
+  }
 
   last_chance = candidates.last() else Fraction(0)
-  enough = last_chance.max(gap_of(rule)).add(Fraction(4 * rule.span()))
+  enough = last_chance.max(gap).add(Fraction(4 * rule.span()))
   var walk = Walk(recipe), last = Fraction(0)
   while Fraction(walk.n).is_below(enough) {
     if not walk.advance().term.plain.is_zero() { last = Fraction(walk.n) }

@@ -52,6 +52,14 @@ test "the series beside a logarithm may go on after more than a span of zeros" {
   expect of_logarithmic(Recipe.plain(late)) is none
 }
 
+test "the series beside a logarithm ends at a double stop, unless that's the gap" {
+  // The exponents are 4 and 0, and the lag is 2.
+  past = rule_of("x + x^3", "-3 - 11x^2", "36x", "0")
+  at_gap = rule_of("x + x^3", "-3 - 7x^2", "16x", "0")
+  expect of_logarithmic(Recipe.plain(past)) == Fraction(6)
+  expect of_logarithmic(Recipe.plain(at_gap)) == Fraction(2)
+}
+
 test "the only multiple of y1 that could end the sum" {
   // Around 1, Hermite's 2x^2 - 1 is 1 + 4t + 2t^2.
   expect only_multiple(rule_of("1", "-2x - 2", "4", "0")) == Fraction(4)

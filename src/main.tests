@@ -188,11 +188,12 @@ test "a polynomial that's a sum of two endless series is found" with scenarios {
 
 test "a long walk is announced, unless the rule settles it at once" with scenarios {
   with_tool(() => {
-    walked = run_command("x -5000-x 2")
+    walked = run_command("x^2 x x^2-1501^2")
     expect walked.exit_code == 0
     expect walked.stderr
-      == "series: this may be slow, as deciding on a logarithm or an ending can take 5001 steps\n"
+      == "series: this may be slow, as deciding on a logarithm or an ending can take 3002 steps\n"
     expect_lines("x 1-x 10^9", 0, ["Use --order 1000000000 to see all of it."])
+    expect_lines("x -5000-x 2", 0, ["y2 = 1 + (1/2500)x + (1/24995000)x^2"])
   })
 }
 

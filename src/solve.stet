@@ -125,7 +125,7 @@ pub fn farthest_step(equation: Equation, exponents: Pair) -> Fraction {
     .max(ending.farthest_step(rule.for_exponent(exponents.smaller)))
 }
 
-// This follows the rule all the way to the gap, however few terms were asked for.
+// This may follow the rule all the way to the gap, however few terms were asked for.
 fn meet(rule: Rule, gap: Fraction) -> Meeting {
   proved require rule.has_lead_roots(whole(0), gap.value()) and gap.top() >= 0
   claim result.is_true_of(rule, gap.value())
@@ -136,7 +136,7 @@ fn meet(rule: Rule, gap: Fraction) -> Meeting {
 
   if gap.is_zero() { return :at_start }
   if not gap.is_whole() { return :never_met }
-  if not rule.can_reach(gap) { return :passed }
+  if not ending.may_reach(rule, gap) { return :passed }
 
   var walk = Walk(Recipe.plain(rule))
   while not walk.is_spent() {

@@ -90,6 +90,22 @@ proof fn goes_on(rule: Rule, n: Int) {
   }
 }
 
+// With one link, nothing gets past a stop, even if the rule is blocked.
+proof fn nothing_passes(rule: Rule, stop: Int, n: Int) {
+  require rule.earlier.size == 1, 0 <= stop < n, stop % rule.span() == 0, is_stop(rule, stop)
+  claim rule.term(n).is_zero() and rule.right_side(n).is_zero()
+
+  span = rule.span()
+  only_the_oldest(rule, stop)
+  rule.term_facts(stop + span)
+  prove every k in stop + 1..=stop + span { rule.term(k).is_zero() } by {
+    if k < stop + span { recurrence.skips(rule, span, k) }
+  }
+
+  recurrence.skips(rule, span, n)
+  rule.stays_zero(stop, n)
+}
+
 proof fn first_stop_ends(rule: Rule, stop: Int) {
   require rule.earlier.size == 1,
     not rule.is_blocked(),
@@ -102,15 +118,8 @@ proof fn first_stop_ends(rule: Rule, stop: Int) {
 
   claim rule.ends_at(stop)
 
-  span = rule.span()
   goes_on(rule, stop)
-  only_the_oldest(rule, stop)
-  rule.term_facts(stop + span)
-  prove every k in stop + 1..=stop + span { rule.term(k).is_zero() } by {
-    if k < stop + span { recurrence.skips(rule, span, k) }
-  }
-
   prove every later: Index { later.n <= stop or rule.term(later.n).is_zero() } by {
-    if later.n > stop { rule.stays_zero(stop, later.n) }
+    if later.n > stop { nothing_passes(rule, stop, later.n) }
   }
 }
