@@ -3,6 +3,7 @@
 // Reads the command line, and prints each step of the working as soon as it's known.
 import cli
 import io
+import ./ending
 import ./equation { Equation }
 import ./fraction { Fraction }
 import ./parse
@@ -104,6 +105,19 @@ fn explain(setting: report.Setting, order: Order) -> Exit {
   }
 
   claim before report.irregular_point() { setting.equation.classify() == :irregular_singular }
+
+  // Deciding on an ending can take any time at all, so the coefficients are written out first.
+  claim before ending.of_plain(_) {
+    any report.working(_, _) returned text { io.write_stdout(text.bytes) returned _ }
+  }
+
+  claim before ending.of_logarithmic(_) {
+    any report.working(_, _) returned text { io.write_stdout(text.bytes) returned _ }
+  }
+
+  claim before ending.only_multiple(_) {
+    any report.working(_, _) returned text { io.write_stdout(text.bytes) returned _ }
+  }
 
   kind = setting.equation.classify()
   io.write_stdout(report.classification(setting, kind))
