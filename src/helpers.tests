@@ -2,7 +2,10 @@
 import ./equation { Equation }
 import ./fraction { Fraction }
 import ./parse
+import ./polynomial { Polynomial }
+import ./quadratic
 import ./recurrence { Rule }
+import ./solve { Solutions }
 
 pub fn number(text: Str) -> Fraction { parse.polynomial(text).coefficient(0) }
 
@@ -12,4 +15,29 @@ pub fn equation_of(p: Str, q: Str, r: Str) -> Equation {
 
 pub fn rule_of(p: Str, q: Str, r: Str, exponent: Str) -> Rule {
   recurrence.derive(equation_of(p, q, r)).for_exponent(number(exponent))
+}
+
+pub fn solved(equation: Equation, order: Size) -> Solutions {
+  if equation.classify() == :irregular_singular { panic("the test's point is irregular") }
+  :rational(exponents) = quadratic.solve(equation.indicial()) else panic("they aren't rational")
+  solve.solve(equation, exponents, order)
+}
+
+pub type Small = Int where -3 <= it <= 3
+pub type Tail = List<Small> where it.size <= 3
+pub type Order = Int where 0 <= it <= 8
+pub type Halves = Int where 0 <= it <= 12
+
+// The equation whose exponents are `thirds`/3 and that plus `halves`/2, with any higher terms.
+pub data Sample { thirds: Small, halves: Halves, p: Tail, q: Tail, r: Tail }
+
+pub fn Sample.equation(self) -> Equation {
+  smaller = Fraction.ratio(@thirds, 3)
+  larger = smaller.add(Fraction.ratio(@halves, 2))
+  q_start = Polynomial.constant(Fraction(1).sub(smaller).sub(larger))
+  Equation {
+    p: Polynomial.of_ints([0, 0, 1] + @p),
+    q: Polynomial.of_ints([0] + @q).add(q_start).raise(1),
+    r: Polynomial.of_ints([0] + @r).add(Polynomial.constant(smaller.mul(larger))),
+  }
 }

@@ -1,11 +1,12 @@
 // series P Q R [--at POINT] [--order N]
 //
-// Reads the command line, and prints each step of the working as soon as it's known.
+// Reads the command line, and prints the working as it goes.
 import cli
 import io
 import ./ending
 import ./equation { Equation }
 import ./fraction { Fraction }
+import ./outcome
 import ./parse
 import ./polynomial { Polynomial }
 import ./quadratic
@@ -95,8 +96,14 @@ fn explain(setting: report.Setting, order: Order) -> Exit {
   spec is_supported = setting.equation.is_supported()
 
   // A series is worked out and written for every equation that's supported, and for no other.
-  claim if not is_supported { report.working never called }
-  claim if succeeds and is_supported { result == :done and report.working called }
+  claim if not is_supported {
+    report.working never called and report.conclusion never called
+  }
+
+  claim if succeeds and is_supported {
+    result == :done and report.working called and report.conclusion called
+  }
+
   claim if succeeds and not is_supported { result == :unsupported }
 
   // No reason is given that isn't true.
@@ -135,6 +142,7 @@ fn explain(setting: report.Setting, order: Order) -> Exit {
       warn_if_slow(solve.farthest_step(setting.equation, exponents), order)
       found = solve.solve(setting.equation, exponents, order)
       io.write_stdout(report.working(setting, found))
+      io.write_stdout(report.conclusion(setting, outcome.decide(setting.equation, found)))
       :done
     }
     :not_rational(surds) => {

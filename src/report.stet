@@ -4,6 +4,7 @@ part report_solutions
 import ./equation { Equation, PointKind }
 import ./fraction { Fraction }
 import ./notation
+import ./outcome { Decided, Outcome }
 import ./quadratic { Pair, Roots, Surds }
 import ./recurrence { Link, Rule }
 import ./solve { Solution, Solutions }

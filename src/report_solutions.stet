@@ -2,10 +2,7 @@
 part of report
 
 pub fn working(setting: Setting, found: Solutions) -> Text {
-  first_working(found.first)
-    + second_working(setting, found)
-    + endings(setting, found)
-    + answer(setting, found)
+  first_working(found.first) + second_working(setting, found)
 }
 
 fn first_working(first: Solution) -> Text {
@@ -92,27 +89,32 @@ fn step_lines(solution: Solution, letter: Str) -> List<Text> {
   lines
 }
 
+pub fn conclusion(setting: Setting, found: Outcome) -> Text {
+  endings(setting, found) + answer(setting, found)
+}
+
 // The solutions that the report lists, with their names.
-fn named_solutions(found: Solutions) -> List<(Text, Solution)> {
-  var named: List<(Text, Solution)> = [("y1", found.first), ("y2", found.second)]
+fn named_solutions(found: Outcome) -> List<(Text, Decided)> {
+  var named: List<(Text, Decided)> = [("y1", found.first), ("y2", found.second)]
   if found.combination is some(sum) {
-    named.push((notation.sum(["y2", notation.term(sum.multiple, "y1")]), sum.solution))
+    named.push((notation.sum(["y2", notation.term(sum.multiple, "y1")]), sum.decided))
   }
 
   named
 }
 
-fn endings(setting: Setting, found: Solutions) -> Text {
+fn endings(setting: Setting, found: Outcome) -> Text {
   section(
     "6. See if a series ends",
     named_solutions(found).flat_map(((name, each)) => ending_lines(setting, found, name, each)),
   )
 }
 
-fn ending_lines(setting: Setting, found: Solutions, name: Str, solution: Solution) -> List<Text> {
+fn ending_lines(setting: Setting, found: Outcome, name: Str, decided: Decided) -> List<Text> {
+  solution = decided.solution
   has_logarithm = not solution.log_constant.is_zero()
   subject = if has_logarithm { "The series of b(n) in {name}" } else { "The series in {name}" }
-  last = solution.last else return ["{subject} never ends."]
+  last = decided.last else return ["{subject} never ends."]
   var lines: List<Text> = [
     if has_logarithm {
       "{subject} ends: every b(n) past n = {last} is 0."
@@ -120,7 +122,7 @@ fn ending_lines(setting: Setting, found: Solutions, name: Str, solution: Solutio
       "{subject} ends at n = {last}, so it is {shape(setting, solution.exponent, last)}."
     },
   ]
-  if not found.is_complete(solution) { lines.push("Use --order {last} to see all of it.") }
+  if not found.is_complete(decided) { lines.push("Use --order {last} to see all of it.") }
   lines
 }
 
@@ -131,38 +133,42 @@ fn shape(setting: Setting, exponent: Fraction, last: Fraction) -> Text {
   if last.is_zero() { "just {power}" } else { "{power} times a polynomial of degree {last}" }
 }
 
-fn answer(setting: Setting, found: Solutions) -> Text {
+fn answer(setting: Setting, found: Outcome) -> Text {
   variable = setting.variable()
   named = named_solutions(found)
-  var lines = named.map(((name, solution)) => "{name} = {formula(found, solution, variable)}")
+  var lines = named.map(((name, each)) => "{name} = {formula(found, each, variable)}")
   if not setting.point.is_zero() {
     lines.push("where t = {notation.offset("x", setting.point.neg())}.")
-    for (name, solution) in named {
-      if found.is_complete(solution) and solution.log_constant.is_zero() {
-        lines.push("In x, {name} = {in_x(solution, setting.point)}")
+    for (name, each) in named {
+      if found.is_complete(each) and each.solution.log_constant.is_zero() {
+        lines.push("In x, {name} = {in_x(each.solution, setting.point)}")
       }
     }
   }
 
-  for (name, solution) in named {
+  for (name, each) in named {
+    through = notation.power(variable, each.solution.cancels_through)
     lines.push(
-      if found.is_exact(solution) {
+      if found.is_exact(each) {
         "Substituting {name} cancels every term."
       } else {
-        "Substituting {name} cancels every term through {notation.power(variable, solution.cancels_through)}."
+        "Substituting {name} cancels every term through {through}."
       }
     )
   }
 
-  is_real = named.all(((_, each)) => each.exponent.is_whole() and each.log_constant.is_zero())
+  is_real = named.all(
+    ((_, each)) => each.solution.exponent.is_whole() and each.solution.log_constant.is_zero()
+  )
   domain = if is_real { "" } else { ", for {variable} > 0" }
   lines.push("The general solution is c1 y1 + c2 y2{domain}.")
   section("Solutions to order {found.order}", lines)
 }
 
-fn formula(found: Solutions, solution: Solution, variable: Str) -> Text {
+fn formula(found: Outcome, decided: Decided, variable: Str) -> Text {
+  solution = decided.solution
   var terms = notation.terms(solution.series, variable)
-  if not found.is_complete(solution) {
+  if not found.is_complete(decided) {
     terms.push("O({notation.power_factor(variable, Fraction(found.order + 1))})")
   }
 

@@ -1,4 +1,4 @@
-// Finds two independent solutions around 0, and checks them by substitution.
+// Finds two independent solutions around 0 as far as the order, and checks them by substitution.
 part proofs/solve
 
 import ./ending
@@ -17,9 +17,13 @@ pub data Solution {
   series: Polynomial,
   log_constant: Fraction,
   cancels_through: Fraction,  // Substituting it leaves no term in this power of x or below.
-  last: Fraction?,            // The index at which the whole series ends, or none if it never does.
   recipe: Recipe,
   steps: List<Step>,
+}
+
+// It has no logarithm, and is the series that its rule gives from a(0) = 1.
+pub spec fn Solution.is_plain(self) -> Bool {
+  @log_constant.value().is_zero() and @recipe.is_plain() and not @recipe.rule.is_blocked()
 }
 
 // What becomes of the smaller exponent's recurrence at n = r1 - r2, where its lead is 0.
@@ -41,32 +45,13 @@ pub spec fn Meeting.is_true_of(self, rule: Rule, gap: Rational) -> Bool {
   }
 }
 
-// The solution y2 + multiple y1, where that ends though neither of them does.
-pub data Combination { multiple: Fraction, solution: Solution }
-
-pub data Solutions {
-  order: Size,
-  meeting: Meeting,
-  first: Solution,
-  second: Solution,
-  combination: Combination?,
-}
+pub data Solutions { order: Size, meeting: Meeting, first: Solution, second: Solution }
 
 pub spec fn Solutions.gap_value(self) -> Rational {
   @first.exponent.value().sub(@second.exponent.value())
 }
 
 pub fn Solutions.gap(self) -> Fraction { @first.exponent.sub(@second.exponent) }
-
-// Returns true if the series ends within the order, so that none of it is cut off.
-pub fn Solutions.is_complete(self, solution: Solution) -> Bool {
-  solution.last is some(last) and not Fraction(@order).is_below(last)
-}
-
-// Returns true if nothing that's cut off is part of the solution, even through y1.
-pub fn Solutions.is_exact(self, solution: Solution) -> Bool {
-  @is_complete(solution) and (solution.log_constant.is_zero() or @is_complete(@first))
-}
 
 pub fn solve(equation: Equation, exponents: Pair, order: Size) -> Solutions {
   proved require equation.classify() != :irregular_singular
@@ -76,16 +61,11 @@ pub fn solve(equation: Equation, exponents: Pair, order: Size) -> Solutions {
   claim result.meeting.is_true_of(result.second.recipe.rule, result.gap_value())
 
   // There's a logarithm if the exponents are equal or y2's recurrence is blocked, and only then.
-  claim result.first.log_constant.value().is_zero() and not result.first.recipe.rule.is_blocked()
+  claim result.first.is_plain()
+  claim result.second.is_plain() == result.second.log_constant.value().is_zero()
   claim result.second.log_constant.value().is_zero()
     != (result.gap_value().is_zero() or result.second.recipe.rule.is_blocked())
   claim if result.meeting is :blocked(step) { result.second.log_constant == step.term.logged }
-
-  // A series with no logarithm is said to end where it does, or else to be endless.
-  claim result.first.recipe.rule.has_ending(result.first.last)
-  claim if result.second.log_constant.value().is_zero() {
-    result.second.recipe.rule.has_ending(result.second.last)
-  }
 
   // `derive` isn't proved, so what the claims need of its rule is checked.
   rule = recurrence.derive(equation)
@@ -110,15 +90,13 @@ pub fn solve(equation: Equation, exponents: Pair, order: Size) -> Solutions {
 
   first = follow(equation, exponents.larger, first_recipe, Fraction(0), order)
   second = follow(equation, exponents.smaller, second_recipe, log_constant, order)
-  may_combine = meeting == :passed and first.last is none and second.last is none
-  combination = if may_combine { combine(equation, second, order) } else { none }
-  solutions = Solutions { order, meeting, first, second, combination }
+  solutions = Solutions { order, meeting, first, second }
   if not solutions.pass_check(equation) { panic("a solution failed its check, which is a bug") }
 
   solutions
 }
 
-// About how many steps `solve` may take, however low the order is.
+// About how many steps it may take to decide on a logarithm and the endings, whatever the order.
 pub fn farthest_step(equation: Equation, exponents: Pair) -> Fraction {
   rule = recurrence.derive(equation)
   ending.farthest_step(rule.for_exponent(exponents.larger))
@@ -151,7 +129,7 @@ fn meet(rule: Rule, gap: Fraction) -> Meeting {
   :passed
 }
 
-fn follow(
+pub fn follow(
   equation: Equation,
   exponent: Fraction,
   recipe: Recipe,
@@ -161,9 +139,6 @@ fn follow(
   claim result.exponent == exponent
     and result.log_constant == log_constant
     and result.recipe == recipe
-  claim if log_constant.value().is_zero() and recipe.is_plain() and not recipe.rule.is_blocked() {
-    recipe.rule.has_ending(result.last)
-  }
 
   steps = recipe.steps(order)
   Solution {
@@ -171,27 +146,13 @@ fn follow(
     series: Polynomial([recipe.start.plain] + steps.map(step => step.term.plain)),
     log_constant,
     cancels_through: exponent.add(Fraction(order + recurrence.power_offset(equation))),
-    last: if log_constant.is_zero() {
-      ending.of_plain(recipe)
-    } else {
-      ending.of_logarithmic(recipe)
-    },
     recipe,
     steps,
   }
 }
 
-fn combine(equation: Equation, second: Solution, order: Size) -> Combination? {
-  multiple = try ending.only_multiple(second.recipe.rule)
-  recipe = Recipe { ..second.recipe, free: multiple }
-  solution = follow(equation, second.exponent, recipe, Fraction(0), order)
-  if solution.last is none { none } else { Combination { multiple, solution } }
-}
-
 pub fn Solutions.pass_check(self, equation: Equation) -> Bool {
-  if @combination is some(sum) and not @holds(sum.solution, equation) { return false }
-
-  @are_independent() and @holds(@first, equation) and @holds(@second, equation)
+  @are_independent() and @first.holds(equation, @first) and @second.holds(equation, @first)
 }
 
 // Nonzero solutions are independent if they begin with different powers, or just one has ln x.
@@ -202,22 +163,20 @@ fn Solutions.are_independent(self) -> Bool {
   @second.series.lowest_power() == 0 and not @gap().is_zero()
 }
 
-fn Solutions.holds(self, solution: Solution, equation: Equation) -> Bool {
-  if not is_rule_of(equation, solution.exponent, solution.recipe.rule) { return false }
-  if @is_complete(solution) and solution.last != Fraction(max(solution.series.degree(), 0)) {
-    return false
-  }
+pub fn Solution.holds(self, equation: Equation, y1: Solution) -> Bool {
+  is_rule_of(equation, @exponent, @recipe.rule)
+    and substitution.cancels_through(equation, @candidate(y1), @cancels_through)
+}
 
+// The function that's printed, with y1's series put in.
+pub fn Solution.candidate(self, y1: Solution) -> Candidate {
   var logged = Polynomial.zero()
-  if not solution.log_constant.is_zero() {
-    gap = @gap().to_int() else panic("a walk counted up to the logarithm")
-    logged = @first.series.scale(solution.log_constant).raise(gap)
+  if not @log_constant.is_zero() {
+    gap = y1.exponent.sub(@exponent).to_int() else panic("a walk counted up to the logarithm")
+    logged = y1.series.scale(@log_constant).raise(gap)
   }
 
-  y = Candidate { exponent: solution.exponent, plain: solution.series, logged }
-  if @is_exact(solution) { return substitution.solves(equation, y) }
-
-  substitution.cancels_through(equation, y, solution.cancels_through)
+  Candidate { exponent: @exponent, plain: @series, logged }
 }
 
 // What's decided past the order rests on the whole rule, though the printed terms may use only a

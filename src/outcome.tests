@@ -1,0 +1,109 @@
+import ./helpers { Order, Sample, Small, equation_of, solved }
+import ./polynomial { Polynomial }
+import ./quadratic { Pair }
+
+fn decided(equation: Equation, order: Size) -> Outcome { decide(equation, solved(equation, order)) }
+
+test "a far stop that's double, or comes before the gap, is found without walking to it" {
+  // These are the hypergeometric equation with a = b = -10^9, and Kummer's with a = -10^9.
+  double = decided(equation_of("x(1 - x)", "1/2 + (2 * 10^9 - 1)x", "-10^18"), 3)
+  expect double.second.last == Fraction(1_000_000_000)
+  expect solved(equation_of("x", "-10^30 - x", "10^9"), 3).meeting == :passed
+}
+
+test "a series is said to end exactly when its terms stop" (sample: Sample) {
+  // These small equations have no stop as far out as 20.
+  found = decided(sample.equation(), 30)
+  for each in [found.first, found.second] {
+    degree = max(each.solution.series.degree(), 0)
+    expect each.last == if degree < 20 { Fraction(degree) } else { none }
+  }
+}
+
+type Leaps = Int where 0 <= it <= 2
+
+// A whole number that's near 0, or much too far to walk to.
+data Spot { leaps: Leaps, offset: Small }
+
+fn Spot.number(self) -> Fraction { Fraction(@leaps * 1_000_000_000_000 + @offset) }
+
+fn first_natural(numbers: [Fraction]) -> Fraction? {
+  numbers.filter(each => each.is_natural()).min_by(each => each.to_int() else panic("it fits"))
+}
+
+// The hypergeometric equation with a = -one, b = -other and c = 1 - gap has the exponents gap
+// and 0. What a textbook says of it is known at once, except for the constant of a logarithm.
+test "a rule with one link is walked far only to find a logarithm's constant" (
+  one: Spot,
+  other: Spot,
+  whole_gap: Spot,
+  has_half: Bool,
+) {
+  stops = [one.number(), each(one, other).number()]
+  gap = whole_gap.number().abs().add(Fraction.ratio(if has_half { 1 } else { 0 }, 2))
+  has_logarithm = gap.is_whole() and not stops.any(stop => stop.is_natural() and stop.is_below(gap))
+  equation = equation_of(
+    "x(1 - x)",
+    "1 - {gap} + ({stops[0]} + {stops[1]} - 1)x",
+    "-({stops[0]})({stops[1]})",
+  )
+  expect solve.farthest_step(equation, Pair { larger: gap, smaller: Fraction(0) })
+    == if has_logarithm { gap } else { Fraction(0) }
+  if has_logarithm and whole_gap.leaps > 0 { return }
+
+  found = decided(equation, 4)
+  expect found.second.solution.log_constant.is_zero() != has_logarithm
+  expect found.first.last == first_natural(stops.map(stop => stop.sub(gap)))
+  if not has_logarithm {
+    expect found.second.last == first_natural(stops)
+  } else if stops.all(stop => gap.is_below(stop)) {
+    expect found.second.last == stops[0].max(stops[1])
+  }
+}
+
+type Degree = Int where 0 <= it <= 12
+
+test "Hermite's polynomial is found around any point" (
+  degree: Degree,
+  halves: Small,
+  order: Order,
+) {
+  hermite = equation_of("1", "-2x", "{2 * degree}").around(Fraction.ratio(halves, 2))
+  found = decided(hermite, order)
+  var candidates: List<Decided> = [found.first, found.second]
+  if found.combination is some(sum) { candidates.push(sum.decided) }
+  degrees = candidates.filter_map(each => each.last.map(last => each.solution.exponent.add(last)))
+  expect degrees == [Fraction(degree)]
+}
+
+test "a stop alone doesn't make a sum end" {
+  expect decided(equation_of("1", "x^2 + 1", "-2x + 5"), 4).combination is none
+}
+
+test "the check rejects a series that's wrongly said to end" {
+  harmonic = equation_of("1", "0", "1")
+  good = decided(harmonic, 4)
+  cut = Decided { ..good.second, last: Fraction(4) }
+  expect not Outcome { ..good, second: cut }.pass_check(harmonic)
+
+  combination = Combination { multiple: Fraction(0), decided: cut }
+  expect not Outcome { ..good, combination }.pass_check(harmonic)
+}
+
+test "the check rejects a wrong end within the order" {
+  legendre = equation_of("1 - x^2", "-2x", "6")
+  good = decided(legendre, 4)
+  second = Decided { ..good.second, last: Fraction(each(0, 1, 3, 4)) }
+  expect not Outcome { ..good, second }.pass_check(legendre)
+}
+
+test "the check rejects a sum that's wrong, though it ends past the order" {
+  hermite = equation_of("1", "-2x - 2", "12")
+  good = decided(hermite, 3)
+  sum = good.combination else panic("Hermite's polynomial is a sum around 1")
+  series = sum.decided.solution.series.add(Polynomial.of_ints([0, 0, 1]))
+  wrong = Decided { ..sum.decided, solution: Solution { ..sum.decided.solution, series } }
+  expect not Outcome { ..good, combination: Combination { ..sum, decided: wrong } }.pass_check(
+    hermite
+  )
+}
