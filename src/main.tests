@@ -186,6 +186,21 @@ test "a polynomial that's a sum of two endless series is found" with scenarios {
   })
 }
 
+test "a series that diverges past another root of P isn't said to hold there" with scenarios {
+  with_tool(() => {
+    // y2 has ln(2 + t) in it, whose series diverges for t > 2.
+    expect_lines("1-x^2 -2x 6 --at 1", 0, [
+      "The general solution is c1 y1 + c2 y2, for t > 0, where the series converge.",
+      "They do while |t| < |z| for each root z of P other than 0, real or complex.",
+    ])
+
+    // y1 is arctan x, whose series diverges for |x| > 1.
+    expect_lines("1+x^2 2x 0", 0, [
+      "The general solution is c1 y1 + c2 y2, where the series converge.",
+    ])
+  })
+}
+
 test "a long walk is announced, unless the rule settles it at once" with scenarios {
   with_tool(() => {
     walked = run_command("x^2 x x^2-1501^2")
