@@ -50,6 +50,16 @@ def check_ending(report, name, last, exponent, has_logarithm, order):
         assert read_formula(power, None) == monomial(1, exponent) and int(degree or 0) == last, report
 
 
+def check_domain(report, p, model):
+    """By Fuchs's theorem, a series can diverge only if it's endless and P has a root besides the point."""
+    is_endless = None in (model.last_index(model.a), model.last_index(model.b))
+    may_diverge = is_endless and sum(c != 0 for c in p) > 1
+    needs_positive = model.constant != 0 or model.r1.denominator > 1 or model.r2.denominator > 1
+    domain = re.search(r"The general solution is c1 y1 \+ c2 y2(.*)\.\n", report)[1]
+    assert ("where the series converge" in domain) == may_diverge, report
+    assert (" > 0" in domain) == needs_positive, report
+
+
 def check(coefficients, point, order):
     """Returns the kinds of decision that the report had."""
     report = run(coefficients, point, order)
@@ -60,6 +70,7 @@ def check(coefficients, point, order):
     reach = max(r1 - r2, *(last or 0 for last in endings.values())) + max(map(len, coefficients))
     model = Model(coefficients, r1, r2, 2 * int(reach) + 40)
     check_logarithm(report, model)
+    check_domain(report, coefficients[0], model)
 
     expected = [("y1", model.a, r1), ("y2", model.b, r2)]
     if combination := model.combination():
