@@ -157,12 +157,25 @@ fn answer(setting: Setting, found: Outcome) -> Text {
     )
   }
 
-  is_real = named.all(
-    ((_, each)) => each.solution.exponent.is_whole() and each.solution.log_constant.is_zero()
-  )
+  section("Solutions to order {found.order}", lines + general_solution(setting, found))
+}
+
+fn general_solution(setting: Setting, found: Outcome) -> List<Text> {
+  variable = setting.variable()
+  both = [found.first, found.second]
+  is_real =
+    both.all(each => each.solution.exponent.is_whole() and each.solution.log_constant.is_zero())
   domain = if is_real { "" } else { ", for {variable} > 0" }
-  lines.push("The general solution is c1 y1 + c2 y2{domain}.")
-  section("Solutions to order {found.order}", lines)
+  general = "The general solution is c1 y1 + c2 y2{domain}"
+
+  has_other_root = setting.equation.zero_order() < setting.equation.p.degree()
+  may_diverge = has_other_root and both.any(each => each.last is none)
+  if not may_diverge { return ["{general}."] }
+
+  [
+    "{general}, where the series converge.",
+    "They do while |{variable}| < |z| for each root z of P other than 0, real or complex.",
+  ]
 }
 
 fn formula(found: Outcome, decided: Decided, variable: Str) -> Text {
