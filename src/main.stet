@@ -76,7 +76,18 @@ fn warn_if_slow(steps: Fraction, order: Order) {
   }
 }
 
+// No series is worded until it has passed its check against the equation that it's printed for.
+claim before report.working(setting, found) { found.pass_check(setting.equation) }
+claim before report.conclusion(setting, found) { found.pass_check(setting.equation) }
+
 fn run() -> Exit {
+  // What's solved is the equation in the heading, moved to the point in the heading.
+  claim before explain(setting, _) {
+    any report.heading(asked, center) returned _ {
+      setting.point == center and setting.equation == asked.around(center)
+    }
+  }
+
   // The help is written here, so that losing it is reported like losing any other output.
   options = cli.read<Options>("series", prints_help: false) catch e {
     if e.reason is not :help { fail e }
@@ -96,22 +107,27 @@ fn explain(setting: report.Setting, order: Order) -> Exit {
   spec is_supported = setting.equation.is_supported()
 
   // A series is worked out and written for every equation that's supported, and for no other.
-  claim if not is_supported {
-    report.working never called and report.conclusion never called
-  }
-
+  claim before report.working(_, _) { is_supported }
+  claim before report.conclusion(_, _) { is_supported }
   claim if succeeds and is_supported {
     result == :done and report.working called and report.conclusion called
   }
 
-  claim if succeeds and not is_supported { result == :unsupported }
-
-  // No reason is given that isn't true.
-  claim if is_supported {
-    report.irregular_point never called and report.exponents_not_rational never called
+  // Any other gets a reason, and no reason is given that isn't true.
+  claim if succeeds and not is_supported {
+    result == :unsupported
+      and (report.irregular_point called or report.exponents_not_rational called)
   }
 
-  claim before report.irregular_point() { setting.equation.classify() == :irregular_singular }
+  claim before report.irregular_point() {
+    not is_supported and setting.equation.classify() == :irregular_singular
+  }
+
+  claim before report.exponents_not_rational(_) {
+    not is_supported and setting.equation.classify() != :irregular_singular
+  }
+
+  claim before report.classification(_, said) { said == setting.equation.classify() }
 
   // Deciding on an ending can take any time at all, so the coefficients are written out first.
   claim before ending.of_plain(_) {
