@@ -6,9 +6,12 @@
   Differentiating twice lowers powers, so what cancels in the equation can stop short of that. The
   report therefore states, for each solution, the exact power through which every term cancels.
 - **Should a very long decision be given up?** To decide on a logarithm or an ending, the recurrence
-  may have to be followed far past the order: two million steps for Bessel's equation of order a
-  million, which takes impractically long. The spec sets no limit, so the program goes on, and warns
-  on standard error if it may need more than 3,000 steps and more than the order.
+  may have to be followed far past the order, and ten times as far takes 100 to 1,000 times as long.
+  A small parameter is enough: `1 "1 + 0.0001x" -1` needs 10,000 steps and nearly two minutes, since
+  it has a polynomial solution of that degree. The spec sets no limit, so the program goes on. It
+  warns on standard error if it may need more than 3,000 steps and more than the order, though fewer
+  can be slow too if the numbers are long. The alternative is to stop at a limit and say "not
+  decided", which would weaken rules 3 and 4.
 
 ## Rules that must always hold
 
@@ -30,9 +33,12 @@
   printed as well.
 - Around a point other than 0, series are in t = x - point. One that's given whole, and has no
   logarithm, is also written in x. The point can't be infinity.
+- If y1 or y2 is endless and P has a root besides the point, the general solution is given only where
+  the series converge. The report says how far that's sure to be, but doesn't work out P's roots.
 - A factor that P, Q and R share doesn't make a point singular. It isn't canceled in the working.
 - An explanation of what's unsupported goes to standard output, after the working that led to it.
 - Products and quotients are read from left to right, so `1/2x` is half of x. Dividing by x is
-  refused. `**` means `^`. The report's first line shows how the equation was read.
+  refused. `**` means `^`, and a power may be in brackets. The report's first line shows how the
+  equation was read.
 - P can't be 0, a power has to fit in 63 bits, and brackets nest fewer than 1,000 deep.
 - If the reader closes the output pipe, the program ends quietly with 141.
