@@ -101,7 +101,6 @@ pub proof fn signs_are_ignored(a: Int, b: Int) {
   claim greatest_divisor(-a, -b) == greatest_divisor(a, b)
 
   same_divisor(a, b, -1, 0, 0, 1)
-  same_divisor(a, b, -1, 0, 0, -1)
 }
 
 pub proof fn cofactors_are_coprime(a: Int, b: Int, left: Int, right: Int) {
@@ -137,7 +136,6 @@ pub proof fn coprime_products(a: Int, b: Int, c: Int, d: Int) {
   order_is_ignored(a, c * d)
   order_is_ignored(b, c * d)
   coprime_to_product(a, c, d)
-  coprime_to_product(b, c, d)
 }
 
 // In a/(b g) + c/(d g), where b and d are coprime, only a factor of g can cancel. Here g is

@@ -97,7 +97,6 @@ pub fn of_plain(recipe: Recipe) -> Fraction? {
     invariant walk.rule == recipe.rule and if is_plain { walk.is_plain() }
 
     _ = walk.advance()
-    prove if is_plain { not recipe.rule.is_blocked_at(Index { n: walk.n }.n) }
     prove if is_plain {
       not recipe.rule.term(Index { n: walk.last_nonzero }.n).is_zero()
     }

@@ -59,7 +59,6 @@ pub fn Fraction.ratio(top: Int, bottom: Int) -> Fraction {
 pub fn Fraction.is_zero(self) -> Bool {
   claim result == @value().is_zero()
 
-  proof rationals.zero_and_one(@value())
   @numerator.is_zero()
 }
 

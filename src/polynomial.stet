@@ -196,10 +196,6 @@ pub fn Polynomial.shift(self, offset: Fraction) -> Polynomial {
       shifted.value_at(x) == horner(@coefficients, power, x.add(offset.value()))
     }
 
-    prove every x: Rational {
-      moved.value_at(x).mul(shifted.value_at(x)) == shifted.value_at(x).mul(moved.value_at(x))
-    }
-
     shifted = moved.mul(shifted).add(Polynomial.constant(each))
   }
 

@@ -204,7 +204,6 @@ pub proof fn negate(a: Rational, b: Rational) {
   claim a.add(b).neg() == a.neg().add(b.neg())
 
   divisors.signs_are_ignored(a.top, a.bottom)
-  Rational { top: -a.top, bottom: a.bottom }.equals_ratio(-a.top, a.bottom)
   associate(whole(-1), a, b)
   associate(whole(-1), b, a)
   distribute(a, b, whole(-1))

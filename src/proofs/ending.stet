@@ -21,10 +21,7 @@ proof fn moved_back(factor: Polynomial, roots: [Fraction], indexes: [Fraction], 
   } by {
     rationals.wholes(at.n, lag)
     rationals.subtract(whole(at.n), whole(lag))
-    if roots.size > 0 {
-      rationals.subtract(roots[0].value(), whole(lag))
-      prove indexes[0].value() == roots[0].value().sub(whole(lag))
-    }
+    if roots.size > 0 { rationals.subtract(roots[0].value(), whole(lag)) }
 
     if roots.size > 1 { rationals.subtract(roots[1].value(), whole(lag)) }
   }
@@ -59,12 +56,7 @@ proof fn ends_only_at_stops(rule: Rule) {
       at = Index { n: last.n + rule.span() }
 
       // A span past the last term, every link but the oldest reaches a zero.
-      prove every i in 0..rule.earlier.size - 1 {
-        rule.term(at.n - rule.earlier[i].lag).is_zero()
-      } by {
-        rule.lags_rise(i, rule.earlier.size - 1)
-        prove rule.term(Index { n: at.n - rule.earlier[i].lag }.n).is_zero()
-      }
+      prove every i in 0..rule.earlier.size - 1 { rule.term(at.n - rule.earlier[i].lag).is_zero() }
 
       rule.term_facts(at.n)
       only_the_oldest(rule, last.n)
