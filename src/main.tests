@@ -231,3 +231,29 @@ test "bad input is refused with the reason" with scenarios {
     expect run_command("--help").stdout.contains("usage")
   })
 }
+
+// Expects a refusal that gives the limit in plain digits.
+fn expect_too_large(arguments: Str, limit: Int) {
+  result = run_command(arguments)
+  expect result.exit_code == 2 and result.stdout == ""
+  expect result.stderr.words().has("{limit}")
+}
+
+test "a mistyped power is refused" with scenarios {
+  with_tool(() => {
+    for power in ["'(x^20)^51'", "'(1 + 2^20)^51'", "x^1000000000", "2^9999999999"] {
+      expect_too_large("x 1 {power}", 1000)
+    }
+
+    expect_too_large("1 0 1 --at 2^9999999999", 1000)
+    expect_lines("x 1 '(x^20)^50'", 0, ["Solve x y'' + y' + x^1000 y = 0 around x = 0"])
+  })
+}
+
+test "a mistyped order is refused" with scenarios {
+  with_tool(() => {
+    for order in ["10001", "1000000000000", "99999999999999999999"] {
+      expect_too_large("1 0 1 --order {order}", 10000)
+    }
+  })
+}
