@@ -257,3 +257,20 @@ test "a mistyped order is refused" with scenarios {
     }
   })
 }
+
+// The point is irregular, so a size that's accepted takes no time.
+fn expect_range(option: Str, limit: Int, size: i128) {
+  arguments = "x^3 0 1 {option} {size}"
+  if 0 <= size <= limit {
+    expect_lines(arguments, 1, [])
+  } else {
+    expect_too_large(arguments, limit)
+  }
+}
+
+test "an option's size is accepted just if it's from 0 to its limit" (near: i8, any_size: i128)
+    with scenarios {
+  with_tool(() => {
+    for size in [i128(near), 10000 + i128(near), any_size] { expect_range("--order", 10000, size) }
+  })
+}

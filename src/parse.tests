@@ -128,3 +128,39 @@ test "a formula is read as it's meant, whatever brackets it has to spare" (
   x = Fraction.ratio(1009, 17)
   expect polynomial(formula.typed(:anywhere, edit choices)).at(x) == formula.at(x)
 }
+
+const counts = [0, 1, 2, 3, 10, 20, 31, 32, 50, 51, 333, 334, 500, 501, 1000, 1001, 1_000_000_000]
+
+type CountIndex = Int where 0 <= it < counts.size
+
+// Ways to put a formula in a base. Each takes 1 or -1 to one of those, so no power of it is slow.
+table Nest   | before: Str | after: Str {
+  alone      | ""          | ""
+  negated    | "-"         | ""
+  first_term | ""          | " + 0"
+  last_term  | "0 - "      | ""
+  multiplied | ""          | "(1)"
+  multiplier | "1 * "      | ""
+  divided    | ""          | " / 1"
+  divisor    | "1 / "      | ""
+}
+
+data Layer { nest: Nest, count: CountIndex }
+
+test "a formula is refused just if a power, or a power of powers, is past 1000" (
+  layers: List<Layer>,
+) {
+  var text = "1", products = List<Int>(), is_too_large = false
+  for layer in layers.first_items(5) {
+    count = counts[layer.count]
+    text = "({layer.nest.before}{text}{layer.nest.after})^{count}"
+
+    // These are the products of this power with each run of the powers just inside it.
+    products = (products + [1]).map(product => product * count)
+    is_too_large = products.any(product => product > 1000)
+    if is_too_large { break }
+  }
+
+  expect mistake_in(text).map(((mistake, _)) => mistake)
+    == if is_too_large { Mistake.huge_exponent } else { none }
+}
