@@ -40,5 +40,8 @@
 - Products and quotients are read from left to right, so `1/2x` is half of x. Dividing by x is
   refused. `**` means `^`, and a power may be in brackets. The report's first line shows how the
   equation was read.
-- P can't be 0, a power has to fit in 63 bits, and brackets nest fewer than 1,000 deep.
+- P can't be 0, and brackets nest fewer than 1,000 deep.
+- Only powers of powers count together toward the limit on a power. A product's factors count
+  apart, so `x^1000 x^1000` is allowed, and so does an exponent's own formula, as in `(x^(2^2))^250`.
+  A power of 0 counts as the number 1.
 - If the reader closes the output pipe, the program ends quietly with 141.

@@ -39,10 +39,12 @@ table Exit    | code: u8 {
   pipe_closed | 141
 }
 
+fn unreadable(name: Str, e: parse.ParseError) -> BadInput {
+  BadInput { message: "can't read {name} at character {e.offset + 1}: {e.mistake.message}" }
+}
+
 fn read_polynomial(name: Str, text: Str) -> Polynomial {
-  parse.polynomial(text) catch e {
-    fail BadInput { message: "can't read {name} at character {e.offset + 1}: {e.mistake.message}" }
-  }
+  parse.polynomial(text) catch e { fail unreadable(name, e) }
 }
 
 fn read_equation(options: Options) -> Equation {
@@ -58,7 +60,10 @@ fn read_equation(options: Options) -> Equation {
 
 fn read_point(text: Str) -> Fraction {
   not_a_number = BadInput { message: "--at has to be a rational number, such as 2, -1/3 or 0.5" }
-  point = parse.polynomial(text) catch _ { fail not_a_number }
+  point = parse.polynomial(text) catch e {
+    fail if e.mistake == :huge_exponent { unreadable("--at", e) } else { not_a_number }
+  }
+
   if point.degree() > 0 { fail not_a_number }
 
   point.coefficient(0)

@@ -10,13 +10,14 @@ import scan { Scanner }
 import system
 import ./fraction { Fraction }
 import ./polynomial { Polynomial }
+import ./sizes { max_power }
 
-pub table Mistake | message: Str {
+pub table Mistake | message: Text {
   no_term         | "expected a number, x or ("
   no_operator     | "expected +, -, * or /"
   unclosed        | "expected )"
   bad_exponent    | "a power has to be a whole number, 0 or more"
-  huge_exponent   | "this power is too large"
+  huge_exponent   | "a power, or a power of powers multiplied out, can be at most {max_power}"
   divides_by_zero | "can't divide by 0"
   divides_by_x    | "can't divide by x, so multiply the whole equation by this first"
   too_deep        | "the brackets are nested too deeply"
@@ -25,6 +26,9 @@ pub table Mistake | message: Str {
 // All that comes before a mistake is ASCII, so the offset counts both bytes and characters.
 pub data ParseError { mistake: Mistake, offset: Size }
 
+// A part of the formula, and the highest power that a number or an x is raised to in it.
+data Part { value: Polynomial, power: Int = 1 }
+
 const digits = ascii_set("0123456789")
 
 pub fn polynomial(text: Str) -> Polynomial {
@@ -32,47 +36,56 @@ pub fn polynomial(text: Str) -> Polynomial {
   parsed = read_sum(edit input) catch TooDeep(_) { fail here(input, :too_deep) }
   if input.skip_to_token() is not none { fail here(input, :no_operator) }
 
-  parsed
+  parsed.value
 }
 
 fn here(input: Scanner, mistake: Mistake) -> ParseError {
   ParseError { mistake, offset: input.offset() }
 }
 
-fn read_sum(edit input: Scanner) -> Polynomial {
+fn read_sum(edit input: Scanner) -> Part {
   max_depth 1000  // Deeper brackets could overflow the stack.
 
   var total = read_product(edit input)
 
   // The next term's sign is read as a part of it.
-  while input.skip_to_token() is some('+' | '-') { total = total.add(read_product(edit input)) }
+  while input.skip_to_token() is some('+' | '-') {
+    term = read_product(edit input)
+    total = Part { value: total.value.add(term.value), power: max(total.power, term.power) }
+  }
+
   total
 }
 
-fn read_product(edit input: Scanner) -> Polynomial {
+fn read_product(edit input: Scanner) -> Part {
   var product = read_signed(edit input)
   loop {
-    if input.eat_token("/") {
-      product = product.scale(Fraction(1).div(read_divisor(edit input)))
+    factor = if input.eat_token("/") {
+      read_reciprocal(edit input)
     } else if input.eat_token("*") or input.skip_to_token() is some('x' | '(') {
-      product = product.mul(read_signed(edit input))
+      read_signed(edit input)
     } else {
       return product
+    }
+
+    product = Part {
+      value: product.value.mul(factor.value),
+      power: max(product.power, factor.power),
     }
   }
 }
 
-fn read_divisor(edit input: Scanner) -> Fraction {
+fn read_reciprocal(edit input: Scanner) -> Part {
   _ = input.skip_to_token()
   offset = input.offset()
   divisor = read_signed(edit input)
-  if divisor.is_zero() { fail ParseError { mistake: :divides_by_zero, offset } }
-  if divisor.degree() > 0 { fail ParseError { mistake: :divides_by_x, offset } }
+  if divisor.value.is_zero() { fail ParseError { mistake: :divides_by_zero, offset } }
+  if divisor.value.degree() > 0 { fail ParseError { mistake: :divides_by_x, offset } }
 
-  divisor.coefficient(0)
+  Part { ..divisor, value: Polynomial.constant(Fraction(1).div(divisor.value.coefficient(0))) }
 }
 
-fn read_signed(edit input: Scanner) -> Polynomial {
+fn read_signed(edit input: Scanner) -> Part {
   var is_negative = false
   loop {
     if input.eat_token("-") {
@@ -82,29 +95,32 @@ fn read_signed(edit input: Scanner) -> Polynomial {
     }
   }
 
-  power = read_power(edit input)
-  if is_negative { power.neg() } else { power }
+  unsigned = read_power(edit input)
+  if is_negative { Part { ..unsigned, value: unsigned.value.neg() } } else { unsigned }
 }
 
-fn read_power(edit input: Scanner) -> Polynomial {
+fn read_power(edit input: Scanner) -> Part {
   base = read_atom(edit input)
   if not (input.eat_token("^") or input.eat_token("**")) { return base }
 
   if input.skip_to_token() is not some('0'..='9' | '(') { fail here(input, :bad_exponent) }
 
   offset = input.offset()
-  exponent = read_atom(edit input)
+  exponent = read_atom(edit input).value
   if exponent.degree() > 0 or not exponent.coefficient(0).is_natural() {
     fail ParseError { mistake: :bad_exponent, offset }
   }
 
-  // No memory could hold a power past this.
-  count = exponent.coefficient(0).to_int() else fail ParseError { mistake: :huge_exponent, offset }
-  base.pow(count)
+  too_large = ParseError { mistake: :huge_exponent, offset }
+  count = exponent.coefficient(0).to_int() else fail too_large
+  if count > max_power / base.power { fail too_large }
+
+  // A power of 0 counts as the number 1, or (x^0 + x^0) could be raised without limit.
+  Part { value: base.value.pow(count), power: max(base.power * count, 1) }
 }
 
-fn read_atom(edit input: Scanner) -> Polynomial {
-  if input.eat_token("x") { return Polynomial.of_ints([0, 1]) }
+fn read_atom(edit input: Scanner) -> Part {
+  if input.eat_token("x") { return Part { value: Polynomial.of_ints([0, 1]) } }
 
   if input.eat_token("(") {
     inner = read_sum(edit input)
@@ -113,7 +129,8 @@ fn read_atom(edit input: Scanner) -> Polynomial {
   }
 
   offset = input.offset()
-  Polynomial.constant(read_number(edit input) else fail ParseError { mistake: :no_term, offset })
+  number = read_number(edit input) else fail ParseError { mistake: :no_term, offset }
+  Part { value: Polynomial.constant(number) }
 }
 
 // A decimal is exact, so 0.1 is 1/10.

@@ -45,6 +45,15 @@ test mistake_in {
   "1 - 1/x^2"              => (:divides_by_x, 6)
 }
 
+test "only a power of a power multiplies, and a power of 0 hides nothing" {
+  for allowed in ["x^1000 x^1000", "(x^20 x^20 + x^20)^50", "(x^(2^2))^250", "((x^1000)^0)^1000"] {
+    expect mistake_in(allowed) is none
+  }
+
+  expect mistake_in("x^(2^9999999999)") == (:huge_exponent, 5)
+  expect mistake_in("((x^0 + x^0)^1000)^1000") == (:huge_exponent, 19)
+}
+
 test "deep brackets are refused, and don't overflow the stack" {
   expect reread("(".repeat(100) + "x" + ")".repeat(100)) == "x"
   expect polynomial("(".repeat(100_000)) fails ParseError { mistake: :too_deep, .. }

@@ -1,0 +1,3 @@
+// The largest sizes that may be asked for. A larger one is taken for a typing mistake.
+
+pub const max_power = 1000
