@@ -11,6 +11,7 @@ import ./parse
 import ./polynomial { Polynomial }
 import ./quadratic
 import ./report
+import ./sizes { max_order }
 import ./solve
 
 // Solves P y'' + Q y' + R y = 0 as exact power series, and shows the working.
@@ -23,7 +24,13 @@ data Options {
   order: Order = 8,  // how many powers past the leading one to print
 }
 
-type Order = Int where 0 <= it <= Size.max_items(), "has to be 0 or more, and fit in memory"
+type Order = Int where 0 <= it <= max_order
+
+// The message isn't on the `where`, which never sees a number that's too large for an Int.
+table largest_for(option: Str) -> Int? {
+  "--order" => max_order
+  else      => none
+}
 
 Options is cli.Cli {
   p as "P", q as "Q", r as "R", at as "--at POINT", order as "--order N"
@@ -95,6 +102,10 @@ fn run() -> Exit {
 
   // The help is written here, so that losing it is reported like losing any other output.
   options = cli.read<Options>("series", prints_help: false) catch e {
+    if e.reason is :invalid and largest_for(e.name.unquoted()) is some(largest) {
+      fail BadInput { message: "{e.name} has to be from 0 to {largest}" }
+    }
+
     if e.reason is not :help { fail e }
 
     for line in e.help { io.write_stdout("{line}\n") }

@@ -158,6 +158,13 @@ test "a series that ends past the order is noticed, and isn't passed off as whol
   })
 }
 
+test "an order that would be refused isn't advised" with scenarios {
+  with_tool(() => {
+    expect_lines("x 1-x 10000", 0, ["Use --order 10000 to see all of it."])
+    expect not run_command("x 1-x 10001").stdout.contains("Use")
+  })
+}
+
 test "the series beside a logarithm can end too" with scenarios {
   with_tool(() => {
     expect_lines("x^2-x -x 1", 0, [
@@ -207,7 +214,9 @@ test "a long walk is announced, unless the rule settles it at once" with scenari
     expect walked.exit_code == 0
     expect walked.stderr
       == "series: this may be slow, as deciding on a logarithm or an ending can take 3002 steps\n"
-    expect_lines("x 1-x 10^9", 0, ["Use --order 1000000000 to see all of it."])
+    expect_lines("x 1-x 10^9", 0, [
+      "The series in y1 ends at n = 1000000000, so it is a polynomial of degree 1000000000.",
+    ])
     expect_lines("x -5000-x 2", 0, ["y2 = 1 + (1/2500)x + (1/24995000)x^2"])
   })
 }
@@ -223,10 +232,7 @@ test "bad input is refused with the reason" with scenarios {
       )
     }
 
-    expect_refusal(
-      "1 0 1 --order -1",
-      "--order: has to be 0 or more, and fit in memory (see --help)",
-    )
+    expect_refusal("1 0 1 --order -1", "--order has to be from 0 to 10000")
     expect run_command("1 0").exit_code == 2
     expect run_command("--help").stdout.contains("usage")
   })

@@ -7,6 +7,7 @@ import ./notation
 import ./outcome { Decided, Outcome }
 import ./quadratic { Pair, Roots, Surds }
 import ./recurrence { Link, Rule }
+import ./sizes { max_order }
 import ./solve { Solution, Solutions }
 
 // The point that's expanded around, and the equation in powers of the distance from it.
@@ -18,6 +19,11 @@ fn Setting.variable(self) -> Str {
 
 fn section(title: Str, lines: [Text]) -> Text {
   "\n{title}\n" + lines.map(line => "   {line}\n").join("")
+}
+
+// Advises an option's size, unless the command would refuse it.
+fn advice(option: Str, size: Fraction, largest: Int, purpose: Str) -> List<Text> {
+  if Fraction(largest).is_below(size) { [] } else { ["Use {option} {size} to {purpose}."] }
 }
 
 fn equation_text(equation: Equation, variable: Str) -> Text {

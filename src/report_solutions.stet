@@ -122,7 +122,10 @@ fn ending_lines(setting: Setting, found: Outcome, name: Str, decided: Decided) -
       "{subject} ends at n = {last}, so it is {shape(setting, solution.exponent, last)}."
     },
   ]
-  if not found.is_complete(decided) { lines.push("Use --order {last} to see all of it.") }
+  if not found.is_complete(decided) {
+    lines.append(advice("--order", last, max_order, "see all of it"))
+  }
+
   lines
 }
 
