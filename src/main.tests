@@ -280,3 +280,16 @@ test "an option's size is accepted just if it's from 0 to its limit" (near: i8, 
     for size in [i128(near), 10000 + i128(near), any_size] { expect_range("--order", 10000, size) }
   })
 }
+
+test "a far decision is given up openly" with scenarios {
+  with_tool(() => {
+    expect_lines("x^2 x x^2-10^40", 1, ["Not decided: whether y2 needs a logarithm"])
+    expect_lines("1 1+0.0001x -1 --order 2", 0, [
+      "Not decided: the series in y1 could end as late as n = 9999.",
+      "Not decided: the series in y2 could end as late as n = 10000.",
+      "Use --steps 10000 to decide.",
+      "y1 = x (1 - (1/2)x + (19999/60000)x^2 + O(x^3))",
+      "y2 = 1 + (1/2)x^2 + O(x^3)",
+    ])
+  })
+}
