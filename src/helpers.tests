@@ -41,3 +41,10 @@ pub fn Sample.equation(self) -> Equation {
     r: Polynomial.of_ints([0] + @r).add(Polynomial.constant(smaller.mul(larger))),
   }
 }
+
+pub type Leaps = Int where 0 <= it <= 2
+
+// A whole number that's near 0, or much too far to walk to.
+pub data Spot { leaps: Leaps, offset: Small }
+
+pub fn Spot.number(self) -> Fraction { Fraction(@leaps * 1_000_000_000_000 + @offset) }

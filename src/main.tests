@@ -1,5 +1,6 @@
 // These tests run the real main on a simulated machine.
 import server/scenarios { CommandResult, run_command }
+import ./helpers { Small, Spot }
 
 fn with_tool(scene: fn()) { scenarios.run(main, autostart: false, scene) }
 
@@ -291,5 +292,28 @@ test "a far decision is given up openly" with scenarios {
       "y1 = x (1 - (1/2)x + (19999/60000)x^2 + O(x^3))",
       "y2 = 1 + (1/2)x^2 + O(x^3)",
     ])
+  })
+}
+
+// The exponents are the gap and 0. The link with a lag of 2 has the two stops, and the one with a
+// lag of 1 is missing if `middle` is 0.
+test "an answer comes wherever the gap and the stops are, and only a far one is left open" (
+  gap: Spot,
+  one: Spot,
+  other: Spot,
+  middle: Small,
+) with scenarios {
+  (a, b) = (one.number(), other.number())
+  with_tool(() => {
+    result =
+      run_command("'x + x^3' '1 - {gap.number()} + (1 - {a} - {b})x^2' '{middle} + ({a})({b})x'")
+    if result.stdout.contains("Not decided: whether y2 needs a logarithm") {
+      expect result.exit_code == 1 and gap.leaps > 0
+    } else {
+      expect result.exit_code == 0 and result.stdout.contains("The general solution is")
+      expect not result.stdout.contains("Not decided") or one.leaps + other.leaps > 0
+    }
+
+    expect result.stderr == ""
   })
 }

@@ -1,4 +1,4 @@
-import ./helpers { Order, Sample, Small, equation_of, solved }
+import ./helpers { Order, Sample, Small, Spot, equation_of, solved }
 import ./polynomial { Polynomial }
 import ./quadratic { Pair }
 
@@ -19,13 +19,6 @@ test "a series is said to end exactly when its terms stop" (sample: Sample) {
     expect each.last == if degree < 20 { Fraction(degree) } else { none }
   }
 }
-
-type Leaps = Int where 0 <= it <= 2
-
-// A whole number that's near 0, or much too far to walk to.
-data Spot { leaps: Leaps, offset: Small }
-
-fn Spot.number(self) -> Fraction { Fraction(@leaps * 1_000_000_000_000 + @offset) }
 
 fn first_natural(numbers: [Fraction]) -> Fraction? {
   numbers.filter(each => each.is_natural()).min_by(each => each.to_int() else panic("it fits"))
