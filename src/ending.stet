@@ -1,4 +1,5 @@
-// Decides whether a series ends, however far past the printed terms that may be.
+// Decides whether a series ends, which may be far past the printed terms. A rule is followed only
+// to find and confirm an end at an index up to a limit.
 part proofs/ending
 
 import ./fraction { Fraction }
@@ -7,6 +8,25 @@ import ./quadratic
 import ./rationals { Rational, whole }
 import ./recurrence { Index, Rule }
 import ./walk { Recipe, Walk }
+
+pub type Ending =
+  | at(Fraction)  // This is the index of its last term.
+  | endless
+  | undecided(Fraction)  // It could end as late as this index, which is past the limit.
+
+// It's true of the rule's plain series. That's left undecided only if the rule has several links
+// and a stop past the limit, and the series doesn't end within the limit.
+pub spec fn Ending.is_true_of(self, rule: Rule, limit: Int) -> Bool {
+  match self {
+    :at(last) => rule.has_ending(last)
+    :endless => rule.has_ending(none)
+    :undecided(latest) => rule.earlier.size > 1
+      and latest.bottom() == 1
+      and latest.top() > limit
+      and is_stop(rule, latest.top())
+      and every at: Index { not rule.ends_at(at.n) or limit < at.n <= latest.top() }
+  }
+}
 
 // The only indexes at which a series can end, in rising order, with a double root twice.
 // If a(k) is the last term, the rule at n = k + span has nothing else left in it, so the factor of
@@ -65,31 +85,35 @@ fn gap_of(rule: Rule) -> Fraction {
   quadratic.rational_roots(rule.lead).last() else panic("an exponent's rule has a root at 0")
 }
 
-// About how far the rule may have to be followed, to decide on a logarithm and on an ending.
-pub fn farthest_step(rule: Rule) -> Fraction {
-  gap = gap_of(rule)
-  for_logarithm = if may_reach(rule, gap) { gap } else { Fraction(0) }
-  if not stops_decide(rule) and stops(rule).last() is some(stop) { return for_logarithm.max(stop) }
-
-  for_logarithm
-}
-
-// For a solution with no logarithm, returns the index of its last term, or none if it never ends.
-pub fn of_plain(recipe: Recipe) -> Fraction? {
+// For a solution with no logarithm.
+pub fn of_plain(recipe: Recipe, limit: Size) -> Ending {
   spec is_plain = recipe.is_plain() and not recipe.rule.is_blocked()
-  claim if is_plain { recipe.rule.has_ending(result) }
+  claim if is_plain { result.is_true_of(recipe.rule, limit) }
 
   candidates = stops(recipe.rule)
   proof ends_only_at_stops(recipe.rule)
 
   if stops_decide(recipe.rule) {
     proof if is_plain and candidates.size > 0 { first_stop_ends(recipe.rule, candidates[0].top()) }
-    return candidates.first()
+    return if candidates.first() is some(stop) { :at(stop) } else { :endless }
   }
 
-  last_chance = try candidates.last()
+  if end_within(recipe, limit) is some(last) { return :at(last) }
+
+  latest = candidates.last() else return :endless
+  if Fraction(limit).is_below(latest) { :undecided(latest) } else { :endless }
+}
+
+// Returns the index of a series' last term, if it has no logarithm and ends within the limit.
+fn end_within(recipe: Recipe, limit: Size) -> Fraction? {
+  spec is_plain = recipe.is_plain() and not recipe.rule.is_blocked()
+  claim if is_plain and result is some(last) { recipe.rule.has_ending(last) }
+  claim if is_plain and result is none { not recipe.rule.ends_by(limit) }
+
+  proof ends_only_at_stops(recipe.rule)
+  last_chance = try stops(recipe.rule).last_where(stop => not Fraction(limit).is_below(stop))
   prove every at: Index {
-    if is_plain and recipe.rule.ends_at(at.n) { at.n <= last_chance.top() }
+    if is_plain and recipe.rule.ends_at(at.n) and at.n <= limit { at.n <= last_chance.top() }
   }
 
   var walk = Walk(recipe)
@@ -107,8 +131,7 @@ pub fn of_plain(recipe: Recipe) -> Fraction? {
   Fraction(walk.last_nonzero)
 }
 
-// For a solution C y1 ln x + x^r g, returns the index of g's last term (0 if it has no term), or
-// none if g never ends.
+// For a solution C y1 ln x + x^r g, decides where g ends, which is at 0 if it has no term.
 //
 // g can end though y1 doesn't, as in e^x ln x. Then y1 keeps feeding the rule, so a span of zeros
 // isn't enough, but four are. Let K be the larger of the gap and the last stop. The equation for g
@@ -118,7 +141,9 @@ pub fn of_plain(recipe: Recipe) -> Fraction? {
 //   powers shows that g ends by the last stop. And if g is 0 from there to K + 4 span, Cramer's
 //   rule gives a rational function that meets both equations up to a polynomial of at most that
 //   degree, all of whose terms are 0. So that function is y1, and g has ended.
-pub fn of_logarithmic(recipe: Recipe) -> Fraction? {
+pub fn of_logarithmic(recipe: Recipe, limit: Size) -> Ending {
+  claim if result is :undecided(latest) { latest.top() > limit }
+
   rule = recipe.rule
   candidates = stops(rule)
   gap = gap_of(rule)
@@ -127,21 +152,24 @@ pub fn of_logarithmic(recipe: Recipe) -> Fraction? {
   // the gap, g's term is C times y1's times a sum of negative numbers, so it isn't 0. At the gap
   // it's chosen as 0, so g ends with the term before.
   if stops_decide(rule) and not candidates.is_empty() {
-    second_stop = try candidates.get(1)
-    if gap.is_below(second_stop) { return second_stop }
+    second_stop = candidates.get(1) else return :endless
+    if gap.is_below(second_stop) { return :at(second_stop) }
 
-    return gap.sub(Fraction(rule.span())).max(Fraction(0))
+    return :at(gap.sub(Fraction(rule.span())).max(Fraction(0)))
   }
 
+  // Even an early end is only confirmed past the last stop.
   last_chance = candidates.last() else Fraction(0)
+  if Fraction(limit).is_below(last_chance) { return :undecided(last_chance) }
+
   enough = last_chance.max(gap).add(Fraction(4 * rule.span()))
   var walk = Walk(recipe), last = Fraction(0)
   while Fraction(walk.n).is_below(enough) {
     if not walk.advance().term.plain.is_zero() { last = Fraction(walk.n) }
-    if last_chance.is_below(last) { return none }
+    if last_chance.is_below(last) { return :endless }
   }
 
-  last
+  :at(last)
 }
 
 // When y1 and y2 are both endless and have no logarithm, y2 + c y1 may still end. Given y2's rule,

@@ -1,7 +1,15 @@
 import ./helpers { rule_of }
 
-fn plain_end(p: Str, q: Str, r: Str, exponent: Str) -> Text {
-  if of_plain(Recipe.plain(rule_of(p, q, r, exponent))) is some(last) { "{last}" } else { "never" }
+fn ending_text(ending: Ending) -> Text {
+  match ending {
+    :at(last) => "{last}"
+    :endless => "never"
+    :undecided(latest) => "open until {latest}"
+  }
+}
+
+fn plain_end(p: Str, q: Str, r: Str, exponent: Str, limit: Size = 1000) -> Text {
+  ending_text(of_plain(Recipe.plain(rule_of(p, q, r, exponent)), limit))
 }
 
 test "Hermite's equation has one polynomial, of the same parity as its degree" {
@@ -27,10 +35,17 @@ test "with several links, a series may or may not end at a stop" {
   expect plain_end("6x^2 - 25x - 9", "52 - 18x", "18", "0") == "3"
 }
 
+test "an end within the limit is found, though the rule allows a later one" {
+  // The solution is 1 + x, and the stops are 1 and 10^12.
+  (p, q, r) = ("x + x^3", "1 + (1 - 10^12)x - 10^12 x^2", "-1 + 10^12 x")
+  expect plain_end(p, q, r, "0", limit: 1) == "1"
+  expect plain_end(p, q, r, "0", limit: 0) == "open until 1000000000000"
+}
+
 // For an equation whose exponents are both 0.
 fn logarithmic_end(p: Str, q: Str, r: Str) -> Text {
   recipe = Recipe.logarithmic(rule_of(p, q, r, "0"))
-  if of_logarithmic(recipe) is some(last) { "{last}" } else { "never" }
+  ending_text(of_logarithmic(recipe, 1000))
 }
 
 test logarithmic_end {
@@ -49,15 +64,15 @@ test "the series beside a logarithm may go on after more than a span of zeros" {
 
   // The exponents are 2 and 0, and no term comes between n = 2 and n = 6.
   late = rule_of("x - 2x^3", "-1 - 3x^2", "-2x", "0")
-  expect of_logarithmic(Recipe.plain(late)) is none
+  expect of_logarithmic(Recipe.plain(late), 1000) == :endless
 }
 
 test "the series beside a logarithm ends at a double stop, unless that's the gap" {
   // The exponents are 4 and 0, and the lag is 2.
   past = rule_of("x + x^3", "-3 - 11x^2", "36x", "0")
   at_gap = rule_of("x + x^3", "-3 - 7x^2", "16x", "0")
-  expect of_logarithmic(Recipe.plain(past)) == Fraction(6)
-  expect of_logarithmic(Recipe.plain(at_gap)) == Fraction(2)
+  expect of_logarithmic(Recipe.plain(past), 4) == :at(Fraction(6))
+  expect of_logarithmic(Recipe.plain(at_gap), 4) == :at(Fraction(2))
 }
 
 test "the only multiple of y1 that could end the sum" {
@@ -66,9 +81,10 @@ test "the only multiple of y1 that could end the sum" {
   expect only_multiple(rule_of("1", "-2x - 2", "3", "0")) is none
 }
 
-test "a rule with several links may be followed to its last stop" {
-  expect farthest_step(rule_of("1", "-2x - 2", "2 * 10^6", "0")) == Fraction(1_000_000)
-  expect farthest_step(rule_of("1", "-2x", "2 * 10^6", "0")) == Fraction(0)
+test "a rule with several links is decided just if its last stop is within the limit" {
+  expect plain_end("1", "-2x - 2", "200", "0", limit: 99) == "open until 100"
+  expect plain_end("1", "-2x - 2", "200", "0", limit: 100) == "never"
+  expect plain_end("1", "-2x", "2 * 10^6", "0", limit: 0) == "1000000"
 }
 
 test "the series beside a late logarithm ends, though y1 doesn't" {
@@ -79,5 +95,5 @@ test "the series beside a late logarithm ends, though y1 doesn't" {
     "-12x^5 - 42x^4 - 34x^3 - 5x^2 + 4x + 2",
     "0",
   )
-  expect of_logarithmic(Recipe.plain(rule)) == Fraction(4)
+  expect of_logarithmic(Recipe.plain(rule), 1000) == :at(Fraction(4))
 }

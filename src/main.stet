@@ -1,4 +1,4 @@
-// series P Q R [--at POINT] [--order N]
+// series P Q R [--at POINT] [--order N] [--steps N]
 //
 // Reads the command line, and prints the working as it goes.
 import cli
@@ -11,29 +11,32 @@ import ./parse
 import ./polynomial { Polynomial }
 import ./quadratic
 import ./report
-import ./sizes { max_order }
+import ./sizes { max_order, max_steps }
 import ./solve
 
 // Solves P y'' + Q y' + R y = 0 as exact power series, and shows the working.
 // Each coefficient is a polynomial in x, as in: series "x^2" "x" "x^2 - 1/4"
 data Options {
-  p: cli.AnyText,    // the coefficient of y''
-  q: cli.AnyText,    // the coefficient of y'
-  r: cli.AnyText,    // the coefficient of y
-  at: Text = "0",    // the point to expand around, such as 1 or -1/2
-  order: Order = 8,  // how many powers past the leading one to print
+  p: cli.AnyText,       // the coefficient of y''
+  q: cli.AnyText,       // the coefficient of y'
+  r: cli.AnyText,       // the coefficient of y
+  at: Text = "0",       // the point to expand around, such as 1 or -1/2
+  order: Order = 8,     // how many powers past the leading one to print
+  steps: Steps = 1000,  // how far to look for a logarithm or an ending, if that's past the order
 }
 
 type Order = Int where 0 <= it <= max_order
+type Steps = Int where 0 <= it <= max_steps
 
 // The message isn't on the `where`, which never sees a number that's too large for an Int.
 table largest_for(option: Str) -> Int? {
   "--order" => max_order
+  "--steps" => max_steps
   else      => none
 }
 
 Options is cli.Cli {
-  p as "P", q as "Q", r as "R", at as "--at POINT", order as "--order N"
+  p as "P", q as "Q", r as "R", at as "--at POINT", order as "--order N", steps as "--steps N"
 }
 
 type BadInput { message: Text }
@@ -76,25 +79,13 @@ fn read_point(text: Str) -> Fraction {
   point.coefficient(0)
 }
 
-// A recurrence with several links takes a few seconds to get this far.
-const many_steps = 3000
-
-// A low order looks quick, so the student is told if the equation itself calls for a long walk.
-fn warn_if_slow(steps: Fraction, order: Order) {
-  if Fraction(max(order, many_steps)).is_below(steps) {
-    io.print_error(
-      "series: this may be slow, as deciding on a logarithm or an ending can take {steps} steps"
-    )
-  }
-}
-
 // No series is worded until it has passed its check against the equation that it's printed for.
 claim before report.working(setting, found) { found.pass_check(setting.equation) }
 claim before report.conclusion(setting, found) { found.pass_check(setting.equation) }
 
 fn run() -> Exit {
   // What's solved is the equation in the heading, moved to the point in the heading.
-  claim before explain(setting, _) {
+  claim before explain(setting, _, _) {
     any report.heading(asked, center) returned _ {
       setting.point == center and setting.equation == asked.around(center)
     }
@@ -116,10 +107,11 @@ fn run() -> Exit {
   point = read_point(options.at)
   io.write_stdout(report.heading(given, point))
 
-  explain(report.Setting { point, equation: given.around(point) }, options.order)
+  limit = max(options.steps, options.order)
+  explain(report.Setting { point, equation: given.around(point) }, options.order, limit)
 }
 
-fn explain(setting: report.Setting, order: Order) -> Exit {
+fn explain(setting: report.Setting, order: Order, limit: Steps) -> Exit {
   spec is_supported = setting.equation.is_supported()
 
   // A series is worked out and written for every equation that's supported, and for no other.
@@ -145,12 +137,12 @@ fn explain(setting: report.Setting, order: Order) -> Exit {
 
   claim before report.classification(_, said) { said == setting.equation.classify() }
 
-  // Deciding on an ending can take any time at all, so the coefficients are written out first.
-  claim before ending.of_plain(_) {
+  // Deciding on an ending can be slow, so the coefficients are written out first.
+  claim before ending.of_plain(_, _) {
     any report.working(_, _) returned text { io.write_stdout(text.bytes) returned _ }
   }
 
-  claim before ending.of_logarithmic(_) {
+  claim before ending.of_logarithmic(_, _) {
     any report.working(_, _) returned text { io.write_stdout(text.bytes) returned _ }
   }
 
@@ -171,10 +163,9 @@ fn explain(setting: report.Setting, order: Order) -> Exit {
     :rational(exponents) => {
       prove setting.equation.is_exponent(exponents.larger.value())
       io.write_stdout(report.derivation(setting))
-      warn_if_slow(solve.farthest_step(setting.equation, exponents), order)
       found = solve.solve(setting.equation, exponents, order)
       io.write_stdout(report.working(setting, found))
-      io.write_stdout(report.conclusion(setting, outcome.decide(setting.equation, found)))
+      io.write_stdout(report.conclusion(setting, outcome.decide(setting.equation, found, limit)))
       :done
     }
     :not_rational(surds) => {

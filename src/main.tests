@@ -209,16 +209,57 @@ test "a series that diverges past another root of P isn't said to hold there" wi
   })
 }
 
-test "a long walk is announced, unless the rule settles it at once" with scenarios {
+test "what the rule settles at once is settled past the limit" with scenarios {
   with_tool(() => {
-    walked = run_command("x^2 x x^2-1501^2")
-    expect walked.exit_code == 0
-    expect walked.stderr
-      == "series: this may be slow, as deciding on a logarithm or an ending can take 3002 steps\n"
     expect_lines("x 1-x 10^9", 0, [
       "The series in y1 ends at n = 1000000000, so it is a polynomial of degree 1000000000.",
     ])
     expect_lines("x -5000-x 2", 0, ["y2 = 1 + (1/2500)x + (1/24995000)x^2"])
+  })
+}
+
+// Expects that these lines, and no others, are step 6.
+fn expect_endings(arguments: Str, lines: [Str]) {
+  result = run_command(arguments)
+  step = lines.map(line => "   {line}\n").join("")
+  expect result.exit_code == 0
+  expect result.stdout.contains("6. See if a series ends\n{step}\nSolutions")
+}
+
+test "an ending past the limit isn't decided, and following the advice decides it" with scenarios {
+  with_tool(() => {
+    expect_endings("1 1+x/10 -1 --order 2 --steps 9", [
+      "The series in y1 never ends.",
+      "Not decided: the series in y2 could end as late as n = 10.",
+      "Use --steps 10 to decide.",
+    ])
+    decided = [
+      "The series in y1 never ends.",
+      "The series in y2 never ends.",
+      "The series in y2 + (194690/308639)y1 ends at n = 10, so it is a polynomial of degree 10.",
+      "Use --order 10 to see all of it.",
+    ]
+    expect_endings("1 1+x/10 -1 --order 2 --steps 10", decided)
+    expect_endings("1 1+x/10 -1 --order 10 --steps 0", decided[..3])
+    expect_endings("x+x^2 1-x^2 20x --steps 19", [
+      "Not decided: the series in y1 could end as late as n = 20.",
+      "Not decided: the series of b(n) in y2 could end as late as n = 20.",
+      "Use --steps 20 to decide.",
+    ])
+  })
+}
+
+test "a limit that would be refused isn't advised" with scenarios {
+  with_tool(() => {
+    expect_lines("1 1+x/1000000 -1", 0, ["Use --steps 1000000 to decide."])
+    expect_endings("1 1+x/1000001 -1", [
+      "Not decided: the series in y1 could end as late as n = 1000000.",
+      "Not decided: the series in y2 could end as late as n = 1000001.",
+    ])
+    expect_endings("1-x^2 -2x 20000*20001 --order 0", [
+      "The series in y1 never ends.",
+      "The series in y2 ends at n = 20000, so it is a polynomial of degree 20000.",
+    ])
   })
 }
 
@@ -236,6 +277,7 @@ test "bad input is refused with the reason" with scenarios {
     expect_refusal("1 0 1 --order -1", "--order has to be from 0 to 10000")
     expect run_command("1 0").exit_code == 2
     expect run_command("--help").stdout.contains("usage")
+    expect run_command("--help").stdout.contains("--steps N")
   })
 }
 
@@ -279,6 +321,9 @@ test "an option's size is accepted just if it's from 0 to its limit" (near: i8, 
     with scenarios {
   with_tool(() => {
     for size in [i128(near), 10000 + i128(near), any_size] { expect_range("--order", 10000, size) }
+    for size in [i128(near), 1000000 + i128(near), any_size] {
+      expect_range("--steps", 1000000, size)
+    }
   })
 }
 

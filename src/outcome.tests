@@ -1,13 +1,14 @@
 import ./helpers { Order, Sample, Small, Spot, equation_of, solved }
 import ./polynomial { Polynomial }
-import ./quadratic { Pair }
 
-fn decided(equation: Equation, order: Size) -> Outcome { decide(equation, solved(equation, order)) }
+fn decided(equation: Equation, order: Size, limit: Size = 1000) -> Outcome {
+  decide(equation, solved(equation, order), limit)
+}
 
 test "a far stop that's double, or comes before the gap, is found without walking to it" {
   // These are the hypergeometric equation with a = b = -10^9, and Kummer's with a = -10^9.
   double = decided(equation_of("x(1 - x)", "1/2 + (2 * 10^9 - 1)x", "-10^18"), 3)
-  expect double.second.last == Fraction(1_000_000_000)
+  expect double.second.ending == :at(Fraction(1_000_000_000))
   expect solved(equation_of("x", "-10^30 - x", "10^9"), 3).meeting == :passed
 }
 
@@ -16,12 +17,13 @@ test "a series is said to end exactly when its terms stop" (sample: Sample) {
   found = decided(sample.equation(), 30)
   for each in [found.first, found.second] {
     degree = max(each.solution.series.degree(), 0)
-    expect each.last == if degree < 20 { Fraction(degree) } else { none }
+    expect each.ending == if degree < 20 { :at(Fraction(degree)) } else { :endless }
   }
 }
 
-fn first_natural(numbers: [Fraction]) -> Fraction? {
-  numbers.filter(each => each.is_natural()).min_by(each => each.to_int() else panic("it fits"))
+fn at_first_natural(numbers: [Fraction]) -> Ending {
+  naturals = numbers.filter(each => each.is_natural())
+  :at(naturals.min_by(each => each.to_int() else panic("it fits")) else return :endless)
 }
 
 // The hypergeometric equation with a = -one, b = -other and c = 1 - gap has the exponents gap
@@ -40,17 +42,15 @@ test "a rule with one link is walked far only to find a logarithm's constant" (
     "1 - {gap} + ({stops[0]} + {stops[1]} - 1)x",
     "-({stops[0]})({stops[1]})",
   )
-  expect solve.farthest_step(equation, Pair { larger: gap, smaller: Fraction(0) })
-    == if has_logarithm { gap } else { Fraction(0) }
   if has_logarithm and whole_gap.leaps > 0 { return }
 
-  found = decided(equation, 4)
+  found = decided(equation, 4, limit: 4)
   expect found.second.solution.log_constant.is_zero() != has_logarithm
-  expect found.first.last == first_natural(stops.map(stop => stop.sub(gap)))
+  expect found.first.ending == at_first_natural(stops.map(stop => stop.sub(gap)))
   if not has_logarithm {
-    expect found.second.last == first_natural(stops)
+    expect found.second.ending == at_first_natural(stops)
   } else if stops.all(stop => gap.is_below(stop)) {
-    expect found.second.last == stops[0].max(stops[1])
+    expect found.second.ending == :at(stops[0].max(stops[1]))
   }
 }
 
@@ -65,7 +65,12 @@ test "Hermite's polynomial is found around any point" (
   found = decided(hermite, order)
   var candidates: List<Decided> = [found.first, found.second]
   if found.combination is some(sum) { candidates.push(sum.decided) }
-  degrees = candidates.filter_map(each => each.last.map(last => each.solution.exponent.add(last)))
+  degrees = candidates.filter_map(each => if each.ending is :at(last) {
+    each.solution.exponent.add(last)
+  } else {
+    none
+  })
+
   expect degrees == [Fraction(degree)]
 }
 
@@ -76,7 +81,7 @@ test "a stop alone doesn't make a sum end" {
 test "the check rejects a series that's wrongly said to end" {
   harmonic = equation_of("1", "0", "1")
   good = decided(harmonic, 4)
-  cut = Decided { ..good.second, last: Fraction(4) }
+  cut = Decided { ..good.second, ending: :at(Fraction(4)) }
   expect not Outcome { ..good, second: cut }.pass_check(harmonic)
 
   combination = Combination { multiple: Fraction(0), decided: cut }
@@ -86,7 +91,7 @@ test "the check rejects a series that's wrongly said to end" {
 test "the check rejects a wrong end within the order" {
   legendre = equation_of("1 - x^2", "-2x", "6")
   good = decided(legendre, 4)
-  second = Decided { ..good.second, last: Fraction(each(0, 1, 3, 4)) }
+  second = Decided { ..good.second, ending: :at(Fraction(each(0, 1, 3, 4))) }
   expect not Outcome { ..good, second }.pass_check(legendre)
 }
 

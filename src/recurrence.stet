@@ -64,6 +64,11 @@ pub spec fn Rule.ends_at(self, last: Int) -> Bool {
   not @term(last).is_zero() and every later: Index { later.n <= last or @term(later.n).is_zero() }
 }
 
+// The series needs no logarithm, and its last term is at this index or before.
+pub spec fn Rule.ends_by(self, limit: Int) -> Bool {
+  not @is_blocked() and any last: Index { last.n <= limit and @ends_at(last.n) }
+}
+
 // This is the index of the plain series' last term, or none if it has no last term.
 pub spec fn Rule.has_ending(self, last: Fraction?) -> Bool {
   match last {

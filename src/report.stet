@@ -7,7 +7,7 @@ import ./notation
 import ./outcome { Decided, Outcome }
 import ./quadratic { Pair, Roots, Surds }
 import ./recurrence { Link, Rule }
-import ./sizes { max_order }
+import ./sizes { max_order, max_steps }
 import ./solve { Solution, Solutions }
 
 // The point that's expanded around, and the equation in powers of the distance from it.

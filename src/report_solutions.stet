@@ -104,22 +104,31 @@ fn named_solutions(found: Outcome) -> List<(Text, Decided)> {
 }
 
 fn endings(setting: Setting, found: Outcome) -> Text {
-  section(
-    "6. See if a series ends",
-    named_solutions(found).flat_map(((name, each)) => ending_lines(setting, found, name, each)),
-  )
+  var lines = List<Text>(), farthest: Fraction? = none
+  for (name, each) in named_solutions(found) {
+    lines.append(ending_lines(setting, found, name, each))
+    if each.ending is :undecided(latest) { farthest = latest.max(farthest else latest) }
+  }
+
+  if farthest is some(steps) { lines.append(advice("--steps", steps, max_steps, "decide")) }
+  section("6. See if a series ends", lines)
 }
 
 fn ending_lines(setting: Setting, found: Outcome, name: Str, decided: Decided) -> List<Text> {
   solution = decided.solution
   has_logarithm = not solution.log_constant.is_zero()
-  subject = if has_logarithm { "The series of b(n) in {name}" } else { "The series in {name}" }
-  last = decided.last else return ["{subject} never ends."]
+  series = if has_logarithm { "series of b(n) in {name}" } else { "series in {name}" }
+  last = match decided.ending {
+    :at(index) => index
+    :endless => return ["The {series} never ends."]
+    :undecided(latest) => return ["Not decided: the {series} could end as late as n = {latest}."]
+  }
+
   var lines: List<Text> = [
     if has_logarithm {
-      "{subject} ends: every b(n) past n = {last} is 0."
+      "The {series} ends: every b(n) past n = {last} is 0."
     } else {
-      "{subject} ends at n = {last}, so it is {shape(setting, solution.exponent, last)}."
+      "The {series} ends at n = {last}, so it is {shape(setting, solution.exponent, last)}."
     },
   ]
   if not found.is_complete(decided) {
@@ -172,7 +181,7 @@ fn general_solution(setting: Setting, found: Outcome) -> List<Text> {
   general = "The general solution is c1 y1 + c2 y2{domain}"
 
   has_other_root = setting.equation.zero_order() < setting.equation.p.degree()
-  may_diverge = has_other_root and both.any(each => each.last is none)
+  may_diverge = has_other_root and both.any(each => each.ending is not :at(_))
   if not may_diverge { return ["{general}."] }
 
   [

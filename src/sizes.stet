@@ -2,3 +2,4 @@
 
 pub const max_power = 1000
 pub const max_order = 10_000
+pub const max_steps = 1_000_000

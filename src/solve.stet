@@ -96,13 +96,6 @@ pub fn solve(equation: Equation, exponents: Pair, order: Size) -> Solutions {
   solutions
 }
 
-// About how many steps it may take to decide on a logarithm and the endings, whatever the order.
-pub fn farthest_step(equation: Equation, exponents: Pair) -> Fraction {
-  rule = recurrence.derive(equation)
-  ending.farthest_step(rule.for_exponent(exponents.larger))
-    .max(ending.farthest_step(rule.for_exponent(exponents.smaller)))
-}
-
 // This may follow the rule all the way to the gap, however few terms were asked for.
 fn meet(rule: Rule, gap: Fraction) -> Meeting {
   proved require rule.has_lead_roots(whole(0), gap.value()) and gap.top() >= 0

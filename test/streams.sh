@@ -5,12 +5,16 @@ set -eu
 "$PROGRAM" 'x^2' x 'x^2 - 1' --order 2000 > out
 grep -qF 'Substituting y2 cancels every term through x^1999.' out
 
-# Whether these series end isn't known for 10^12 steps, but their coefficients needn't wait for that.
-timeout 20 "$PROGRAM" 1 '1 + x/10^12' -1 --order 3 > out 2> err &
+# These series would take days to decide, but their coefficients needn't wait for that.
+timeout 20 "$PROGRAM" 1 '1 + x/10^6' -1 --order 3 --steps 1000000 > out 2> err &
 running=$!
 until grep -qF 'so b(3) = -1/6' out || ! kill -0 $running; do sleep 0.1; done
 kill $running
 grep -qF 'so b(3) = -1/6' out
+
+# The largest limit costs nothing if there's no stop within it.
+timeout 20 "$PROGRAM" 1 '1 + x/10^12' -1 --steps 1000000 > out
+grep -qF 'Not decided: the series in y2 could end as late as n = 1000000000000.' out
 
 # A reader that has seen enough isn't an error to complain about.
 "$PROGRAM" 1 0 1 --order 1000 2> err | head -n 1 > out
