@@ -105,24 +105,30 @@ pub fn of_plain(recipe: Recipe, limit: Size) -> Ending {
 }
 
 // Returns the index of a series' last term, if it has no logarithm and ends within the limit.
-fn end_within(recipe: Recipe, limit: Size) -> Fraction? {
-  spec is_plain = recipe.is_plain() and not recipe.rule.is_blocked()
-  claim if is_plain and result is some(last) { recipe.rule.has_ending(last) }
-  claim if is_plain and result is none { not recipe.rule.ends_by(limit) }
+pub fn end_within(recipe: Recipe, limit: Size) -> Fraction? {
+  spec rule = recipe.rule
+  spec is_plain = recipe.is_plain()
+    and every at: Index { at.n > limit or not rule.is_blocked_at(at.n) }
+  claim if is_plain and result is some(last) { rule.has_ending(last) and not rule.is_blocked() }
+  claim if is_plain and result is none { not rule.ends_by(limit) }
 
-  proof ends_only_at_stops(recipe.rule)
+  proof ends_only_at_stops(rule)
   last_chance = try stops(recipe.rule).last_where(stop => not Fraction(limit).is_below(stop))
   prove every at: Index {
-    if is_plain and recipe.rule.ends_at(at.n) and at.n <= limit { at.n <= last_chance.top() }
+    if not rule.is_blocked() and rule.ends_at(at.n) and at.n <= limit { at.n <= last_chance.top() }
   }
 
+  // A logarithm that starts past the limit counts as a term, so it isn't taken for an end.
   var walk = Walk(recipe)
   while not walk.is_spent() {
-    invariant walk.rule == recipe.rule and if is_plain { walk.is_plain() }
+    invariant walk.rule == rule and if is_plain { walk.is_plain() }
+    invariant every at: Index {
+      not is_plain or at.n > walk.n or not rule.is_blocked_at(at.n)
+    }
 
     _ = walk.advance()
-    prove if is_plain {
-      not recipe.rule.term(Index { n: walk.last_nonzero }.n).is_zero()
+    prove if is_plain and not rule.is_blocked() {
+      not rule.term(Index { n: walk.last_nonzero }.n).is_zero()
     }
 
     if last_chance.is_below(Fraction(walk.last_nonzero)) { return none }

@@ -17,10 +17,14 @@ pub fn rule_of(p: Str, q: Str, r: Str, exponent: Str) -> Rule {
   recurrence.derive(equation_of(p, q, r)).for_exponent(number(exponent))
 }
 
-pub fn solved(equation: Equation, order: Size) -> Solutions {
+pub fn solved_within(equation: Equation, order: Size, limit: Size) -> Solutions? {
   if equation.classify() == :irregular_singular { panic("the test's point is irregular") }
   :rational(exponents) = quadratic.solve(equation.indicial()) else panic("they aren't rational")
-  solve.solve(equation, exponents, order)
+  solve.solve(equation, exponents, order, limit)
+}
+
+pub fn solved(equation: Equation, order: Size) -> Solutions {
+  solved_within(equation, order, 1000) else panic("the test's logarithm is past the limit")
 }
 
 pub type Small = Int where -3 <= it <= 3

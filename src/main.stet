@@ -44,6 +44,7 @@ type BadInput { message: Text }
 table Exit    | code: u8 {
   done        | 0
   unsupported | 1
+  undecided   | 1
   bad_input   | 2
   output_lost | 3
   pipe_closed | 141
@@ -114,14 +115,29 @@ fn run() -> Exit {
 fn explain(setting: report.Setting, order: Order, limit: Steps) -> Exit {
   spec is_supported = setting.equation.is_supported()
 
-  // A series is worked out and written for every equation that's supported, and for no other.
+  // A series is worked out and written for every equation that's supported, and for no other,
+  // unless the logarithm is said to be undecided.
   claim before report.working(_, _) { is_supported }
   claim before report.conclusion(_, _) { is_supported }
   claim if succeeds and is_supported {
-    result == :done and report.working called and report.conclusion called
+    (result == :done and report.working called and report.conclusion called)
+      or (result == :undecided
+        and report.logarithm_undecided called
+        and report.working never called)
   }
 
-  // Any other gets a reason, and no reason is given that isn't true.
+  // That's said only of a whole gap past the limit, and the gap is what's advised.
+  claim before report.logarithm_undecided(gap, said) {
+    is_supported
+      and said == limit
+      and gap.bottom() == 1
+      and gap.top() > limit
+      and any report.exponents(_, roots) returned _ {
+        roots is :rational(pair) and gap == pair.gap()
+      }
+  }
+
+  // An unsupported equation gets a reason, and no reason is given that isn't true.
   claim if succeeds and not is_supported {
     result == :unsupported
       and (report.irregular_point called or report.exponents_not_rational called)
@@ -163,7 +179,11 @@ fn explain(setting: report.Setting, order: Order, limit: Steps) -> Exit {
     :rational(exponents) => {
       prove setting.equation.is_exponent(exponents.larger.value())
       io.write_stdout(report.derivation(setting))
-      found = solve.solve(setting.equation, exponents, order)
+      found = solve.solve(setting.equation, exponents, order, limit) else {
+        io.write_stdout(report.logarithm_undecided(exponents.gap(), limit))
+        return :undecided
+      }
+
       io.write_stdout(report.working(setting, found))
       io.write_stdout(report.conclusion(setting, outcome.decide(setting.equation, found, limit)))
       :done

@@ -214,6 +214,10 @@ test "what the rule settles at once is settled past the limit" with scenarios {
     expect_lines("x 1-x 10^9", 0, [
       "The series in y1 ends at n = 1000000000, so it is a polynomial of degree 1000000000.",
     ])
+    expect_endings("1-x^2 -2x 20000*20001 --order 0", [
+      "The series in y1 never ends.",
+      "The series in y2 ends at n = 20000, so it is a polynomial of degree 20000.",
+    ])
     expect_lines("x -5000-x 2", 0, ["y2 = 1 + (1/2500)x + (1/24995000)x^2"])
   })
 }
@@ -249,6 +253,37 @@ test "an ending past the limit isn't decided, and following the advice decides i
   })
 }
 
+test "a logarithm past the limit ends the report, and following the advice decides it"
+    with scenarios {
+  expected = """
+         (s - 3)(s + 3) a(n) = -a(n - 2)
+
+    Not decided: whether y2 needs a logarithm
+       That is settled at n = 6, past the limit of 5, so no series is printed.
+       Use --steps 6 to decide.
+
+    """
+  with_tool(() => {
+    open = run_command("x^2 x x^2-9 --order 2 --steps 5")
+    expect open.exit_code == 1 and open.stdout.ends_with(expected)
+    expect run_command("x^2 x x^2-9 --order 5 --steps 2") == open
+    expect run_command("x^2 x x^2-9 --order 2 --steps 6") == run_command("x^2 x x^2-9 --order 2")
+    expect_lines("x^2 x x^2-9 --order 6 --steps 0", 0, ["Solutions to order 6"])
+    expect_lines("x^2 x x^2-501^2", 1, [
+      "That is settled at n = 1002, past the limit of 1000, so no series is printed.",
+    ])
+  })
+}
+
+test "a y2 that ends within the limit needs no logarithm, however far the gap" with scenarios {
+  // The rule has two links, and y2 is 1 + x.
+  equation = "'x + x^3' '(1 + x)(x - 10^12)' '10^12 - x'"
+  with_tool(() => {
+    expect_lines("{equation} --order 1 --steps 0", 0, ["y2 = 1 + x"])
+    expect_lines("{equation} --order 0 --steps 0", 1, ["Not decided: whether y2 needs a logarithm"])
+  })
+}
+
 test "a limit that would be refused isn't advised" with scenarios {
   with_tool(() => {
     expect_lines("1 1+x/1000000 -1", 0, ["Use --steps 1000000 to decide."])
@@ -256,10 +291,8 @@ test "a limit that would be refused isn't advised" with scenarios {
       "Not decided: the series in y1 could end as late as n = 1000000.",
       "Not decided: the series in y2 could end as late as n = 1000001.",
     ])
-    expect_endings("1-x^2 -2x 20000*20001 --order 0", [
-      "The series in y1 never ends.",
-      "The series in y2 ends at n = 20000, so it is a polynomial of degree 20000.",
-    ])
+    expect_lines("x^2 x x^2-500000^2", 1, ["Use --steps 1000000 to decide."])
+    expect run_command("x^2 x x^2-10^40").stdout.ends_with("1000, so no series is printed.\n")
   })
 }
 

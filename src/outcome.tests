@@ -1,4 +1,4 @@
-import ./helpers { Order, Sample, Small, Spot, equation_of, solved }
+import ./helpers { Order, Sample, Small, Spot, equation_of, solved, solved_within }
 import ./polynomial { Polynomial }
 
 fn decided(equation: Equation, order: Size, limit: Size = 1000) -> Outcome {
@@ -28,7 +28,7 @@ fn at_first_natural(numbers: [Fraction]) -> Ending {
 
 // The hypergeometric equation with a = -one, b = -other and c = 1 - gap has the exponents gap
 // and 0. What a textbook says of it is known at once, except for the constant of a logarithm.
-test "a rule with one link is walked far only to find a logarithm's constant" (
+test "a rule with one link is walked only to find a logarithm's constant" (
   one: Spot,
   other: Spot,
   whole_gap: Spot,
@@ -42,7 +42,9 @@ test "a rule with one link is walked far only to find a logarithm's constant" (
     "1 - {gap} + ({stops[0]} + {stops[1]} - 1)x",
     "-({stops[0]})({stops[1]})",
   )
-  if has_logarithm and whole_gap.leaps > 0 { return }
+  is_open = has_logarithm and not gap.is_zero()
+  expect (solved_within(equation, 0, 0) is none) == is_open
+  if is_open and whole_gap.leaps > 0 { return }
 
   found = decided(equation, 4, limit: 4)
   expect found.second.solution.log_constant.is_zero() != has_logarithm

@@ -153,6 +153,14 @@ pub fn derivation(setting: Setting) -> Text {
   section("3. Derive the recurrence", lines)
 }
 
+pub fn logarithm_undecided(gap: Fraction, limit: Size) -> Text {
+  reason = "That is settled at n = {gap}, past the limit of {limit}, so no series is printed."
+  section(
+    "Not decided: whether y2 needs a logarithm",
+    [reason] + advice("--steps", gap, max_steps, "decide"),
+  )
+}
+
 // Writes a link such as "(n - 3) a(n - 2)", where `letter` names the coefficients.
 fn link_text(link: Link, variable: Str, letter: Str) -> Text {
   index = notation.offset("n", Fraction(-link.lag))

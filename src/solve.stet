@@ -53,19 +53,34 @@ pub spec fn Solutions.gap_value(self) -> Rational {
 
 pub fn Solutions.gap(self) -> Fraction { @first.exponent.sub(@second.exponent) }
 
-pub fn solve(equation: Equation, exponents: Pair, order: Size) -> Solutions {
+// Returns none if whether y2 needs a logarithm is settled only past the limit.
+pub fn solve(equation: Equation, exponents: Pair, order: Size, limit: Size) -> Solutions? {
   proved require equation.classify() != :irregular_singular
   proved require equation.has_exponents(exponents.larger.value(), exponents.smaller.value())
-  claim result.pass_check(equation)
-  claim equation.has_exponents(result.first.exponent.value(), result.second.exponent.value())
-  claim result.meeting.is_true_of(result.second.recipe.rule, result.gap_value())
+  claim if result is some(found) { found.pass_check(equation) }
+  claim if result is some(found) {
+    equation.has_exponents(found.first.exponent.value(), found.second.exponent.value())
+      and found.meeting.is_true_of(found.second.recipe.rule, found.gap_value())
+  }
 
   // There's a logarithm if the exponents are equal or y2's recurrence is blocked, and only then.
-  claim result.first.is_plain()
-  claim result.second.is_plain() == result.second.log_constant.value().is_zero()
-  claim result.second.log_constant.value().is_zero()
-    != (result.gap_value().is_zero() or result.second.recipe.rule.is_blocked())
-  claim if result.meeting is :blocked(step) { result.second.log_constant == step.term.logged }
+  claim if result is some(found) {
+    found.first.is_plain()
+      and found.second.is_plain() == found.second.log_constant.value().is_zero()
+      and found.second.log_constant.value().is_zero()
+        != (found.gap_value().is_zero() or found.second.recipe.rule.is_blocked())
+  }
+
+  claim if result is some(found) and found.meeting is :blocked(step) {
+    found.second.log_constant == step.term.logged
+  }
+
+  // That's left open only if the gap is whole and past the limit, and y2 doesn't end within it.
+  claim if result is none {
+    exponents.gap().bottom() == 1
+      and exponents.gap().top() > limit
+      and not recurrence.derive(equation).for_exponent(exponents.smaller).ends_by(limit)
+  }
 
   // `derive` isn't proved, so what the claims need of its rule is checked.
   rule = recurrence.derive(equation)
@@ -81,7 +96,7 @@ pub fn solve(equation: Equation, exponents: Pair, order: Size) -> Solutions {
     exponents.larger.value(),
     exponents.smaller.value(),
   )
-  meeting = meet(second_rule, gap)
+  meeting = try meet(second_rule, gap, limit)
   (second_recipe, log_constant) = match meeting {
     :never_met | :passed => (Recipe.plain(second_rule), Fraction(0))
     :at_start => (Recipe.logarithmic(second_rule), Fraction(1))
@@ -96,10 +111,13 @@ pub fn solve(equation: Equation, exponents: Pair, order: Size) -> Solutions {
   solutions
 }
 
-// This may follow the rule all the way to the gap, however few terms were asked for.
-fn meet(rule: Rule, gap: Fraction) -> Meeting {
+// This may follow the rule to a gap within the limit, however few terms were asked for.
+fn meet(rule: Rule, gap: Fraction, limit: Size) -> Meeting? {
   proved require rule.has_lead_roots(whole(0), gap.value()) and gap.top() >= 0
-  claim result.is_true_of(rule, gap.value())
+  claim if result is some(meeting) { meeting.is_true_of(rule, gap.value()) }
+  claim if result is none {
+    gap.bottom() == 1 and gap.top() > limit and not rule.ends_by(limit)
+  }
 
   prove every at: Index {
     if rule.is_blocked_at(at.n) { at.n > 0 and gap.value() == whole(at.n) }
@@ -108,6 +126,10 @@ fn meet(rule: Rule, gap: Fraction) -> Meeting {
   if gap.is_zero() { return :at_start }
   if not gap.is_whole() { return :never_met }
   if not ending.may_reach(rule, gap) { return :passed }
+
+  if Fraction(limit).is_below(gap) {
+    return if ending.end_within(Recipe.plain(rule), limit) is none { none } else { :passed }
+  }
 
   var walk = Walk(Recipe.plain(rule))
   while not walk.is_spent() {

@@ -1,4 +1,4 @@
-import ./helpers { Order, Sample, equation_of, number, solved }
+import ./helpers { Order, Sample, equation_of, number, solved, solved_within }
 import ./notation
 
 fn series_text(solution: Solution) -> Text { notation.sum(notation.terms(solution.series, "x")) }
@@ -84,6 +84,19 @@ test "there's a logarithm exactly when no second plain series exists" (
   has_two = sample.halves > 0 and has_plain_series(equation, found.second.exponent, 6)
   expect found.second.log_constant.is_zero() == has_two
   expect found.second.log_constant == solved(equation, 8).second.log_constant
+}
+
+test "a limit changes no answer, and leaves one open only if y2 goes on toward a gap past it" (
+  sample: Sample,
+  limit: Order,
+) {
+  full = solved(sample.equation(), 30)
+  if solved_within(sample.equation(), 0, limit) is some(found) {
+    expect found.meeting == full.meeting
+  } else {
+    expect full.gap().is_whole() and Fraction(limit).is_below(full.gap())
+    expect full.meeting != :passed or full.second.series.degree() > limit
+  }
 }
 
 test "the check rejects a rule that's wrong only past the order" {

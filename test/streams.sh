@@ -12,9 +12,10 @@ until grep -qF 'so b(3) = -1/6' out || ! kill -0 $running; do sleep 0.1; done
 kill $running
 grep -qF 'so b(3) = -1/6' out
 
-# The largest limit costs nothing if there's no stop within it.
+# The largest limit costs nothing if there's no stop or gap within it.
 timeout 20 "$PROGRAM" 1 '1 + x/10^12' -1 --steps 1000000 > out
 grep -qF 'Not decided: the series in y2 could end as late as n = 1000000000000.' out
+timeout 20 "$PROGRAM" 'x^2' x 'x^2 - 10^40' --steps 1000000 | grep -qF 'past the limit of 1000000,'
 
 # A reader that has seen enough isn't an error to complain about.
 "$PROGRAM" 1 0 1 --order 1000 2> err | head -n 1 > out
