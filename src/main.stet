@@ -133,7 +133,7 @@ fn explain(setting: report.Setting, order: Order, limit: Steps) -> Exit {
       and gap.bottom() == 1
       and gap.top() > limit
       and any report.exponents(_, roots) returned _ {
-        roots is :rational(pair) and gap == pair.gap()
+        roots is :rational(pair) and gap.value() == pair.larger.value().sub(pair.smaller.value())
       }
   }
 

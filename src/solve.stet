@@ -76,9 +76,10 @@ pub fn solve(equation: Equation, exponents: Pair, order: Size, limit: Size) -> S
   }
 
   // That's left open only if the gap is whole and past the limit, and y2 doesn't end within it.
+  spec exponent_gap = exponents.larger.value().sub(exponents.smaller.value())
   claim if result is none {
-    exponents.gap().bottom() == 1
-      and exponents.gap().top() > limit
+    exponent_gap.bottom == 1
+      and exponent_gap.top > limit
       and not recurrence.derive(equation).for_exponent(exponents.smaller).ends_by(limit)
   }
 
