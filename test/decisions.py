@@ -3,6 +3,7 @@
 
 The order is mostly low, so that the program's own check by substitution can't see the decision.
 A random equation hardly ever has a series that ends, so these are built to have one, or just to miss.
+Each is solved again with a low --steps, which may only leave open what the model says it does.
 """
 import collections
 import random
@@ -60,7 +61,40 @@ def check_domain(report, p, model):
     assert (" > 0" in domain) == needs_positive, report
 
 
-def check(coefficients, point, order):
+def check_limit(coefficients, point, order, steps, full, model):
+    """Compares the report under a low limit with the full one, and returns what it left open."""
+    limit = max(order, steps)
+    if model.is_logarithm_open(limit):
+        assert run(coefficients, point, order, exit_code=1, steps=steps) == full[: full.index("4. Work out")] + (
+            "Not decided: whether y2 needs a logarithm\n"
+            f"   That is settled at n = {model.gap}, past the limit of {limit}, so no series is printed.\n"
+            f"   Use --steps {model.gap} to decide.\n"
+        ), full
+        return {"logarithm open"} | check_limit(coefficients, point, order, int(model.gap), full, model)
+
+    report, left_open = run(coefficients, point, order, steps=steps), model.open_endings(limit)
+    if not left_open:
+        assert report == full, report
+        return {"far gap settled"} if model.gap > limit and model.gap.denominator == 1 else set()
+
+    expected = ""
+    for name in "y1", "y2":
+        if name in left_open:
+            series = "series of b(n)" if name == "y2" and model.constant else "series"
+            expected += f"   Not decided: the {series} in {name} could end as late as n = {left_open[name]}.\n"
+            assert "O(" in re.search(rf"^   {name} = (.*)", report, re.M)[1], report
+            assert f"Substituting {name} cancels every term through" in report, report
+        else:
+            expected += re.search(rf".* in {name} (?:never )?ends.*\n(?: +Use.*\n)?", section(full, "6."))[0]
+    advised = max(left_open.values())
+    assert section(report, "6.") == f"{expected}   Use --steps {advised} to decide.\n", report
+    assert report.split("6. See")[0] == full.split("6. See")[0] and report.count("Substituting") == 2, report
+    assert ("where the series converge" in report) == (sum(c != 0 for c in coefficients[0]) > 1), report
+    assert run(coefficients, point, order, steps=advised) == full, report
+    return {"logarithmic open" if name == "y2" and model.constant else f"{name} open" for name in left_open}
+
+
+def check(coefficients, point, order, steps):
     """Returns the kinds of decision that the report had."""
     report = run(coefficients, point, order)
     r1, r2 = map(Fraction, re.search(r"r1 = (\S+) and r2 = (\S+)\.", report).groups())
@@ -80,7 +114,7 @@ def check(coefficients, point, order):
     assert endings == {name: model.last_index(series) for name, series, _ in expected}, report
 
     links = "one link" if len(model.terms) == 2 else "several links" if len(model.terms) > 2 else "no link"
-    kinds = set()
+    kinds = {(links, kind) for kind in check_limit(coefficients, point, order, steps, report, model)}
     if model.gap > order and model.gap.denominator == 1:
         kinds.add((links, "late logarithm" if model.constant else "late 0 = 0"))
     for name, _, exponent in expected:
@@ -181,21 +215,23 @@ def near_miss(coefficients, rng):
 
 
 def main():
-    rng = random.Random(1)
+    rng, limits = random.Random(1), random.Random(2)
     seen = collections.Counter()
     for build, count in (from_links, 900), (with_finite_solution, 200), (with_two_solutions, 200):
         for _ in range(count):
             coefficients = build(rng)
             if rng.random() < 0.2:
                 coefficients = near_miss(coefficients, rng)
-            seen.update(check(coefficients, rng.choice([0, 0, Fraction(-2, 3)]), rng.choice([0, 0, 1, 2, 6])))
+            point, order = rng.choice([0, 0, Fraction(-2, 3)]), rng.choice([0, 0, 1, 2, 6])
+            seen.update(check(coefficients, point, order, limits.randrange(6)))
 
     # Each way to decide has to come up often, or the equations above no longer test it.
     for links in "one link", "several links":
         for subject in "y1", "y2", "logarithmic":
             assert min(seen[links, f"{subject} ends late"], seen[links, f"{subject} never ends"]) >= 15, seen
         assert min(seen[links, "late logarithm"], seen[links, "late 0 = 0"]) >= 15, seen
-    for kind in "sum ends late", "logarithmic ends without y1":
+        assert min(seen[links, "logarithm open"], seen[links, "far gap settled"]) >= 15, seen
+    for kind in "sum ends late", "logarithmic ends without y1", "y1 open", "y2 open", "logarithmic open":
         assert seen["several links", kind] >= 15, seen
 
 

@@ -3,6 +3,7 @@
 It works out many coefficients of each series, and sees for itself where they stop.
 """
 from fractions import Fraction
+from math import gcd
 
 
 class Model:
@@ -56,6 +57,33 @@ class Model:
         """Returns where a series ends, or None if it has a term in the later half of those found."""
         last = max((n for n, c in enumerate(series) if c), default=0)
         return last if last < self.count // 2 else None
+
+    def stops(self, exponent):
+        """Returns each n at which the recurrence lets a series end.
+
+        The series has to be able to reach n, and substituting its last term can't leave the highest power.
+        """
+        stride, oldest = gcd(*self.terms), max(self.terms)
+        return [n for n in range(0, self.count, stride) if self.from_power(oldest, exponent + n) == 0]
+
+    def is_logarithm_open(self, limit):
+        """Returns true if it takes the recurrence past the limit to see whether y2 needs a logarithm."""
+        if self.gap <= limit or len(self.terms) == 1 or self.gap % gcd(*self.terms):
+            return False
+        if len(self.terms) == 2:
+            return all(stop >= self.gap for stop in self.stops(self.r2))
+        last = self.last_index(self.b)
+        return self.constant != 0 or last is None or last > limit
+
+    def open_endings(self, limit):
+        """Returns each solution whose ending the limit leaves open, with how late that could be."""
+        found = {}
+        for name, series, exponent in ("y1", self.a, self.r1), ("y2", self.b, self.r2):
+            last, has_logarithm = self.last_index(series), name == "y2" and self.constant != 0
+            is_found = not has_logarithm and last is not None and last <= limit
+            if len(self.terms) > 2 and not is_found and max(self.stops(exponent), default=0) > limit:
+                found[name] = max(self.stops(exponent))
+        return found
 
     def combination(self):
         """If y2 + c y1 ends, though neither does, returns c and that series."""
