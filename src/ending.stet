@@ -90,6 +90,11 @@ pub fn of_plain(recipe: Recipe, limit: Size) -> Ending {
   spec is_plain = recipe.is_plain() and not recipe.rule.is_blocked()
   claim if is_plain { result.is_true_of(recipe.rule, limit) }
 
+  // The index that's named doesn't depend on the limit, so a limit that large decides it.
+  claim if result is :undecided(latest) {
+    stops(recipe.rule).last() == latest and latest.top() > limit
+  }
+
   candidates = stops(recipe.rule)
   proof ends_only_at_stops(recipe.rule)
 
@@ -111,6 +116,7 @@ pub fn end_within(recipe: Recipe, limit: Size) -> Fraction? {
     and every at: Index { at.n > limit or not rule.is_blocked_at(at.n) }
   claim if is_plain and result is some(last) { rule.has_ending(last) and not rule.is_blocked() }
   claim if is_plain and result is none { not rule.ends_by(limit) }
+  claim before Walk.advance(walker) { walker.n < limit + recipe.rule.span() }
 
   proof ends_only_at_stops(rule)
   last_chance = try stops(recipe.rule).last_where(stop => not Fraction(limit).is_below(stop))
@@ -122,6 +128,7 @@ pub fn end_within(recipe: Recipe, limit: Size) -> Fraction? {
   var walk = Walk(recipe)
   while not walk.is_spent() {
     invariant walk.rule == rule and if is_plain { walk.is_plain() }
+    invariant walk.last_nonzero <= limit
     invariant every at: Index {
       not is_plain or at.n > walk.n or not rule.is_blocked_at(at.n)
     }
@@ -148,7 +155,9 @@ pub fn end_within(recipe: Recipe, limit: Size) -> Fraction? {
 //   rule gives a rational function that meets both equations up to a polynomial of at most that
 //   degree, all of whose terms are 0. So that function is y1, and g has ended.
 pub fn of_logarithmic(recipe: Recipe, limit: Size) -> Ending {
-  claim if result is :undecided(latest) { latest.top() > limit }
+  claim if result is :undecided(latest) {
+    stops(recipe.rule).last() == latest and latest.top() > limit
+  }
 
   rule = recipe.rule
   candidates = stops(rule)

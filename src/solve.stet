@@ -120,6 +120,8 @@ fn meet(rule: Rule, gap: Fraction, limit: Size) -> Meeting? {
     gap.bottom() == 1 and gap.top() > limit and not rule.ends_by(limit)
   }
 
+  claim before Walk.advance(walker) { walker.n < limit + rule.span() }
+
   prove every at: Index {
     if rule.is_blocked_at(at.n) { at.n > 0 and gap.value() == whole(at.n) }
   }
