@@ -5,6 +5,13 @@ set -eu
 "$PROGRAM" 'x^2' x 'x^2 - 1' --order 2000 > out
 grep -qF 'Substituting y2 cancels every term through x^1999.' out
 
+# The largest power and order, and the deepest brackets.
+"$PROGRAM" x 1 '(1 + x)^1000' > out
+grep -qF 'Solutions to order 8' out
+"$PROGRAM" 'x(1 - x)' '1 - 2x' 0 --order 10000 | tail -n 3 | grep -qF 'y2 cancels every term through x^9999.'
+"$PROGRAM" 1 0 "$(printf '%.0s(' $(seq 999))x$(printf '%.0s)' $(seq 999))" > out
+grep -qF "Solve y'' + x y = 0" out
+
 # These series would take days to decide, but their coefficients needn't wait for that.
 timeout 20 "$PROGRAM" 1 '1 + x/10^6' -1 --order 3 --steps 1000000 > out 2> err &
 running=$!
