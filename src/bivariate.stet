@@ -1,0 +1,113 @@
+// Polynomials in a variable, such as x or n, whose coefficients are polynomials in the parameter K.
+import ./fraction { Fraction }
+import ./polynomial { Polynomial }
+
+// Layer j is the polynomial in the variable that K^j multiplies. So without a parameter there's
+// just one, and working with it costs little more. The last isn't 0, so `==` compares values.
+pub type Bivariate { pub readonly layers: List<Polynomial> }
+  claim @layers.is_empty() or not @layers[@layers.size - 1].is_zero()
+
+pub fn Bivariate.new(take layers: List<Polynomial>) -> Bivariate {
+  last = layers.find_last_where(each => not each.is_zero()) else return Bivariate.zero()
+  layers.truncate(last + 1)
+  Bivariate { layers }
+}
+
+pub fn Bivariate.zero() -> Bivariate { Bivariate { layers: [] } }
+
+// A polynomial in the variable alone.
+pub fn Bivariate.of(take polynomial: Polynomial) -> Bivariate { Bivariate([polynomial]) }
+
+// Each coefficient is a polynomial in K, and they start with the constant.
+pub fn Bivariate.of_coefficients(coefficients: [Polynomial]) -> Bivariate {
+  count = coefficients.map(each => each.coefficients.size).max() else 0
+  Bivariate(List.filled_by(count, j => Polynomial(coefficients.map(each => each.coefficient(j)))))
+}
+
+pub fn Bivariate.is_zero(self) -> Bool { @layers.is_empty() }
+
+pub fn Bivariate.has_parameter(self) -> Bool { @layers.size > 1 }
+
+// The highest power of K. It's -1 if there's no term.
+pub fn Bivariate.parameter_degree(self) -> Int { @layers.size - 1 }
+
+// What K to this power multiplies. Any power may be asked for.
+pub fn Bivariate.layer(self, power: Int) -> Polynomial {
+  if 0 <= power < @layers.size { @layers[power] } else { Polynomial.zero() }
+}
+
+// The highest power of the variable. It's -1 if there's no term.
+pub fn Bivariate.degree(self) -> Int { @layers.map(each => each.degree()).max() else -1 }
+
+// The lowest power of the variable. It's none if there's no term.
+pub fn Bivariate.lowest_power(self) -> Int? {
+  @layers.filter_map(each => each.lowest_power()).min()
+}
+
+// The polynomial in K that this power of the variable multiplies. Any power may be asked for.
+pub fn Bivariate.coefficient(self, power: Int) -> Polynomial {
+  Polynomial(@layers.map(each => each.coefficient(power)))
+}
+
+// Puts in a number for the variable, which leaves a polynomial in K.
+pub fn Bivariate.at(self, point: Fraction) -> Polynomial {
+  Polynomial(@layers.map(each => each.at(point)))
+}
+
+// Puts in a number for K.
+pub fn Bivariate.with_value(self, value: Fraction) -> Bivariate {
+  Bivariate.of(Polynomial(List.filled_by(@degree() + 1, power => @coefficient(power).at(value))))
+}
+
+// Applies a change that's linear, and treats K as a constant.
+pub fn Bivariate.map_layers(self, change: fn(Polynomial) -> Polynomial) -> Bivariate {
+  Bivariate(@layers.map(change))
+}
+
+pub fn Bivariate.neg(self) -> Bivariate { @map_layers(each => each.neg()) }
+
+// Multiplies by the variable to this power.
+pub fn Bivariate.raise(self, power: Int) -> Bivariate {
+  require power >= 0
+
+  @map_layers(each => each.raise(power))
+}
+
+pub fn Bivariate.derivative(self) -> Bivariate { @map_layers(each => each.derivative()) }
+
+// For p(x), returns p(x + offset).
+pub fn Bivariate.shift(self, offset: Fraction) -> Bivariate {
+  @map_layers(each => each.shift(offset))
+}
+
+pub fn Bivariate.add(self, other: Bivariate) -> Bivariate {
+  size = max(@layers.size, other.layers.size)
+  Bivariate(List.filled_by(size, power => @layer(power).add(other.layer(power))))
+}
+
+pub fn Bivariate.mul(self, other: Bivariate) -> Bivariate {
+  var product = List.filled(@layers.size + other.layers.size, Polynomial.zero())
+  for i, left in @layers {
+    for j, right in other.layers {
+      added = left.mul(right)
+      product[i + j] = if product[i + j].is_zero() { added } else { product[i + j].add(added) }
+    }
+  }
+
+  Bivariate(product)
+}
+
+// Multiplies by a polynomial in K.
+pub fn Bivariate.scale(self, factor: Polynomial) -> Bivariate {
+  Bivariate.of_coefficients([factor]).mul(self)
+}
+
+pub fn Bivariate.pow(self, exponent: Int) -> Bivariate {
+  require exponent >= 0
+
+  if exponent == 0 { return Bivariate.of(Polynomial.of_ints([1])) }
+
+  half = @pow(exponent / 2)
+  square = half.mul(half)
+  if exponent % 2 == 0 { square } else { square.mul(self) }
+}
