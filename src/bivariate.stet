@@ -28,6 +28,11 @@ pub fn Bivariate.is_zero(self) -> Bool { @layers.is_empty() }
 
 pub fn Bivariate.has_parameter(self) -> Bool { @layers.size > 1 }
 
+// Returns none if it holds the variable or K.
+pub fn Bivariate.to_number(self) -> Fraction? {
+  if @has_parameter() or @degree() > 0 { none } else { @layer(0).coefficient(0) }
+}
+
 // The highest power of K. It's -1 if there's no term.
 pub fn Bivariate.parameter_degree(self) -> Int { @layers.size - 1 }
 

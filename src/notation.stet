@@ -1,4 +1,5 @@
 // Writes formulas as plain text, the way that a student would type them.
+import ./bivariate { Bivariate }
 import ./fraction { Fraction }
 import ./polynomial { Polynomial }
 import ./quadratic
@@ -95,4 +96,47 @@ pub fn factored_times(polynomial: Polynomial, variable: Str, symbol: Str) -> Tex
 
   is_square = roots.size == 2 and roots[0] == roots[1]
   term(constant, product(if is_square { "{factors[0]}^2" } else { factors.join("") }, symbol))
+}
+
+// Writes formulas that may hold the parameter. One that does is multiplied out, and grouped by
+// powers of the variable. One that doesn't is written as above.
+pub data Letters { variable: Str, parameter: Str }
+
+// Writes a polynomial in the parameter times a power, such as "-2k x" or "(k + 1)x^2".
+fn Letters.group(self, coefficient: Polynomial, symbol: Str) -> Text {
+  if symbol.is_empty() { return expanded(coefficient, @parameter) }
+  if coefficient.lowest_power() == coefficient.degree() {
+    return times(coefficient, @parameter, symbol)
+  }
+
+  "({expanded(coefficient, @parameter)}){symbol}"
+}
+
+// The nonzero groups, from the lowest power up.
+pub fn Letters.terms(self, formula: Bivariate) -> List<Text> {
+  var written = List<Text>()
+  for exponent in 0..=formula.degree() {
+    coefficient = formula.coefficient(exponent)
+    if not coefficient.is_zero() {
+      written.push(@group(coefficient, power_factor(@variable, Fraction(exponent))))
+    }
+  }
+
+  written
+}
+
+pub fn Letters.expanded(self, formula: Bivariate) -> Text { sum(@terms(formula).reversed()) }
+
+pub fn Letters.times(self, formula: Bivariate, symbol: Str) -> Text {
+  lowest = formula.lowest_power() else return ""
+  if lowest < formula.degree() { return "({@expanded(formula)}) {symbol}" }
+  if lowest == 0 { return times(formula.coefficient(0), @parameter, symbol) }
+
+  @group(formula.coefficient(lowest), product(power_factor(@variable, Fraction(lowest)), symbol))
+}
+
+pub fn Letters.factored_times(self, formula: Bivariate, symbol: Str) -> Text {
+  if formula.has_parameter() { return @times(formula, symbol) }
+
+  factored_times(formula.layer(0), @variable, symbol)
 }

@@ -1,3 +1,5 @@
+import ./parse
+
 test "signs, ones and zeros are written as people write them" {
   expect expanded(Polynomial.of_ints([-1, 0, 1, -12]), "x") == "-12x^3 + x^2 - 1"
   expect expanded(Polynomial.of_ints([1, -1]), "t") == "-t + 1"
@@ -31,4 +33,19 @@ test factored {
   [-2, 0, 1] => "(n^2 - 2) a"
   [6, -2]    => "-2(n - 3) a"
   [-1]       => "-a"
+}
+
+fn with_parameter(formula: Str) -> Text {
+  Letters { variable: "n", parameter: "k" }.factored_times(parse.with_parameter(formula, 'k'), "a")
+}
+
+test with_parameter {
+  "-k"             => "-k a"
+  "k - 1"          => "(k - 1) a"
+  "-k^2 x/2"       => "-(1/2)k^2 n a"
+  "(1 - k)x^2"     => "(-k + 1)n^2 a"
+  "2k(x - 2)"      => "(2k n - 4k) a"
+  "(x - k)(x + 1)" => "(n^2 + (-k + 1)n - k) a"
+  "x - k(k + 1)"   => "(n - k^2 - k) a"
+  "x(x - 1)"       => "n(n - 1) a"
 }

@@ -173,3 +173,47 @@ test "a formula is refused just if a power, or a power of powers, is past 1000" 
   expect mistake_in(text).map(((mistake, _)) => mistake)
     == if is_too_large { Mistake.huge_exponent } else { none }
 }
+
+const with_k = notation.Letters { variable: "x", parameter: "k" }
+
+fn reread_with_k(text: Str) -> Text {
+  parsed = with_parameter(text, 'k') catch e {
+    return match e {
+      ParseError(error) => "{error.mistake.name} at {error.offset}"
+      HighPower(_) => "too high"
+    }
+  }
+
+  with_k.expanded(parsed)
+}
+
+test reread_with_k {
+  "k(k+1)"              => "k^2 + k"
+  "2kx"                 => "2k x"
+  "xk - kk/2"           => "k x - (1/2)k^2"
+  "(x - k)**2 + x"      => "x^2 + (-2k + 1)x + k^2"
+  "(k + 1)^3 - k^3"     => "3k^2 + 3k + 1"
+  "x^(k - k)/(k^0 + 1)" => "1/2"
+  "k^3"                 => "too high"
+  "k^3 (x + 7)"         => "too high"
+  "k^3 x/(x + 7)^0"     => "too high"
+  "1/k"                 => "divides_by_parameter at 2"
+  "k/(kx)"              => "divides_by_x at 2"
+  "2^k"                 => "bad_exponent at 2"
+  "k^(x)"               => "bad_exponent at 2"
+  "x^(k)"               => "bad_exponent at 2"
+  "(k^20)^51"           => "huge_exponent at 7"
+  "k2"                  => "no_operator at 1"
+  "K"                   => "no_term at 0"
+}
+
+test "a mistyped power of the parameter is refused without multiplying it out" {
+  expect reread_with_k("(k + x + 1)^300") == "too high"
+}
+
+type Layers = List<List<i8>> where it.size <= 3
+
+test "what's written with a parameter reads back the same" (layers: Layers) {
+  written = Bivariate(layers.map(each => Polynomial(each.map(top => Fraction.ratio(top, 2)))))
+  expect with_parameter(with_k.expanded(written), 'k') == written
+}
