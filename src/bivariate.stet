@@ -1,11 +1,25 @@
 // Polynomials in a variable, such as x or n, whose coefficients are polynomials in the parameter K.
 import ./fraction { Fraction }
 import ./polynomial { Polynomial }
+import ./rationals { Rational, whole }
 
 // Layer j is the polynomial in the variable that K^j multiplies. So without a parameter there's
 // just one, and working with it costs little more. The last isn't 0, so `==` compares values.
 pub type Bivariate { pub readonly layers: List<Polynomial> }
   claim @layers.is_empty() or not @layers[@layers.size - 1].is_zero()
+
+// The sum of each layer at x times its power of k.
+pub spec fn layers_at(layers: [Polynomial], k: Rational, x: Rational) -> Rational {
+  opaque
+
+  last = layers.last() else return whole(0)
+  degree = layers.size - 1
+  layers_at(layers[..degree], k, x).add(last.value_at(x).mul(k.power(degree)))
+}
+
+pub spec fn Bivariate.value_at(self, k: Rational, x: Rational) -> Rational {
+  layers_at(@layers, k, x)
+}
 
 pub fn Bivariate.new(take layers: List<Polynomial>) -> Bivariate {
   last = layers.find_last_where(each => not each.is_zero()) else return Bivariate.zero()

@@ -16,50 +16,59 @@ pub type Ending =
 
 // It's true of the rule's plain series. That's left undecided only if the rule has several links
 // and a stop past the limit, and the series doesn't end within the limit.
-pub spec fn Ending.is_true_of(self, rule: Rule, limit: Int) -> Bool {
+pub spec fn Ending.is_true_of(self, rule: Rule, k: Rational, limit: Int) -> Bool {
   match self {
-    :at(last) => rule.has_ending(last)
-    :endless => rule.has_ending(none)
+    :at(last) => rule.has_ending(k, last)
+    :endless => rule.has_ending(k, none)
     :undecided(latest) => rule.earlier.size > 1
       and latest.bottom() == 1
       and latest.top() > limit
-      and is_stop(rule, latest.top())
-      and every at: Index { not rule.ends_at(at.n) or limit < at.n <= latest.top() }
+      and is_stop(rule, k, latest.top())
+      and every at: Index { not rule.ends_at(k, at.n) or limit < at.n <= latest.top() }
   }
 }
 
 // The only indexes at which a series can end, in rising order, with a double root twice.
-// If a(k) is the last term, the rule at n = k + span has nothing else left in it, so the factor of
-// its oldest link has to be 0 there.
+// If a(m) is the last term, the rule at n = m + span has nothing else left in it, so the factor of
+// its oldest link has to be 0 there. With a parameter, these are where it's 0 for every value.
 fn stops(rule: Rule) -> List<Fraction> {
   claim every stop in result { stop.bottom() == 1 and stop.top() >= 0 }
   claim result.size <= 2 and every stop in result {
     result[0].top() <= stop.top() <= result[result.size - 1].top()
   }
 
-  claim every at: Index {
-    if is_stop(rule, at.n) and not rule.term(at.n).is_zero() {
+  claim every k: Rational, at: Index {
+    if rule.has_no_parameter() and is_stop(rule, k, at.n) and not rule.term(k, at.n).is_zero() {
       any stop in result { stop.top() == at.n }
     }
   } by {
     if rule.earlier.is_empty() {
-      rule.adds_nothing(at.n, 0, 0)
-      rule.term_facts(at.n)
+      rule.adds_nothing(k, at.n, 0, 0)
+      rule.term_facts(k, at.n)
     }
   }
 
+  claim every k: Rational {
+    every stop in result { is_stop(rule, k, stop.top()) }
+  }
+
   claim if rule.earlier.size == 1 {
-    every at: Index {
-      (is_stop(rule, at.n) and at.n >= 0 and at.n % rule.span() == 0)
+    every stop in result { stop.top() % rule.span() == 0 }
+  }
+
+  claim every k: Rational, at: Index {
+    if rule.earlier.size == 1 and rule.has_no_parameter() {
+      (is_stop(rule, k, at.n) and at.n >= 0 and at.n % rule.span() == 0)
         == any stop in result { stop.top() == at.n }
     }
   }
 
   oldest = rule.earlier.last() else return [Fraction(0)]
-  roots = quadratic.rational_roots(oldest.factor)
+  highest = oldest.factor.layer(oldest.factor.parameter_degree())
+  roots = quadratic.rational_roots(highest).filter(root => oldest.factor.at(root).is_zero())
   indexes = roots.map(root => root.sub(Fraction(oldest.lag)))
   prove every i, index in indexes { index.value() == roots[i].value().sub(whole(oldest.lag)) }
-  proof moved_back(oldest.factor, roots, indexes, oldest.lag)
+  proof moved_back(highest, roots, indexes, oldest.lag)
   indexes.filter(index => rule.can_reach(index))
 }
 
@@ -69,11 +78,16 @@ fn stops_decide(rule: Rule) -> Bool { rule.earlier.size == 1 }
 
 // Returns false if the plain series is sure to put nothing on the rule's right side at this index.
 pub fn may_reach(rule: Rule, index: Fraction) -> Bool {
-  claim if not result and index.bottom() == 1 { rule.right_side(index.top()).is_zero() }
+  claim every k: Rational {
+    if not result and index.bottom() == 1 { rule.right_side(k, index.top()).is_zero() }
+  }
 
   if not rule.can_reach(index) { return false }
   if stops_decide(rule) and stops(rule).first() is some(stop) and stop.is_below(index) {
-    proof nothing_passes(rule, stop.top(), index.top())
+    prove every k: Rational { rule.right_side(k, index.top()).is_zero() } by {
+      nothing_passes(rule, k, stop.top(), index.top())
+    }
+
     return false
   }
 
@@ -85,10 +99,15 @@ fn gap_of(rule: Rule) -> Fraction {
   quadratic.rational_roots(rule.lead).last() else panic("an exponent's rule has a root at 0")
 }
 
-// For a solution with no logarithm.
+// For a solution with no logarithm and no parameter.
 pub fn of_plain(recipe: Recipe, limit: Size) -> Ending {
-  spec is_plain = recipe.is_plain() and not recipe.rule.is_blocked()
-  claim if is_plain { result.is_true_of(recipe.rule, limit) }
+  claim every k: Rational {
+    if recipe.is_plain() and recipe.rule.has_no_parameter() and not recipe.rule.is_blocked(k) {
+      result.is_true_of(recipe.rule, k, limit)
+    }
+  } by {
+    ends_only_at_stops(recipe.rule, k)
+  }
 
   // The index that's named doesn't depend on the limit, so a limit that large decides it.
   claim if result is :undecided(latest) {
@@ -96,10 +115,17 @@ pub fn of_plain(recipe: Recipe, limit: Size) -> Ending {
   }
 
   candidates = stops(recipe.rule)
-  proof ends_only_at_stops(recipe.rule)
-
   if stops_decide(recipe.rule) {
-    proof if is_plain and candidates.size > 0 { first_stop_ends(recipe.rule, candidates[0].top()) }
+    prove every k: Rational {
+      if recipe.rule.has_no_parameter() and not recipe.rule.is_blocked(k) and candidates.size > 0 {
+        recipe.rule.ends_at(k, candidates[0].top())
+      }
+    } by {
+      if recipe.rule.has_no_parameter() and not recipe.rule.is_blocked(k) and candidates.size > 0 {
+        first_stop_ends(recipe.rule, k, candidates[0].top())
+      }
+    }
+
     return if candidates.first() is some(stop) { :at(stop) } else { :endless }
   }
 
@@ -109,35 +135,46 @@ pub fn of_plain(recipe: Recipe, limit: Size) -> Ending {
   if Fraction(limit).is_below(latest) { :undecided(latest) } else { :endless }
 }
 
-// Returns the index of a series' last term, if it has no logarithm and ends within the limit.
+// The recipe gives its rule's plain series, at least as far as the limit.
+spec fn is_plain_within(recipe: Recipe, k: Rational, limit: Int) -> Bool {
+  recipe.is_plain() and every at: Index { at.n > limit or not recipe.rule.is_blocked_at(k, at.n) }
+}
+
+// Returns the index of a series' last term, if it has no logarithm and ends within the limit. With
+// a parameter, that has to be so for every value.
 pub fn end_within(recipe: Recipe, limit: Size) -> Fraction? {
   spec rule = recipe.rule
-  spec is_plain = recipe.is_plain()
-    and every at: Index { at.n > limit or not rule.is_blocked_at(at.n) }
-  claim if is_plain and result is some(last) { rule.has_ending(last) and not rule.is_blocked() }
-  claim if is_plain and result is none { not rule.ends_by(limit) }
+  claim every k: Rational {
+    if is_plain_within(recipe, k, limit) and result is some(last) {
+      not rule.is_blocked(k) and if rule.has_no_parameter() { rule.has_ending(k, last) }
+    }
+  }
+
+  claim every k: Rational {
+    if is_plain_within(recipe, k, limit) and rule.has_no_parameter() and result is none {
+      not rule.ends_by(k, limit)
+    }
+  } by {
+    ends_only_at_stops(rule, k)
+  }
+
   claim before Walk.advance(walker) { walker.n < limit + recipe.rule.span() }
 
-  proof ends_only_at_stops(rule)
   last_chance = try stops(recipe.rule).last_where(stop => not Fraction(limit).is_below(stop))
-  prove every at: Index {
-    if not rule.is_blocked() and rule.ends_at(at.n) and at.n <= limit { at.n <= last_chance.top() }
-  }
 
   // A logarithm that starts past the limit counts as a term, so it isn't taken for an end.
   var walk = Walk(recipe)
   while not walk.is_spent() {
-    invariant walk.rule == rule and if is_plain { walk.is_plain() }
-    invariant walk.last_nonzero <= limit
-    invariant every at: Index {
-      not is_plain or at.n > walk.n or not rule.is_blocked_at(at.n)
+    invariant walk.rule == rule and walk.last_nonzero <= limit
+    invariant every k: Rational {
+      if is_plain_within(recipe, k, limit) { walk.is_plain(k) }
+    }
+
+    invariant every k: Rational, at: Index {
+      not is_plain_within(recipe, k, limit) or at.n > walk.n or not rule.is_blocked_at(k, at.n)
     }
 
     _ = walk.advance()
-    prove if is_plain and not rule.is_blocked() {
-      not rule.term(Index { n: walk.last_nonzero }.n).is_zero()
-    }
-
     if last_chance.is_below(Fraction(walk.last_nonzero)) { return none }
   }
 
@@ -189,6 +226,7 @@ pub fn of_logarithmic(recipe: Recipe, limit: Size) -> Ending {
 
 // When y1 and y2 are both endless and have no logarithm, y2 + c y1 may still end. Given y2's rule,
 // this returns the only c for which it could. Taking c for the free coefficient gives that sum.
+// The rule has no parameter.
 pub fn only_multiple(rule: Rule) -> Fraction? {
   gap = gap_of(rule)
   last_chance = try stops(rule).last()
@@ -199,8 +237,8 @@ pub fn only_multiple(rule: Rule) -> Fraction? {
 
   // The first term of y1 past the last stop has to be canceled. There is one, as y1 is endless.
   loop {
-    of_second = alone.advance().term.plain
-    of_first = with_first.advance().term.plain.sub(of_second)
+    of_second = alone.advance().term.plain.coefficient(0)
+    of_first = with_first.advance().term.plain.coefficient(0).sub(of_second)
     if last_chance.is_below(Fraction(alone.n)) and not of_first.is_zero() {
       return of_second.div(of_first).neg()
     }

@@ -1,4 +1,5 @@
 // Short ways for tests to write their inputs.
+import ./bivariate { Bivariate }
 import ./equation { Equation }
 import ./fraction { Fraction }
 import ./parse
@@ -8,6 +9,9 @@ import ./recurrence { Rule }
 import ./solve { Solutions }
 
 pub fn number(text: Str) -> Fraction { parse.polynomial(text).coefficient(0) }
+
+// The parameter is k.
+pub fn formula(text: Str) -> Bivariate { parse.with_parameter(text, 'k') }
 
 pub fn equation_of(p: Str, q: Str, r: Str) -> Equation {
   Equation { p: parse.polynomial(p), q: parse.polynomial(q), r: parse.polynomial(r) }

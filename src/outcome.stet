@@ -3,6 +3,8 @@
 import ./ending { Ending }
 import ./equation { Equation }
 import ./fraction { Fraction }
+import ./polynomial { Polynomial }
+import ./rationals { Rational }
 import ./solve { Solution, Solutions }
 import ./substitution
 import ./walk { Recipe }
@@ -26,16 +28,26 @@ pub fn Outcome.is_exact(self, decided: Decided) -> Bool {
 }
 
 pub fn decide(equation: Equation, found: Solutions, limit: Size) -> Outcome {
-  proved require found.first.is_plain()
-  proved require found.second.is_plain() or not found.second.log_constant.value().is_zero()
+  proved require every k: Rational { found.first.is_plain(k) }
+  proved require every k: Rational {
+    found.second.is_plain(k) or not found.second.log_constant.is_zero()
+  }
+
   claim result.pass_check(equation)
   claim result.first.solution == found.first and result.second.solution == found.second
 
   // A series with no logarithm is said to end where it does, or to be endless if it is, unless the
   // answer lies past the limit.
-  claim result.first.ending.is_true_of(found.first.recipe.rule, limit)
-  claim if found.second.log_constant.value().is_zero() {
-    result.second.ending.is_true_of(found.second.recipe.rule, limit)
+  claim every k: Rational {
+    if found.first.recipe.rule.has_no_parameter() {
+      result.first.ending.is_true_of(found.first.recipe.rule, k, limit)
+    }
+  }
+
+  claim every k: Rational {
+    if found.second.recipe.rule.has_no_parameter() and found.second.log_constant.is_zero() {
+      result.second.ending.is_true_of(found.second.recipe.rule, k, limit)
+    }
   }
 
   claim if result.second.ending is :undecided(latest) { latest.top() > limit }
@@ -52,7 +64,13 @@ pub fn decide(equation: Equation, found: Solutions, limit: Size) -> Outcome {
 
 fn with_ending(solution: Solution, limit: Size) -> Decided {
   claim result.solution == solution
-  claim if solution.is_plain() { result.ending.is_true_of(solution.recipe.rule, limit) }
+  claim every k: Rational {
+    if solution.log_constant.is_zero()
+        and solution.is_plain(k)
+        and solution.recipe.rule.has_no_parameter() {
+      result.ending.is_true_of(solution.recipe.rule, k, limit)
+    }
+  }
 
   found = if solution.log_constant.is_zero() {
     ending.of_plain(solution.recipe, limit)
@@ -67,7 +85,8 @@ fn with_ending(solution: Solution, limit: Size) -> Decided {
 fn combine(equation: Equation, second: Solution, order: Size, limit: Size) -> Combination? {
   multiple = try ending.only_multiple(second.recipe.rule)
   recipe = Recipe { ..second.recipe, free: multiple }
-  decided = with_ending(solve.follow(equation, second.exponent, recipe, Fraction(0), order), limit)
+  decided =
+    with_ending(solve.follow(equation, second.exponent, recipe, Polynomial.zero(), order), limit)
   if decided.ending is :at(_) { Combination { multiple, decided } } else { none }
 }
 

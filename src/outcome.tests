@@ -1,5 +1,4 @@
-import ./helpers { Order, Sample, Small, Spot, equation_of, solved, solved_within }
-import ./polynomial { Polynomial }
+import ./helpers { Order, Sample, Small, Spot, equation_of, formula, solved, solved_within }
 
 fn decided(equation: Equation, order: Size, limit: Size = 1000) -> Outcome {
   decide(equation, solved(equation, order), limit)
@@ -101,7 +100,7 @@ test "the check rejects a sum that's wrong, though it ends past the order" {
   hermite = equation_of("1", "-2x - 2", "12")
   good = decided(hermite, 3)
   sum = good.combination else panic("Hermite's polynomial is a sum around 1")
-  series = sum.decided.solution.series.add(Polynomial.of_ints([0, 0, 1]))
+  series = sum.decided.solution.series.add(formula("x^2"))
   wrong = Decided { ..sum.decided, solution: Solution { ..sum.decided.solution, series } }
   expect not Outcome { ..good, combination: Combination { ..sum, decided: wrong } }.pass_check(
     hermite

@@ -93,8 +93,16 @@ pub fn Polynomial.add(self, other: Polynomial) -> Polynomial {
   Polynomial(List.filled_by(size, power => @coefficient(power).add(other.coefficient(power))))
 }
 
+pub fn Polynomial.sub(self, other: Polynomial) -> Polynomial { @add(other.neg()) }
+
 pub fn Polynomial.scale(self, factor: Fraction) -> Polynomial {
   Polynomial(@coefficients.map(each => each.mul(factor)))
+}
+
+pub fn Polynomial.div(self, divisor: Fraction) -> Polynomial {
+  require not divisor.is_zero()
+
+  @scale(Fraction(1).div(divisor))
 }
 
 pub fn Polynomial.neg(self) -> Polynomial { Polynomial(@coefficients.map(each => each.neg())) }

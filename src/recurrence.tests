@@ -1,11 +1,11 @@
-import ./helpers { equation_of }
+import ./helpers { equation_of, formula }
 import ./parse
 
 type Small = Int where -3 <= it <= 3
 type Coefficients = List<Small> where it.size <= 4
 
 // The parser only knows x, so it stands for n here.
-fn link(lag: Size, factor: Str) -> Link { Link { lag, factor: parse.polynomial(factor) } }
+fn link(lag: Size, factor: Str) -> Link { Link { lag, factor: formula(factor) } }
 
 test "Bessel's equation of order 1" {
   expect derive(equation_of("x^2", "x", "x^2 - 1")).for_exponent(Fraction(1))

@@ -3,19 +3,26 @@ part report_solutions
 
 import ./equation { Equation, PointKind }
 import ./fraction { Fraction }
-import ./notation
+import ./notation { Letters }
 import ./outcome { Decided, Outcome }
+import ./polynomial { Polynomial }
 import ./quadratic { Pair, Roots, Surds }
 import ./recurrence { Link, Rule }
 import ./sizes { max_order, max_steps }
 import ./solve { Solution, Solutions }
 
-// The point that's expanded around, and the equation in powers of the distance from it.
-pub data Setting { point: Fraction, equation: Equation }
+// The point that's expanded around, and the equation in powers of the distance from it. The
+// parameter's letter is empty if there's none.
+pub data Setting { point: Fraction, equation: Equation, parameter: Text = "" }
 
 fn Setting.variable(self) -> Str {
   if @point.is_zero() { "x" } else { "t" }
 }
+
+fn Setting.letters(self, variable: Str) -> Letters { Letters { variable, parameter: @parameter } }
+
+// Writes a coefficient, which is a polynomial in the parameter.
+fn Setting.value_text(self, value: Polynomial) -> Text { notation.expanded(value, @parameter) }
 
 fn section(title: Str, lines: [Text]) -> Text {
   "\n{title}\n" + lines.map(line => "   {line}\n").join("")
@@ -141,7 +148,7 @@ pub fn derivation(setting: Setting) -> Text {
   rows = recurrence.contributions(setting.equation).map(
     each => (
       notation.times(each.monomial, variable, "y" + "'".repeat(each.derivatives)),
-      link_text(each.link, "s", "a"),
+      link_text(each.link, setting.letters("s"), "a"),
     )
   )
   var width = 0
@@ -149,7 +156,7 @@ pub fn derivation(setting: Setting) -> Text {
   for (source, added) in rows { lines.push("  {source.pad_end(width)}  gives  {added}") }
 
   lines.push("These have to add up to 0. With a(n) = 0 for n < 0, the rule is")
-  lines.push("  {rule_text(recurrence.derive(setting.equation), "s", "a")}")
+  lines.push("  {rule_text(recurrence.derive(setting.equation), setting.letters("s"), "a")}")
   section("3. Derive the recurrence", lines)
 }
 
@@ -161,21 +168,21 @@ pub fn logarithm_undecided(gap: Fraction, limit: Size) -> Text {
   )
 }
 
-// Writes a link such as "(n - 3) a(n - 2)", where `letter` names the coefficients.
-fn link_text(link: Link, variable: Str, letter: Str) -> Text {
+// Writes a link such as "(n - 3) a(n - 2)", where `name` is the coefficients' letter.
+fn link_text(link: Link, letters: Letters, name: Str) -> Text {
   index = notation.offset("n", Fraction(-link.lag))
-  notation.factored_times(link.factor, variable, "{letter}({index})")
+  letters.factored_times(link.factor, "{name}({index})")
 }
 
 // Writes a rule with the newest coefficient on the left, and the earlier ones on the right.
-fn rule_text(rule: Rule, variable: Str, letter: Str) -> Text {
-  "{lead_text(rule, variable, letter)} = {notation.sum(moved_right(rule, variable, letter))}"
+fn rule_text(rule: Rule, letters: Letters, name: Str) -> Text {
+  "{lead_text(rule, letters, name)} = {notation.sum(moved_right(rule, letters, name))}"
 }
 
-fn lead_text(rule: Rule, variable: Str, letter: Str) -> Text {
-  link_text(Link { lag: 0, factor: rule.lead }, variable, letter)
+fn lead_text(rule: Rule, letters: Letters, name: Str) -> Text {
+  notation.factored_times(rule.lead, letters.variable, "{name}(n)")
 }
 
-fn moved_right(rule: Rule, variable: Str, letter: Str) -> List<Text> {
-  rule.earlier.map(link => link_text(Link { ..link, factor: link.factor.neg() }, variable, letter))
+fn moved_right(rule: Rule, letters: Letters, name: Str) -> List<Text> {
+  rule.earlier.map(link => link_text(Link { ..link, factor: link.factor.neg() }, letters, name))
 }

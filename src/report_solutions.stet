@@ -2,22 +2,22 @@
 part of report
 
 pub fn working(setting: Setting, found: Solutions) -> Text {
-  first_working(found.first) + second_working(setting, found)
+  first_working(setting, found.first) + second_working(setting, found)
 }
 
-fn first_working(first: Solution) -> Text {
+fn first_working(setting: Setting, first: Solution) -> Text {
   lines: List<Text> = [
     "With s = {notation.offset("n", first.exponent)}, the rule is",
-    "  {rule_text(first.recipe.rule, "n", "a")}",
+    "  {rule_text(first.recipe.rule, setting.letters("n"), "a")}",
   ]
-  section("4. Work out y1, for r1 = {first.exponent}", lines + step_lines(first, "a"))
+  section("4. Work out y1, for r1 = {first.exponent}", lines + step_lines(setting, first, "a"))
 }
 
 fn second_working(setting: Setting, found: Solutions) -> Text {
   second = found.second
   var lines: List<Text> = [
     "With s = {notation.offset("n", second.exponent)}, and b in place of a, the rule is",
-    "  {rule_text(second.recipe.rule, "n", "b")}",
+    "  {rule_text(second.recipe.rule, setting.letters("n"), "b")}",
   ]
 
   gap = found.gap()
@@ -35,18 +35,19 @@ fn second_working(setting: Setting, found: Solutions) -> Text {
       lines.push(free_choice(gap))
     }
     :blocked(step) => {
-      right = step.row.plain_right
-      with_constant = notation.sum(["{right}", notation.term(step.row.slope.neg(), "C")])
+      right = setting.value_text(step.row.plain_right)
+      constant = setting.value_text(second.log_constant)
+      with_constant = notation.sum([right, notation.term(step.row.slope.neg(), "C")])
       lines.push(
         "At n = {gap} it reads 0 b({gap}) = {right}, which can't hold, so a logarithm is needed."
       )
       lines.append(logarithmic_rule(setting, found))
-      lines.push("At n = {gap} it now reads 0 = {with_constant}, so C = {second.log_constant}.")
+      lines.push("At n = {gap} it now reads 0 = {with_constant}, so C = {constant}.")
       lines.push(free_choice(gap))
     }
   }
 
-  section("5. Work out y2, for r2 = {second.exponent}", lines + step_lines(second, "b"))
+  section("5. Work out y2, for r2 = {second.exponent}", lines + step_lines(setting, second, "b"))
 }
 
 fn free_choice(gap: Fraction) -> Text {
@@ -57,22 +58,24 @@ fn free_choice(gap: Fraction) -> Text {
 fn logarithmic_rule(setting: Setting, found: Solutions) -> List<Text> {
   variable = setting.variable()
   rule = found.second.recipe.rule
-  derivative = rule.derivative()
-  added = ([Link { lag: 0, factor: derivative.lead }] + derivative.earlier).map(link => {
+  added = rule.derivative().links().map(link => {
     index = notation.offset("n", found.gap().add(Fraction(link.lag)).neg())
-    notation.factored_times(link.factor, "n", "a({index})")
+    setting.letters("n").factored_times(link.factor, "a({index})")
   })
 
-  right = notation.sum(moved_right(rule, "n", "b") + ["-C ({notation.sum(added)})"])
+  right =
+    notation.sum(moved_right(rule, setting.letters("n"), "b") + ["-C ({notation.sum(added)})"])
   [
     "Put y2 = C y1 ln({variable}) + sum of b(n) {variable}^s. The logarithm adds C times the",
     "derivative in n of each factor, applied to y1's coefficients:",
-    "  {lead_text(rule, "n", "b")} = {right}",
+    "  {lead_text(rule, setting.letters("n"), "b")} = {right}",
   ]
 }
 
-fn step_lines(solution: Solution, letter: Str) -> List<Text> {
-  var lines: List<Text> = ["Start from {letter}(0) = {solution.recipe.start.plain}."]
+fn step_lines(setting: Setting, solution: Solution, letter: Str) -> List<Text> {
+  var lines: List<Text> = [
+    "Start from {letter}(0) = {setting.value_text(solution.recipe.start.plain)}.",
+  ]
   for index, step in solution.steps {
     name = "{letter}({index + 1})"
     value = step.term.plain
@@ -80,10 +83,10 @@ fn step_lines(solution: Solution, letter: Str) -> List<Text> {
     reason = if lead.is_zero() {
       "by choice,"
     } else {
-      "{notation.term(lead, name)} = {lead.mul(value)}, so"
+      "{notation.term(lead, name)} = {setting.value_text(value.scale(lead))}, so"
     }
 
-    lines.push("  n = {index + 1}:  {reason} {name} = {value}")
+    lines.push("  n = {index + 1}:  {reason} {name} = {setting.value_text(value)}")
   }
 
   lines
@@ -148,7 +151,7 @@ fn shape(setting: Setting, exponent: Fraction, last: Fraction) -> Text {
 fn answer(setting: Setting, found: Outcome) -> Text {
   variable = setting.variable()
   named = named_solutions(found)
-  var lines = named.map(((name, each)) => "{name} = {formula(found, each, variable)}")
+  var lines = named.map(((name, each)) => "{name} = {formula(setting, found, each)}")
   if not setting.point.is_zero() {
     lines.push("where t = {notation.offset("x", setting.point.neg())}.")
     for (name, each) in named {
@@ -190,21 +193,25 @@ fn general_solution(setting: Setting, found: Outcome) -> List<Text> {
   ]
 }
 
-fn formula(found: Outcome, decided: Decided, variable: Str) -> Text {
+fn formula(setting: Setting, found: Outcome, decided: Decided) -> Text {
+  variable = setting.variable()
   solution = decided.solution
-  var terms = notation.terms(solution.series, variable)
+  var terms = setting.letters(variable).terms(solution.series)
   if not found.is_complete(decided) {
     terms.push("O({notation.power_factor(variable, Fraction(found.order + 1))})")
   }
 
   series = with_leading(notation.power_factor(variable, solution.exponent), terms)
-  notation.sum([notation.term(solution.log_constant, "y1 ln({variable})"), series])
+  notation.sum([
+    notation.times(solution.log_constant, setting.parameter, "y1 ln({variable})"),
+    series,
+  ])
 }
 
 // Writes a complete solution with its polynomial multiplied out in x, as textbooks list them.
 fn in_x(solution: Solution, point: Fraction) -> Text {
   leading = notation.power_factor("({notation.offset("x", point.neg())})", solution.exponent)
-  with_leading(leading, notation.terms(solution.series.shift(point.neg()), "x"))
+  with_leading(leading, notation.terms(solution.series.layer(0).shift(point.neg()), "x"))
 }
 
 // Multiplies a sum by a leading power, which may be empty. The result is empty if the sum is.

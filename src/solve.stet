@@ -1,29 +1,30 @@
 // Finds two independent solutions around 0 as far as the order, and checks them by substitution.
 part proofs/solve
 
+import ./bivariate { Bivariate }
 import ./ending
 import ./equation { Equation }
 import ./fraction { Fraction }
 import ./polynomial { Polynomial }
 import ./quadratic { Pair }
 import ./rationals { Rational, whole }
-import ./recurrence { Index, Link, Rule }
+import ./recurrence { Index, Rule }
 import ./substitution { Candidate }
 import ./walk { Recipe, Step, Walk }
 
 // The solution log_constant y1 ln x + x^exponent series, as far as the order that was asked for.
 pub data Solution {
   exponent: Fraction,
-  series: Polynomial,
-  log_constant: Fraction,
+  series: Bivariate,
+  log_constant: Polynomial,   // It's a polynomial in the parameter.
   cancels_through: Fraction,  // Substituting it leaves no term in this power of x or below.
   recipe: Recipe,
   steps: List<Step>,
 }
 
 // It has no logarithm, and is the series that its rule gives from a(0) = 1.
-pub spec fn Solution.is_plain(self) -> Bool {
-  @log_constant.value().is_zero() and @recipe.is_plain() and not @recipe.rule.is_blocked()
+pub spec fn Solution.is_plain(self, k: Rational) -> Bool {
+  @log_constant.value_at(k).is_zero() and @recipe.is_plain() and not @recipe.rule.is_blocked(k)
 }
 
 // What becomes of the smaller exponent's recurrence at n = r1 - r2, where its lead is 0.
@@ -31,17 +32,17 @@ pub type Meeting =
   | never_met      // The gap isn't whole.
   | at_start       // The exponents are equal, which needs a logarithm.
   | passed         // It reads 0 = 0.
-  | blocked(Step)  // It can't hold without a logarithm.
+  | blocked(Step)  // It can't hold without a logarithm, except where the step's constant is 0.
 
-pub spec fn Meeting.is_true_of(self, rule: Rule, gap: Rational) -> Bool {
+pub spec fn Meeting.is_true_of(self, rule: Rule, k: Rational, gap: Rational) -> Bool {
   match self {
-    :never_met => gap.bottom != 1 and not rule.is_blocked()
-    :at_start => gap.is_zero() and not rule.is_blocked()
-    :passed => gap.bottom == 1 and gap.top > 0 and not rule.is_blocked()
+    :never_met => gap.bottom != 1 and not rule.is_blocked(k)
+    :at_start => gap.is_zero() and not rule.is_blocked(k)
+    :passed => gap.bottom == 1 and gap.top > 0 and not rule.is_blocked(k)
     :blocked(step) => gap.bottom == 1
-      and rule.is_blocked_at(gap.top)
-      and rule.is_blocked()
-      and step.is_at(rule, gap.top)
+      and (rule.is_blocked(k) or not rule.has_no_parameter())
+      and rule.is_blocked(k) == rule.is_blocked_at(k, gap.top)
+      and step.is_at(rule, k, gap.top)
   }
 }
 
@@ -60,15 +61,19 @@ pub fn solve(equation: Equation, exponents: Pair, order: Size, limit: Size) -> S
   claim if result is some(found) { found.pass_check(equation) }
   claim if result is some(found) {
     equation.has_exponents(found.first.exponent.value(), found.second.exponent.value())
-      and found.meeting.is_true_of(found.second.recipe.rule, found.gap_value())
+      and every k: Rational {
+        found.meeting.is_true_of(found.second.recipe.rule, k, found.gap_value())
+      }
   }
 
   // There's a logarithm if the exponents are equal or y2's recurrence is blocked, and only then.
-  claim if result is some(found) {
-    found.first.is_plain()
-      and found.second.is_plain() == found.second.log_constant.value().is_zero()
-      and found.second.log_constant.value().is_zero()
-        != (found.gap_value().is_zero() or found.second.recipe.rule.is_blocked())
+  claim every k: Rational {
+    if result is some(found) {
+      found.first.is_plain(k)
+        and found.second.is_plain(k) == found.second.log_constant.value_at(k).is_zero()
+        and found.second.log_constant.value_at(k).is_zero()
+          != (found.gap_value().is_zero() or found.second.recipe.rule.is_blocked(k))
+    }
   }
 
   claim if result is some(found) and found.meeting is :blocked(step) {
@@ -77,10 +82,10 @@ pub fn solve(equation: Equation, exponents: Pair, order: Size, limit: Size) -> S
 
   // That's left open only if the gap is whole and past the limit, and y2 doesn't end within it.
   spec exponent_gap = exponents.larger.value().sub(exponents.smaller.value())
-  claim if result is none {
-    exponent_gap.bottom == 1
-      and exponent_gap.top > limit
-      and not recurrence.derive(equation).for_exponent(exponents.smaller).ends_by(limit)
+  claim if result is none { exponent_gap.bottom == 1 and exponent_gap.top > limit }
+  claim every k: Rational {
+    of_second = recurrence.derive(equation).for_exponent(exponents.smaller)
+    if result is none and of_second.has_no_parameter() { not of_second.ends_by(k, limit) }
   }
 
   // `derive` isn't proved, so what the claims need of its rule is checked.
@@ -99,12 +104,12 @@ pub fn solve(equation: Equation, exponents: Pair, order: Size, limit: Size) -> S
   )
   meeting = try meet(second_rule, gap, limit)
   (second_recipe, log_constant) = match meeting {
-    :never_met | :passed => (Recipe.plain(second_rule), Fraction(0))
-    :at_start => (Recipe.logarithmic(second_rule), Fraction(1))
+    :never_met | :passed => (Recipe.plain(second_rule), Polynomial.zero())
+    :at_start => (Recipe.logarithmic(second_rule), Polynomial.constant(Fraction(1)))
     :blocked(step) => (Recipe.plain(second_rule), step.term.logged)
   }
 
-  first = follow(equation, exponents.larger, first_recipe, Fraction(0), order)
+  first = follow(equation, exponents.larger, first_recipe, Polynomial.zero(), order)
   second = follow(equation, exponents.smaller, second_recipe, log_constant, order)
   solutions = Solutions { order, meeting, first, second }
   if not solutions.pass_check(equation) { panic("a solution failed its check, which is a bug") }
@@ -115,15 +120,19 @@ pub fn solve(equation: Equation, exponents: Pair, order: Size, limit: Size) -> S
 // This may follow the rule to a gap within the limit, however few terms were asked for.
 fn meet(rule: Rule, gap: Fraction, limit: Size) -> Meeting? {
   proved require rule.has_lead_roots(whole(0), gap.value()) and gap.top() >= 0
-  claim if result is some(meeting) { meeting.is_true_of(rule, gap.value()) }
-  claim if result is none {
-    gap.bottom() == 1 and gap.top() > limit and not rule.ends_by(limit)
+  claim every k: Rational {
+    if result is some(meeting) { meeting.is_true_of(rule, k, gap.value()) }
+  }
+
+  claim if result is none { gap.bottom() == 1 and gap.top() > limit }
+  claim every k: Rational {
+    if result is none and rule.has_no_parameter() { not rule.ends_by(k, limit) }
   }
 
   claim before Walk.advance(walker) { walker.n < limit + rule.span() }
 
-  prove every at: Index {
-    if rule.is_blocked_at(at.n) { at.n > 0 and gap.value() == whole(at.n) }
+  prove every k: Rational, at: Index {
+    if rule.is_blocked_at(k, at.n) { at.n > 0 and gap.value() == whole(at.n) }
   }
 
   if gap.is_zero() { return :at_start }
@@ -136,7 +145,8 @@ fn meet(rule: Rule, gap: Fraction, limit: Size) -> Meeting? {
 
   var walk = Walk(Recipe.plain(rule))
   while not walk.is_spent() {
-    invariant walk.rule == rule and walk.is_plain() and walk.n < gap.top()
+    invariant walk.rule == rule and walk.n < gap.top()
+    invariant every k: Rational { walk.is_plain(k) }
 
     step = walk.advance()
     if step.row.lead.is_zero() {
@@ -151,7 +161,7 @@ pub fn follow(
   equation: Equation,
   exponent: Fraction,
   recipe: Recipe,
-  log_constant: Fraction,
+  log_constant: Polynomial,
   order: Size,
 ) -> Solution {
   claim result.exponent == exponent
@@ -161,7 +171,7 @@ pub fn follow(
   steps = recipe.steps(order)
   Solution {
     exponent,
-    series: Polynomial([recipe.start.plain] + steps.map(step => step.term.plain)),
+    series: Bivariate.of_coefficients([recipe.start.plain] + steps.map(step => step.term.plain)),
     log_constant,
     cancels_through: exponent.add(Fraction(order + recurrence.power_offset(equation))),
     recipe,
@@ -188,7 +198,7 @@ pub fn Solution.holds(self, equation: Equation, y1: Solution) -> Bool {
 
 // The function that's printed, with y1's series put in.
 pub fn Solution.candidate(self, y1: Solution) -> Candidate {
-  var logged = Polynomial.zero()
+  var logged = Bivariate.zero()
   if not @log_constant.is_zero() {
     gap = y1.exponent.sub(@exponent).to_int() else panic("a walk counted up to the logarithm")
     logged = y1.series.scale(@log_constant).raise(gap)
@@ -200,14 +210,14 @@ pub fn Solution.candidate(self, y1: Solution) -> Candidate {
 // What's decided past the order rests on the whole rule, though the printed terms may use only a
 // part of it. Each factor is at most a quadratic, so it's right if it's right for three powers.
 fn is_rule_of(equation: Equation, exponent: Fraction, rule: Rule) -> Bool {
-  links = [Link { lag: 0, factor: rule.lead }] + rule.earlier
+  links = rule.links()
   if links.any(link => link.factor.degree() > 2) { return false }
 
   for n in 0..3 {
-    var added = List.filled(rule.span() + 1, Fraction(0))
+    var added = List.filled(rule.span() + 1, Polynomial.zero())
     for link in links { added[link.lag] = link.factor.at(Fraction(n + link.lag)) }
     left = substitution.left_by_power(equation, exponent.add(Fraction(n)))
-    if left != Polynomial(added).raise(equation.zero_order()) { return false }
+    if left != Bivariate.of_coefficients(added).raise(equation.zero_order()) { return false }
   }
 
   true

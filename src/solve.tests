@@ -1,7 +1,9 @@
-import ./helpers { Order, Sample, equation_of, number, solved, solved_within }
+import ./helpers { Order, Sample, equation_of, formula, number, solved, solved_within }
 import ./notation
 
-fn series_text(solution: Solution) -> Text { notation.sum(notation.terms(solution.series, "x")) }
+fn series_text(solution: Solution) -> Text {
+  notation.sum(notation.Letters { variable: "x", parameter: "k" }.terms(solution.series))
+}
 
 test "sine and cosine" {
   found = solved(equation_of("1", "0", "1"), 4)
@@ -12,7 +14,8 @@ test "sine and cosine" {
 }
 
 fn bessel_constant(index: Str, order: Size) -> Text {
-  "{solved(equation_of("x^2", "x", "x^2 - ({index})^2"), order).second.log_constant}"
+  found = solved(equation_of("x^2", "x", "x^2 - ({index})^2"), order)
+  notation.expanded(found.second.log_constant, "k")
 }
 
 // For a whole index v > 0, the constant is -2 / (4^v v! (v - 1)!).
@@ -37,11 +40,11 @@ test "the check rejects wrong answers" {
   good = solved(bessel, 4)
   expect not Solutions { ..good, second: good.first }.pass_check(bessel)
   for constant in ["0", "1/2"] {
-    second = Solution { ..good.second, log_constant: number(constant) }
+    second = Solution { ..good.second, log_constant: Polynomial.constant(number(constant)) }
     expect not Solutions { ..good, second }.pass_check(bessel)
   }
 
-  for series in [Polynomial.zero(), good.first.series.add(Polynomial.of_ints([1]).raise(4))] {
+  for series in [Bivariate.zero(), good.first.series.add(formula("x^4"))] {
     expect not Solutions { ..good, first: Solution { ..good.first, series } }.pass_check(bessel)
   }
 }

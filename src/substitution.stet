@@ -1,11 +1,13 @@
 // Substitutes a candidate solution into the equation, by differentiating and multiplying out.
 // This checks the answers that come from the recurrence, so it mustn't use the recurrence.
+import ./bivariate { Bivariate }
 import ./equation { Equation }
 import ./fraction { Fraction }
 import ./polynomial { Polynomial }
 
-// The function x^exponent (plain + logged ln x).
-pub data Candidate { exponent: Fraction, plain: Polynomial, logged: Polynomial }
+// The function x^exponent (plain + logged ln x). A term cancels only if it does for every value of
+// the parameter.
+pub data Candidate { exponent: Fraction, plain: Bivariate, logged: Bivariate }
 
 // Returns true if the candidate solves the equation exactly.
 pub fn solves(equation: Equation, y: Candidate) -> Bool {
@@ -23,8 +25,8 @@ pub fn cancels_through(equation: Equation, y: Candidate, power: Fraction) -> Boo
 }
 
 // Substituting x^exponent leaves x^(exponent - 2) times this.
-pub fn left_by_power(equation: Equation, exponent: Fraction) -> Polynomial {
-  y = Candidate { exponent, plain: Polynomial.of_ints([1]), logged: Polynomial.zero() }
+pub fn left_by_power(equation: Equation, exponent: Fraction) -> Bivariate {
+  y = Candidate { exponent, plain: Bivariate.of(Polynomial.of_ints([1])), logged: Bivariate.zero() }
   residual(equation, y).plain
 }
 
@@ -34,9 +36,9 @@ fn residual(equation: Equation, y: Candidate) -> Candidate {
   curvature = slope.derivative()
 
   // Each derivative lowers the exponent by 1, so these bring all three terms to the lowest.
-  p = equation.p
-  q = equation.q.raise(1)
-  r = equation.r.raise(2)
+  p = Bivariate.of(equation.p)
+  q = Bivariate.of(equation.q).raise(1)
+  r = Bivariate.of(equation.r).raise(2)
   Candidate {
     exponent: curvature.exponent,
     plain: p.mul(curvature.plain).add(q.mul(slope.plain)).add(r.mul(y.plain)),
@@ -47,8 +49,8 @@ fn residual(equation: Equation, y: Candidate) -> Candidate {
 fn Candidate.derivative(self) -> Candidate {
   Candidate {
     exponent: @exponent.sub(Fraction(1)),
-    plain: power_rule(@exponent, @plain).add(@logged),
-    logged: power_rule(@exponent, @logged),
+    plain: @plain.map_layers(each => power_rule(@exponent, each)).add(@logged),
+    logged: @logged.map_layers(each => power_rule(@exponent, each)),
   }
 }
 

@@ -1,12 +1,7 @@
-import ./helpers { equation_of, number }
-import ./parse
+import ./helpers { equation_of, formula, number }
 
 fn candidate(exponent: Str, plain: Str, logged: Str = "0") -> Candidate {
-  Candidate {
-    exponent: number(exponent),
-    plain: parse.polynomial(plain),
-    logged: parse.polynomial(logged),
-  }
+  Candidate { exponent: number(exponent), plain: formula(plain), logged: formula(logged) }
 }
 
 test "exact solutions are accepted, and near misses aren't" {

@@ -6,10 +6,12 @@
 //   rule(logged) = 0
 //   rule(plain) + rule'(logged) = 0
 import ./fraction { Fraction }
+import ./polynomial { Polynomial }
 import ./rationals { Rational, whole }
 import ./recurrence { Index, Rule }
 
-pub data Term { plain: Fraction, logged: Fraction }
+// Each is a polynomial in the parameter, and so is just a number if there's none.
+pub data Term { plain: Polynomial, logged: Polynomial }
 
 pub fn Term.is_zero(self) -> Bool { @plain.is_zero() and @logged.is_zero() }
 
@@ -17,13 +19,13 @@ pub fn Term.is_zero(self) -> Bool { @plain.is_zero() and @logged.is_zero() }
 //
 //   lead logged(n) = logged_right
 //   lead plain(n) + slope logged(n) = plain_right
-pub data Row { lead: Fraction, slope: Fraction, plain_right: Fraction, logged_right: Fraction }
+pub data Row { lead: Fraction, slope: Fraction, plain_right: Polynomial, logged_right: Polynomial }
 
 // It's what the rule reads at n, where no logarithm has started sooner.
-pub spec fn Row.is_at(self, rule: Rule, n: Int) -> Bool {
+pub spec fn Row.is_at(self, rule: Rule, k: Rational, n: Int) -> Bool {
   @lead.value() == rule.lead.value_at(whole(n))
-    and @plain_right.value() == rule.right_side(n)
-    and @logged_right.value().is_zero()
+    and @plain_right.value_at(k) == rule.right_side(k, n)
+    and @logged_right.value_at(k).is_zero()
     and (rule.lead.coefficients.size > 3 or @slope.value() == rule.lead.quadratic_slope(whole(n)))
 }
 
@@ -33,45 +35,53 @@ pub fn Row.solve(self, free: Fraction) -> Term {
   require not @lead.is_zero() or (not @slope.is_zero() and @logged_right.is_zero())
 
   // A logarithm starts if the row reads "0 times plain(n) = something else", and only then.
-  claim if @logged_right.is_zero() {
-    (not result.logged.is_zero()) == (@lead.is_zero() and not @plain_right.is_zero())
+  claim every k: Rational {
+    if @logged_right.value_at(k).is_zero() {
+      (not result.logged.value_at(k).is_zero())
+        == (@lead.is_zero() and not @plain_right.value_at(k).is_zero())
+    }
   } by {
     if @lead.is_zero() {
-      rationals.divide(@plain_right.value(), @slope.value())
+      rationals.divide(@plain_right.value_at(k), @slope.value())
     } else {
-      rationals.divide(@logged_right.value(), @lead.value())
+      rationals.divide(@logged_right.value_at(k), @lead.value())
     }
   }
 
   // Until then, the row is divided by its lead. Where one starts, it makes up the right side.
-  claim if @logged_right.is_zero() and @lead.is_zero() {
-    result.plain == free and result.logged.value().mul(@slope.value()) == @plain_right.value()
+  claim every k: Rational {
+    if @lead.is_zero() {
+      result.plain.value_at(k) == free.value()
+        and result.logged.value_at(k).mul(@slope.value()) == @plain_right.value_at(k)
+    }
   }
 
-  claim if @logged_right.is_zero() and not @lead.is_zero() {
-    result.plain.value() == @plain_right.value().div(@lead.value())
+  claim every k: Rational {
+    if @logged_right.value_at(k).is_zero() and not @lead.is_zero() {
+      result.plain.value_at(k) == @plain_right.value_at(k).div(@lead.value())
+    }
   } by {
     rationals.zero_and_one(@slope.value())
-    rationals.takes_nothing(@plain_right.value())
+    rationals.takes_nothing(@plain_right.value_at(k))
   }
 
   if @lead.is_zero() {
-    return Term { plain: free, logged: @plain_right.div(@slope) }
+    return Term { plain: Polynomial.constant(free), logged: @plain_right.div(@slope) }
   }
 
   logged = @logged_right.div(@lead)
-  Term { plain: @plain_right.sub(@slope.mul(logged)).div(@lead), logged }
+  Term { plain: @plain_right.sub(logged.scale(@slope)).div(@lead), logged }
 }
 
 // A term, and the row that gave it.
 pub data Step { row: Row, term: Term }
 
 // A logarithm starts just if the rule is blocked, and its constant then makes up the right side.
-pub spec fn Step.is_at(self, rule: Rule, n: Int) -> Bool {
-  @row.is_at(rule, n)
-    and @term.logged.value().is_zero() != rule.is_blocked_at(n)
-    and (not rule.is_blocked_at(n)
-      or @term.logged.value().mul(@row.slope.value()) == rule.right_side(n))
+pub spec fn Step.is_at(self, rule: Rule, k: Rational, n: Int) -> Bool {
+  @row.is_at(rule, k, n)
+    and @term.logged.value_at(k).is_zero() != rule.is_blocked_at(k, n)
+    and (not rule.is_blocked_at(k, n)
+      or @term.logged.value_at(k).mul(@row.slope.value()) == rule.right_side(k, n))
 }
 
 // All that's needed to produce a solution: its rule in n, its term for n = 0, and what to choose
@@ -79,18 +89,29 @@ pub spec fn Step.is_at(self, rule: Rule, n: Int) -> Bool {
 pub data Recipe { rule: Rule, start: Term, free: Fraction }
 
 pub spec fn Recipe.is_plain(self) -> Bool {
-  @start.plain.value() == whole(1) and @start.logged.value().is_zero() and @free.value().is_zero()
+  @start.plain.coefficients.size == 1
+    and @start.plain.coefficients[0].value() == whole(1)
+    and @start.logged.coefficients.is_empty()
+    and @free.value().is_zero()
 }
 
 pub fn Recipe.plain(rule: Rule) -> Recipe {
   claim result.is_plain() and result.rule == rule
 
-  Recipe { rule, start: Term { plain: Fraction(1), logged: Fraction(0) }, free: Fraction(0) }
+  Recipe {
+    rule,
+    start: Term { plain: Polynomial.constant(Fraction(1)), logged: Polynomial.zero() },
+    free: Fraction(0),
+  }
 }
 
 // For the second solution when the exponents are equal, which begins with x^r ln x.
 pub fn Recipe.logarithmic(rule: Rule) -> Recipe {
-  Recipe { rule, start: Term { plain: Fraction(0), logged: Fraction(1) }, free: Fraction(0) }
+  Recipe {
+    rule,
+    start: Term { plain: Polynomial.zero(), logged: Polynomial.constant(Fraction(1)) },
+    free: Fraction(0),
+  }
 }
 
 // It keeps only the terms that the rule can still reach, since it may go far past what's printed.
@@ -109,19 +130,23 @@ pub type Walk {
   }
 
 // So far this has given just the terms of the rule's plain series, with no logarithm.
-pub spec fn Walk.is_plain(self) -> Bool {
+pub spec fn Walk.is_plain(self, k: Rational) -> Bool {
   @free.value().is_zero()
     and every back, each in @recent.items() {
-      each.plain.value() == @rule.term(@n - back) and each.logged.value().is_zero()
+      each.plain.value_at(k) == @rule.term(k, @n - back) and each.logged.value_at(k).is_zero()
     }
     and @last_nonzero <= @n
-    and not @rule.term(@last_nonzero).is_zero()
-    and every k in @last_nonzero + 1..=@n { @rule.term(k).is_zero() }
+    and (not @rule.has_no_parameter() or not @rule.term(k, @last_nonzero).is_zero())
+    and every i in @last_nonzero + 1..=@n { @rule.term(k, i).is_zero() }
 }
 
 pub fn Walk.new(recipe: Recipe) -> Walk {
   claim result.rule == recipe.rule and result.n == 0 and result.last_nonzero == 0
-  claim if recipe.is_plain() { result.is_plain() } by { recipe.rule.term_facts(0) }
+  claim every k: Rational {
+    if recipe.is_plain() { result.is_plain(k) }
+  } by {
+    recipe.rule.term_facts(k, 0)
+  }
 
   var recent = Deque<Term>()
   recent.push_front(recipe.start)
@@ -131,12 +156,18 @@ pub fn Walk.new(recipe: Recipe) -> Walk {
 
 pub fn Walk.advance(edit self) -> Step {
   claim @n == old @n + 1 and @rule == old @rule
-  claim if (old self).is_plain() { result.is_at(@rule, @n) }
-  claim if (old self).is_plain() and not @rule.is_blocked_at(@n) { @is_plain() }
+  claim every k: Rational {
+    if (old self).is_plain(k) { result.is_at(@rule, k, @n) }
+  }
+
+  claim every k: Rational {
+    if (old self).is_plain(k) and not @rule.is_blocked_at(k, @n) { @is_plain(k) }
+  } by {
+    @rule.term_facts(k, @n)
+  }
 
   row = @next_row()
   term = row.solve(@free)
-  proof @rule.term_facts(@n + 1)
 
   @n += 1
   if not term.is_zero() { @last_nonzero = @n }
@@ -147,46 +178,45 @@ pub fn Walk.advance(edit self) -> Step {
 
 // Returns true if the rule can reach only zeros, so that it will give nothing else.
 pub fn Walk.is_spent(self) -> Bool {
-  claim every later: Index {
-    if result and @is_plain() and later.n > @last_nonzero {
-      @rule.term(later.n).is_zero() and (later.n <= @n or @rule.right_side(later.n).is_zero())
+  claim every k: Rational, later: Index {
+    if result and @is_plain(k) and later.n > @last_nonzero {
+      @rule.term(k, later.n).is_zero() and (later.n <= @n or @rule.right_side(k, later.n).is_zero())
     }
   } by {
-    @rule.stays_zero(@last_nonzero, later.n)
+    @rule.stays_zero(k, @last_nonzero, later.n)
   }
 
   @n - @last_nonzero >= @rule.span()
 }
 
 fn Walk.next_row(self) -> Row {
-  claim if @is_plain() { result.is_at(@rule, @n + 1) }
+  claim every k: Rational {
+    if @is_plain(k) { result.is_at(@rule, k, @n + 1) }
+  }
 
   n = Fraction(@n + 1)
-  var plain_right = Fraction(0), logged_right = Fraction(0)
+  var plain_right = Polynomial.zero(), logged_right = Polynomial.zero()
   for index, link in @rule.earlier {
-    invariant if @is_plain() {
-      plain_right.value() == @rule.moved_right(@n + 1, index) and logged_right.value().is_zero()
+    invariant every k: Rational {
+      if @is_plain(k) {
+        plain_right.value_at(k) == @rule.moved_right(k, @n + 1, index)
+          and logged_right.value_at(k).is_zero()
+      }
     }
 
     if link.lag > @n + 1 {
-      proof @rule.reaches_before_start(@n + 1, index)
+      prove every k: Rational {
+        @rule.right_side(k, @n + 1) == @rule.moved_right(k, @n + 1, index)
+      } by {
+        @rule.reaches_before_start(k, @n + 1, index)
+      }
+
       break
     }
 
     term = @recent[link.lag - 1]
     factor = link.factor.at(n)
     slope = @derivative.earlier[index].factor.at(n)
-    proof {
-      prove if @is_plain() {
-        term.plain.value() == @rule.term(@n + 1 - link.lag) and term.logged.value().is_zero()
-      }
-
-      rationals.zero_and_one(slope.value())
-      rationals.zero_and_one(factor.value())
-      rationals.takes_nothing(plain_right.value().sub(factor.value().mul(term.plain.value())))
-      rationals.takes_nothing(whole(0))
-    }
-
     plain_right = plain_right.sub(factor.mul(term.plain)).sub(slope.mul(term.logged))
     logged_right = logged_right.sub(factor.mul(term.logged))
   }

@@ -1,11 +1,13 @@
-import ./helpers { rule_of }
+import ./helpers { formula, rule_of }
+import ./notation
+import ./recurrence { Link }
 
 fn plain_terms(recipe: Recipe, order: Size) -> Text {
-  recipe.steps(order).map(step => "{step.term.plain}").join(" ")
+  recipe.steps(order).map(step => notation.expanded(step.term.plain, "k")).join(" ")
 }
 
 fn logged_terms(recipe: Recipe, order: Size) -> Text {
-  recipe.steps(order).map(step => "{step.term.logged}").join(" ")
+  recipe.steps(order).map(step => notation.expanded(step.term.logged, "k")).join(" ")
 }
 
 test "Airy's equation skips two terms in three" {
@@ -37,4 +39,15 @@ test "a walk is spent only once the zeros span the rule" {
   var legendre = Walk(Recipe.plain(rule_of("1 - x^2", "-2x", "6", "0")))
   while not legendre.is_spent() { _ = legendre.advance() }
   expect legendre.n == 4 and legendre.last_nonzero == 2
+}
+
+test "with a parameter, each term and a logarithm's constant are polynomials in it" {
+  // This is x y'' + k y = 0.
+  rule = Rule {
+    lead: Polynomial.of_ints([0, -1, 1]),
+    earlier: [Link { lag: 1, factor: formula("k") }],
+  }
+
+  expect logged_terms(Recipe.plain(rule), 2) == "-k (1/2)k^2"
+  expect plain_terms(Recipe.plain(rule), 2) == "0 -(3/4)k^2"
 }

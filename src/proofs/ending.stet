@@ -1,9 +1,9 @@
 part of ending
 
 // The oldest link, if there is one, passes nothing on from a(n).
-spec fn is_stop(rule: Rule, n: Int) -> Bool {
+spec fn is_stop(rule: Rule, k: Rational, n: Int) -> Bool {
   oldest = rule.earlier.last() else return true
-  oldest.factor.value_at(whole(n + oldest.lag)).is_zero()
+  oldest.factor.value_at(k, whole(n + oldest.lag)).is_zero()
 }
 
 proof fn moved_back(factor: Polynomial, roots: [Fraction], indexes: [Fraction], lag: Int) {
@@ -33,85 +33,90 @@ proof fn moved_back(factor: Polynomial, roots: [Fraction], indexes: [Fraction], 
 }
 
 // If the newer links reach only zeros, the right side is 0 just if the oldest passes nothing on.
-proof fn only_the_oldest(rule: Rule, n: Int) {
+proof fn only_the_oldest(rule: Rule, k: Rational, n: Int) {
   spec newer = rule.earlier.size - 1
 
   require n >= 0, newer >= 0
-  require every i in 0..newer { rule.term(n + rule.span() - rule.earlier[i].lag).is_zero() }
+  require every i in 0..newer {
+    rule.term(k, n + rule.span() - rule.earlier[i].lag).is_zero()
+  }
 
-  claim rule.right_side(n + rule.span()).is_zero() == (is_stop(rule, n) or rule.term(n).is_zero())
+  claim rule.right_side(k, n + rule.span()).is_zero()
+    == (is_stop(rule, k, n) or rule.term(k, n).is_zero())
 
   at = n + rule.span()
-  factor = rule.earlier[newer].factor.value_at(whole(at))
-  rule.adds_nothing(at, 0, newer)
-  rationals.subtract(whole(0), factor.mul(rule.term(n)))
-  rationals.zero_product(factor, rule.term(n))
+  factor = rule.earlier[newer].factor.value_at(k, whole(at))
+  rule.adds_nothing(k, at, 0, newer)
+  rationals.subtract(whole(0), factor.mul(rule.term(k, n)))
+  rationals.zero_product(factor, rule.term(k, n))
 }
 
-proof fn ends_only_at_stops(rule: Rule) {
+proof fn ends_only_at_stops(rule: Rule, k: Rational) {
   claim every last: Index {
-    if not rule.is_blocked() and rule.ends_at(last.n) { is_stop(rule, last.n) }
+    if not rule.is_blocked(k) and rule.ends_at(k, last.n) { is_stop(rule, k, last.n) }
   } by {
-    if not rule.is_blocked() and rule.ends_at(last.n) and not rule.earlier.is_empty() {
+    if not rule.is_blocked(k) and rule.ends_at(k, last.n) and not rule.earlier.is_empty() {
       at = Index { n: last.n + rule.span() }
 
       // A span past the last term, every link but the oldest reaches a zero.
-      prove every i in 0..rule.earlier.size - 1 { rule.term(at.n - rule.earlier[i].lag).is_zero() }
+      prove every i in 0..rule.earlier.size - 1 {
+        rule.term(k, at.n - rule.earlier[i].lag).is_zero()
+      }
 
-      rule.term_facts(at.n)
-      only_the_oldest(rule, last.n)
+      rule.term_facts(k, at.n)
+      only_the_oldest(rule, k, last.n)
     }
   }
 }
 
 // With one link, a series has a term at each multiple of the lag, up to the first stop.
-proof fn goes_on(rule: Rule, n: Int) {
-  require rule.earlier.size == 1, not rule.is_blocked(), n >= 0, n % rule.span() == 0
+proof fn goes_on(rule: Rule, k: Rational, n: Int) {
+  require rule.earlier.size == 1, not rule.is_blocked(k), n >= 0, n % rule.span() == 0
   require every at: Index {
-    if 0 <= at.n < n and at.n % rule.span() == 0 { not is_stop(rule, at.n) }
+    if 0 <= at.n < n and at.n % rule.span() == 0 { not is_stop(rule, k, at.n) }
   }
 
   decreases n
-  claim not rule.term(n).is_zero()
+  claim not rule.term(k, n).is_zero()
 
-  rule.term_facts(n)
+  rule.term_facts(k, n)
   if n > 0 {
     before = Index { n: n - rule.span() }
-    goes_on(rule, before.n)
-    only_the_oldest(rule, before.n)
+    goes_on(rule, k, before.n)
+    only_the_oldest(rule, k, before.n)
   }
 }
 
 // With one link, nothing gets past a stop, even if the rule is blocked.
-proof fn nothing_passes(rule: Rule, stop: Int, n: Int) {
-  require rule.earlier.size == 1, 0 <= stop < n, stop % rule.span() == 0, is_stop(rule, stop)
-  claim rule.term(n).is_zero() and rule.right_side(n).is_zero()
+proof fn nothing_passes(rule: Rule, k: Rational, stop: Int, n: Int) {
+  require rule.earlier.size == 1, 0 <= stop < n, stop % rule.span() == 0, is_stop(rule, k, stop)
+  claim rule.term(k, n).is_zero() and rule.right_side(k, n).is_zero()
 
   span = rule.span()
-  only_the_oldest(rule, stop)
-  rule.term_facts(stop + span)
-  prove every k in stop + 1..=stop + span { rule.term(k).is_zero() } by {
-    if k < stop + span { recurrence.skips(rule, span, k) }
+  only_the_oldest(rule, k, stop)
+  rule.term_facts(k, stop + span)
+  prove every i in stop + 1..=stop + span { rule.term(k, i).is_zero() } by {
+    if i < stop + span { recurrence.skips(rule, k, span, i) }
   }
 
-  recurrence.skips(rule, span, n)
-  rule.stays_zero(stop, n)
+  recurrence.skips(rule, k, span, n)
+  rule.stays_zero(k, stop, n)
 }
 
-proof fn first_stop_ends(rule: Rule, stop: Int) {
+proof fn first_stop_ends(rule: Rule, k: Rational, stop: Int) {
   require rule.earlier.size == 1,
-    not rule.is_blocked(),
+    not rule.is_blocked(k),
     stop >= 0,
     stop % rule.span() == 0,
-    is_stop(rule, stop)
+    is_stop(rule, k, stop)
   require every at: Index {
-    if 0 <= at.n < stop and at.n % rule.span() == 0 { not is_stop(rule, at.n) }
+    if 0 <= at.n < stop and at.n % rule.span() == 0 { not is_stop(rule, k, at.n) }
   }
 
-  claim rule.ends_at(stop)
+  claim rule.ends_at(k, stop)
 
-  goes_on(rule, stop)
-  prove every later: Index { later.n <= stop or rule.term(later.n).is_zero() } by {
-    if later.n > stop { nothing_passes(rule, stop, later.n) }
+  goes_on(rule, k, stop)
+  prove every later: Index { later.n <= stop or rule.term(k, later.n).is_zero() } by {
+    if later.n > stop { nothing_passes(rule, k, stop, later.n) }
   }
 }

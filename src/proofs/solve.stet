@@ -10,7 +10,7 @@ proof fn roots_move(rule: Rule, first: Rule, second: Rule, larger: Rational, sma
   }
 
   claim second.has_lead_roots(whole(0), larger.sub(smaller)) and larger.sub(smaller).top >= 0
-  claim not first.is_blocked()
+  claim every k: Rational { not first.is_blocked(k) }
 
   rationals.subtract(larger, smaller)
   rationals.zero_and_one(smaller)
@@ -24,8 +24,8 @@ proof fn roots_move(rule: Rule, first: Rule, second: Rule, larger: Rational, sma
     rationals.subtract(whole(0), smaller)
   }
 
-  prove every at: Index { not first.is_blocked_at(at.n) } by {
-    first.term_facts(at.n)
+  prove every k: Rational, at: Index { not first.is_blocked_at(k, at.n) } by {
+    first.term_facts(k, at.n)
     rationals.commute(whole(at.n), larger)
     rationals.order_is_kept(whole(0), whole(at.n), larger)
   }
