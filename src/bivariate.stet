@@ -21,6 +21,11 @@ pub spec fn Bivariate.value_at(self, k: Rational, x: Rational) -> Rational {
   layers_at(@layers, k, x)
 }
 
+// The coefficients of the terms that don't hold K.
+pub spec fn Bivariate.without_parameter(self) -> [Fraction] {
+  if @layers.is_empty() { [] } else { @layers[0].coefficients }
+}
+
 pub fn Bivariate.new(take layers: List<Polynomial>) -> Bivariate {
   last = layers.find_last_where(each => not each.is_zero()) else return Bivariate.zero()
   layers.truncate(last + 1)
@@ -41,6 +46,15 @@ pub fn Bivariate.of_coefficients(coefficients: [Polynomial]) -> Bivariate {
 pub fn Bivariate.is_zero(self) -> Bool { @layers.is_empty() }
 
 pub fn Bivariate.has_parameter(self) -> Bool { @layers.size > 1 }
+
+// Returns true if K multiplies a power of the variable that's lower than this one.
+pub fn Bivariate.has_parameter_below(self, power: Int) -> Bool {
+  for j in 1..@layers.size {
+    if @layers[j].lowest_power() is some(lowest) and lowest < power { return true }
+  }
+
+  false
+}
 
 // Returns none if it holds the variable or K.
 pub fn Bivariate.to_number(self) -> Fraction? {

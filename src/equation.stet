@@ -1,29 +1,38 @@
 // The equation P y'' + Q y' + R y = 0, and what kind of point 0 is for it.
+import ./bivariate { Bivariate }
 import ./fraction { Fraction }
 import ./polynomial { Polynomial, item }
 import ./rationals { Rational, whole }
 
-pub data Equation { p: Polynomial, q: Polynomial, r: Polynomial } where not p.is_zero()
+// Q and R may hold a parameter. What's said of the point is then so for all but a few values of it.
+pub data Equation { p: Polynomial, q: Bivariate, r: Bivariate } where not p.is_zero()
 
 pub type PointKind = ordinary | regular_singular | irregular_singular
 
 // The same equation in t = x - point. All the rest of the program works around 0.
 pub fn Equation.around(self, point: Fraction) -> Equation {
-  claim every t: Rational {
+  claim every k: Rational, t: Rational {
     x = t.add(point.value())
     result.p.value_at(t) == @p.value_at(x)
-      and result.q.value_at(t) == @q.value_at(x)
-      and result.r.value_at(t) == @r.value_at(x)
+      and result.q.value_at(k, t) == @q.value_at(k, x)
+      and result.r.value_at(k, t) == @r.value_at(k, x)
   }
 
   Equation { p: @p.shift(point), q: @q.shift(point), r: @r.shift(point) }
+}
+
+pub fn Equation.has_parameter(self) -> Bool { @q.has_parameter() or @r.has_parameter() }
+
+// The equation that typing this number for the parameter would give.
+pub fn Equation.with_value(self, value: Fraction) -> Equation {
+  Equation { p: @p, q: @q.with_value(value), r: @r.with_value(value) }
 }
 
 // The order of P's zero at 0, which is 0 if it has none.
 pub fn Equation.zero_order(self) -> Int { @p.lowest_power() else panic("P isn't 0") }
 
 // The order of the pole that numerator/P has at 0, which is 0 if it has none.
-pub fn Equation.pole_order(self, numerator: Polynomial) -> Int {
+pub fn Equation.pole_order(self, numerator: Bivariate) -> Int {
   lowest = numerator.lowest_power() else return 0
   max(@zero_order() - lowest, 0)
 }
@@ -36,9 +45,29 @@ pub spec fn stays_finite(power: Int, top: Polynomial, bottom: Polynomial) -> Boo
   }
 }
 
+// That's so whatever the parameter is.
+pub spec fn always_finite(power: Int, top: Bivariate, bottom: Polynomial) -> Bool {
+  every layer in top.layers { stays_finite(power, layer, bottom) }
+}
+
+// The parameter is in no pole of x Q/P or x^2 R/P, and in neither limit. That is, what each of its
+// powers multiplies would stay finite with one x fewer.
+pub spec fn Equation.starts_without_parameter(self) -> Bool {
+  every j in 1..@q.layers.size { stays_finite(0, @q.layers[j], @p) }
+    and every j in 1..@r.layers.size { stays_finite(1, @r.layers[j], @p) }
+}
+
+// Returns true if the parameter is in the terms that settle the exponents.
+pub fn Equation.parameter_settles_exponents(self) -> Bool {
+  claim result != @starts_without_parameter()
+
+  m = @zero_order()
+  @q.has_parameter_below(m) or @r.has_parameter_below(m - 1)
+}
+
 pub fn Equation.classify(self) -> PointKind {
-  claim (result == :ordinary) == (stays_finite(0, @q, @p) and stays_finite(0, @r, @p))
-  claim (result != :irregular_singular) == (stays_finite(1, @q, @p) and stays_finite(2, @r, @p))
+  claim (result == :ordinary) == (always_finite(0, @q, @p) and always_finite(0, @r, @p))
+  claim (result != :irregular_singular) == (always_finite(1, @q, @p) and always_finite(2, @r, @p))
 
   kind_with_poles(@pole_order(@q), @pole_order(@r))
 }
@@ -49,22 +78,23 @@ table kind_with_poles(of_q: Int, of_r: Int) -> PointKind {
   _     | _     => :irregular_singular
 }
 
-// The limit at 0 of x^power times numerator/P.
-pub fn Equation.limit(self, power: Int, numerator: Polynomial) -> Fraction {
+// The limit at 0 of x^power times numerator/P, where that doesn't hold the parameter.
+pub fn Equation.limit(self, power: Int, numerator: Bivariate) -> Fraction {
   require @pole_order(numerator) <= power
 
-  numerator.coefficient(@zero_order() - power).div(@p.coefficient(@zero_order()))
+  numerator.layer(0).coefficient(@zero_order() - power).div(@p.coefficient(@zero_order()))
 }
 
 // True if a solution can begin with x^r. That is, where P begins with x^m, substituting x^r leaves
-// no term in x^(r + m - 2). At a point that isn't irregular, it can't leave a lower one.
+// no term in x^(r + m - 2). At a point that isn't irregular, it can't leave a lower one. This is
+// for an equation that starts without the parameter.
 pub spec fn Equation.is_exponent(self, r: Rational) -> Bool {
   opaque
 
   m = @p.coefficients.find_where(each => each.top() != 0) else 0
   from_p = item(@p.coefficients, m).mul(r.sub(whole(1))).mul(r)
-  from_q = item(@q.coefficients, m - 1).mul(r)
-  from_p.add(from_q).add(item(@r.coefficients, m - 2)).is_zero()
+  from_q = item(@q.without_parameter(), m - 1).mul(r)
+  from_p.add(from_q).add(item(@r.without_parameter(), m - 2)).is_zero()
 }
 
 pub spec fn Equation.has_exponents(self, larger: Rational, smaller: Rational) -> Bool {
@@ -82,8 +112,8 @@ pub fn Equation.indicial(self) -> Polynomial {
     prove @p.coefficients.find_where(each => each.top() != 0) == m
     divided_by_lowest(
       item(@p.coefficients, m),
-      item(@q.coefficients, m - 1),
-      item(@r.coefficients, m - 2),
+      item(@q.without_parameter(), m - 1),
+      item(@r.without_parameter(), m - 2),
       r,
     )
   }
@@ -111,7 +141,11 @@ proof fn divided_by_lowest(p: Rational, q: Rational, r: Rational, x: Rational) {
   rationals.distribute(p.mul(x.sub(whole(1))), q, x)
 }
 
-// The point isn't irregular, and an exponent is rational. If one is, so is the other.
+// The parameter doesn't settle the exponents, the point isn't irregular, and an exponent is
+// rational. If one is, so is the other.
 pub spec fn Equation.is_supported(self) -> Bool {
-  stays_finite(1, @q, @p) and stays_finite(2, @r, @p) and any r: Rational { @is_exponent(r) }
+  @starts_without_parameter()
+    and always_finite(1, @q, @p)
+    and always_finite(2, @r, @p)
+    and any r: Rational { @is_exponent(r) }
 }

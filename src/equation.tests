@@ -30,3 +30,20 @@ test indicial_at {
   "1 - x^2", "-2x", "6", "1"   => "r^2"
   "2x^3", "3x^2", "-x", "0"    => "r^2 + (1/2)r - 1/2"
 }
+
+fn is_settled_by_parameter(p: Str, q: Str, r: Str, point: Str) -> Bool {
+  equation_of(p, q, r).around(number(point)).parameter_settles_exponents()
+}
+
+test is_settled_by_parameter {
+  "1", "k", "k", "0"                 => false
+  "x^2", "x", "x^2 - k^2", "0"       => true
+  "x^2", "x", "x^2 - k^2", "1"       => false
+  "x", "k - x", "1", "0"             => true
+  "x", "1 - kx", "k", "0"            => false
+  "1 - x^2", "k(x - 1)", "k^2", "1"  => false
+  "1 - x^2", "k(x - 1)", "k^2", "-1" => true
+  "x^3", "0", "k", "0"               => true
+  "x^3", "0", "1 + kx", "0"          => true
+  "x^3", "1 + kx^3", "1 + kx^2", "0" => false
+}

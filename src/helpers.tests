@@ -14,7 +14,7 @@ pub fn number(text: Str) -> Fraction { parse.polynomial(text).coefficient(0) }
 pub fn formula(text: Str) -> Bivariate { parse.with_parameter(text, 'k') }
 
 pub fn equation_of(p: Str, q: Str, r: Str) -> Equation {
-  Equation { p: parse.polynomial(p), q: parse.polynomial(q), r: parse.polynomial(r) }
+  Equation { p: parse.polynomial(p), q: formula(q), r: formula(r) }
 }
 
 pub fn rule_of(p: Str, q: Str, r: Str, exponent: Str) -> Rule {
@@ -45,9 +45,32 @@ pub fn Sample.equation(self) -> Equation {
   q_start = Polynomial.constant(Fraction(1).sub(smaller).sub(larger))
   Equation {
     p: Polynomial.of_ints([0, 0, 1] + @p),
-    q: Polynomial.of_ints([0] + @q).add(q_start).raise(1),
-    r: Polynomial.of_ints([0] + @r).add(Polynomial.constant(smaller.mul(larger))),
+    q: Bivariate.of(Polynomial.of_ints([0] + @q).add(q_start).raise(1)),
+    r: Bivariate.of(Polynomial.of_ints([0] + @r).add(Polynomial.constant(smaller.mul(larger)))),
   }
+}
+
+// A polynomial in the parameter.
+pub fn in_parameter(coefficients: Tail) -> Bivariate {
+  Bivariate.of_coefficients([Polynomial.of_ints(coefficients)])
+}
+
+pub type Tails = List<Tail> where it.size <= 2
+
+// A sample whose higher terms in Q and R also have these polynomials in the parameter added.
+pub data Family { sample: Sample, q: Tails, r: Tails }
+
+pub fn Family.equation(self) -> Equation {
+  var equation = @sample.equation()
+  for index, each in @q {
+    equation.q = equation.q.add(in_parameter(each).raise(index + 2))
+  }
+
+  for index, each in @r {
+    equation.r = equation.r.add(in_parameter(each).raise(index + 1))
+  }
+
+  equation
 }
 
 pub type Leaps = Int where 0 <= it <= 2

@@ -3,6 +3,7 @@
 // Reads the command line, and prints the working as it goes.
 import cli
 import io
+import ./bivariate { Bivariate }
 import ./ending
 import ./equation { Equation }
 import ./fraction { Fraction }
@@ -66,7 +67,7 @@ fn read_equation(options: Options) -> Equation {
     fail BadInput { message: "P is 0, so the equation isn't of second order" }
   }
 
-  Equation { p, q, r }
+  Equation { p, q: Bivariate.of(q), r: Bivariate.of(r) }
 }
 
 fn read_point(text: Str) -> Fraction {
@@ -87,7 +88,7 @@ claim before report.conclusion(setting, found) { found.pass_check(setting.equati
 fn run() -> Exit {
   // What's solved is the equation in the heading, moved to the point in the heading.
   claim before explain(setting, _, _) {
-    any report.heading(asked, center) returned _ {
+    any report.heading(asked, center, _) returned _ {
       setting.point == center and setting.equation == asked.around(center)
     }
   }
@@ -106,7 +107,7 @@ fn run() -> Exit {
 
   given = read_equation(options)
   point = read_point(options.at)
-  io.write_stdout(report.heading(given, point))
+  io.write_stdout(report.heading(given, point, ""))
 
   limit = max(options.steps, options.order)
   explain(report.Setting { point, equation: given.around(point) }, options.order, limit)

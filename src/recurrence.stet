@@ -11,7 +11,7 @@ import ./rationals { Rational, whole }
 pub data Link { lag: Size, factor: Bivariate }
 
 // What the term `monomial` times y, y' or y'' adds to the rule.
-pub data Contribution { monomial: Polynomial, derivatives: Size, link: Link }
+pub data Contribution { monomial: Bivariate, derivatives: Size, link: Link }
 
 // Says that lead times a(n), plus the earlier links, is 0. Those are in order of lag.
 // As derived, the factors are polynomials in s = n + r. After `for_exponent`, they're in n.
@@ -98,15 +98,20 @@ pub fn contributions(equation: Equation) -> List<Contribution> {
   require equation.classify() != :irregular_singular
 
   var found = List<Contribution>()
-  for (derivatives, polynomial) in [(2, equation.p), (1, equation.q), (0, equation.r)] {
-    for power, coefficient in polynomial.coefficients {
+  for (derivatives, polynomial) in [
+    (2, Bivariate.of(equation.p)),
+    (1, equation.q),
+    (0, equation.r),
+  ] {
+    for power in 0..=polynomial.degree() {
+      coefficient = polynomial.coefficient(power)
       if coefficient.is_zero() { continue }
 
       lag = power - derivatives - power_offset(equation)
       found.push(Contribution {
-        monomial: Polynomial.constant(coefficient).raise(power),
+        monomial: Bivariate.of_coefficients([coefficient]).raise(power),
         derivatives,
-        link: Link { lag, factor: Bivariate.of(brought_down(lag, derivatives).scale(coefficient)) },
+        link: Link { lag, factor: Bivariate.of(brought_down(lag, derivatives)).scale(coefficient) },
       })
     }
   }
@@ -123,6 +128,8 @@ fn brought_down(lag: Int, derivatives: Int) -> Polynomial {
 
 // Contributions with the same lag have different degrees, so they never cancel.
 pub fn derive(equation: Equation) -> Rule {
+  require not equation.parameter_settles_exponents()
+
   var factors = Map<Size, Bivariate>()
   for each in contributions(equation) {
     edit factor = factors.get_or_insert(each.link.lag, Bivariate.zero())

@@ -33,18 +33,18 @@ fn advice(option: Str, size: Fraction, largest: Int, purpose: Str) -> List<Text>
   if Fraction(largest).is_below(size) { [] } else { ["Use {option} {size} to {purpose}."] }
 }
 
-fn equation_text(equation: Equation, variable: Str) -> Text {
+fn equation_text(equation: Equation, letters: Letters) -> Text {
   left = notation.sum([
-    notation.times(equation.p, variable, "y''"),
-    notation.times(equation.q, variable, "y'"),
-    notation.times(equation.r, variable, "y"),
+    notation.times(equation.p, letters.variable, "y''"),
+    letters.times(equation.q, "y'"),
+    letters.times(equation.r, "y"),
   ])
   "{left} = 0"
 }
 
 // Repeats the question, so that the student can see how it was read.
-pub fn heading(equation: Equation, point: Fraction) -> Text {
-  "Solve {equation_text(equation, "x")} around x = {point}\n"
+pub fn heading(equation: Equation, point: Fraction, parameter: Str) -> Text {
+  "Solve {equation_text(equation, Letters { variable: "x", parameter })} around x = {point}\n"
 }
 
 pub fn classification(setting: Setting, kind: PointKind) -> Text {
@@ -53,12 +53,12 @@ pub fn classification(setting: Setting, kind: PointKind) -> Text {
   var lines = List<Text>()
   if not setting.point.is_zero() {
     lines.push("Put t = {notation.offset("x", setting.point.neg())}. The equation becomes")
-    lines.push("  {equation_text(equation, variable)}")
+    lines.push("  {equation_text(equation, setting.letters(variable))}")
   }
 
   p = notation.expanded(equation.p, variable)
-  q = notation.expanded(equation.q, variable)
-  r = notation.expanded(equation.r, variable)
+  q = setting.letters(variable).expanded(equation.q)
+  r = setting.letters(variable).expanded(equation.r)
   lines.push("The coefficients are P = {p}, Q = {q} and R = {r}.")
 
   q_pole = pole_text(equation.pole_order(equation.q))
@@ -147,7 +147,7 @@ pub fn derivation(setting: Setting) -> Text {
 
   rows = recurrence.contributions(setting.equation).map(
     each => (
-      notation.times(each.monomial, variable, "y" + "'".repeat(each.derivatives)),
+      setting.letters(variable).times(each.monomial, "y" + "'".repeat(each.derivatives)),
       link_text(each.link, setting.letters("s"), "a"),
     )
   )

@@ -1,4 +1,6 @@
-import ./helpers { Order, Sample, equation_of, formula, number, solved, solved_within }
+import ./helpers {
+  Family, Order, Sample, Small, equation_of, formula, number, solved, solved_within,
+}
 import ./notation
 
 fn series_text(solution: Solution) -> Text {
@@ -71,8 +73,9 @@ fn left_over(equation: Equation, exponent: Fraction, series: Polynomial, n: Int)
   for k, coefficient in series.coefficients {
     power = exponent.add(Fraction(k))
     from_p = equation.p.coefficient(n - k + 2).mul(power).mul(power.sub(Fraction(1)))
-    from_q = equation.q.coefficient(n - k + 1).mul(power)
-    total = total.add(coefficient.mul(from_p.add(from_q).add(equation.r.coefficient(n - k))))
+    from_q = equation.q.layer(0).coefficient(n - k + 1).mul(power)
+    total =
+      total.add(coefficient.mul(from_p.add(from_q).add(equation.r.layer(0).coefficient(n - k))))
   }
 
   total
@@ -112,4 +115,37 @@ test "the check rejects a rule that's wrong only past the order" {
     equation_of("1 + x^9", "0", "1 + x^20"),
   )
   expect not good.pass_check(other)
+}
+
+test "putting a number in the solutions gives those of the equation with that number" (
+  family: Family,
+  order: Order,
+  halves: Small,
+) {
+  value = Fraction.ratio(halves, 2)
+  general = solved(family.equation(), order)
+  typed = solved(family.equation().with_value(value), order)
+  for (kept, expected) in [(general.first, typed.first), (general.second, typed.second)] {
+    expect kept.series.with_value(value) == expected.series
+    expect Polynomial.constant(kept.log_constant.at(value)) == expected.log_constant
+    expect kept.exponent == expected.exponent and kept.cancels_through == expected.cancels_through
+  }
+}
+
+test "past the limit, a logarithm is settled only if that's so for every value" {
+  // The first has a stop at 2 for every k, and the second only for k = 2.
+  expect solved(equation_of("x - x^2", "-10^9 + (k + 1)x", "-2k"), 0).meeting == :passed
+  expect solved_within(equation_of("x", "-10^9 - x", "k"), 0, 100) is none
+
+  // With two links, y2 is 1 + kx/10^9 in the first.
+  expect solved(equation_of("x + x^3", "-10^9 - kx", "k"), 0).meeting == :passed
+  expect solved_within(equation_of("x + x^3", "-10^9 - x", "k"), 0, 100) is none
+}
+
+test "the check rejects an answer that's right for only some values" {
+  hermite = equation_of("1", "-2x", "k")
+  good = solved(hermite, 4)
+  series = good.first.series.add(formula("k(k - 1)x^4"))
+  expect not Solutions { ..good, first: Solution { ..good.first, series } }.pass_check(hermite)
+  expect not good.pass_check(equation_of("1", "-2x", "k + k(k - 1)x^9"))
 }

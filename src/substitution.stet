@@ -37,8 +37,8 @@ fn residual(equation: Equation, y: Candidate) -> Candidate {
 
   // Each derivative lowers the exponent by 1, so these bring all three terms to the lowest.
   p = Bivariate.of(equation.p)
-  q = Bivariate.of(equation.q).raise(1)
-  r = Bivariate.of(equation.r).raise(2)
+  q = equation.q.raise(1)
+  r = equation.r.raise(2)
   Candidate {
     exponent: curvature.exponent,
     plain: p.mul(curvature.plain).add(q.mul(slope.plain)).add(r.mul(y.plain)),
