@@ -13,6 +13,7 @@ pub type Ending =
   | at(Fraction)  // This is the index of its last term.
   | endless
   | undecided(Fraction)  // It could end as late as this index, which is past the limit.
+  | by_value             // That's left to the parameter's value.
 
 // It's true of the rule's plain series. That's left undecided only if the rule has several links
 // and a stop past the limit, and the series doesn't end within the limit.
@@ -25,6 +26,7 @@ pub spec fn Ending.is_true_of(self, rule: Rule, k: Rational, limit: Int) -> Bool
       and latest.top() > limit
       and is_stop(rule, k, latest.top())
       and every at: Index { not rule.ends_at(k, at.n) or limit < at.n <= latest.top() }
+    :by_value => not rule.has_no_parameter()
   }
 }
 

@@ -5,6 +5,7 @@ fn ending_text(ending: Ending) -> Text {
     :at(last) => "{last}"
     :endless => "never"
     :undecided(latest) => "open until {latest}"
+    :by_value => "by value"
   }
 }
 

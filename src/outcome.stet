@@ -5,12 +5,17 @@ import ./equation { Equation }
 import ./fraction { Fraction }
 import ./polynomial { Polynomial }
 import ./rationals { Rational }
+import ./recurrence
 import ./solve { Solution, Solutions }
 import ./substitution
+import ./values { Entry }
 import ./walk { Recipe }
 
 // A solution, and how much was decided about the end of its whole series.
-pub data Decided { solution: Solution, ending: Ending }
+pub data Decided { solution: Solution, ending: Ending, listed: List<Listed> = [] }
+
+// Values of the parameter that end a series. A single one comes with the whole solution for it.
+pub data Listed { entry: Entry, solution: Solution? }
 
 // The solution y2 + multiple y1, where that ends though neither of them does.
 pub data Combination { multiple: Fraction, decided: Decided }
@@ -52,8 +57,8 @@ pub fn decide(equation: Equation, found: Solutions, limit: Size) -> Outcome {
 
   claim if result.second.ending is :undecided(latest) { latest.top() > limit }
 
-  first = with_ending(found.first, limit)
-  second = with_ending(found.second, limit)
+  first = with_ending(equation, found.first, found.order, limit)
+  second = with_ending(equation, found.second, found.order, limit)
   may_combine = found.meeting == :passed and first.ending == :endless and second.ending == :endless
   combination = if may_combine { combine(equation, found.second, found.order, limit) } else { none }
   outcome = Outcome { order: found.order, first, second, combination }
@@ -62,7 +67,7 @@ pub fn decide(equation: Equation, found: Solutions, limit: Size) -> Outcome {
   outcome
 }
 
-fn with_ending(solution: Solution, limit: Size) -> Decided {
+fn with_ending(equation: Equation, solution: Solution, order: Size, limit: Size) -> Decided {
   claim result.solution == solution
   claim every k: Rational {
     if solution.log_constant.is_zero()
@@ -71,6 +76,8 @@ fn with_ending(solution: Solution, limit: Size) -> Decided {
       result.ending.is_true_of(solution.recipe.rule, k, limit)
     }
   }
+
+  if solution.recipe.rule.has_parameter() { return by_value(equation, solution, order) }
 
   found = if solution.log_constant.is_zero() {
     ending.of_plain(solution.recipe, limit)
@@ -81,12 +88,40 @@ fn with_ending(solution: Solution, limit: Size) -> Decided {
   Decided { solution, ending: found }
 }
 
+// Nothing is listed for a rule with several links, or for a y2 that begins with its logarithm.
+fn by_value(equation: Equation, solution: Solution, order: Size) -> Decided {
+  recipe = solution.recipe
+  if recipe.rule.earlier.size != 1 or not recipe.start.logged.is_zero() {
+    return Decided { solution, ending: :by_value }
+  }
+
+  entries = values.list(recipe.rule, order)
+  always = entries.first_where(entry => entry.values == :all_others)
+  Decided {
+    solution,
+    ending: if always is some(entry) { :at(Fraction(entry.n)) } else { :by_value },
+    listed: entries.map(entry => Listed {
+      entry,
+      solution: solution_for(entry, equation, solution.exponent),
+    }),
+  }
+}
+
+// Solves the equation afresh with the value typed in, which is far quicker than putting it into
+// each coefficient.
+fn solution_for(entry: Entry, equation: Equation, exponent: Fraction) -> Solution? {
+  :one(value) = entry.values else return none
+  typed = equation.with_value(value)
+  recipe = Recipe.plain(recurrence.derive(typed).for_exponent(exponent))
+  solve.follow(typed, exponent, recipe, Polynomial.zero(), entry.n)
+}
+
 // y2 is known to be endless, so its stops are within the limit, and the sum is always decided.
 fn combine(equation: Equation, second: Solution, order: Size, limit: Size) -> Combination? {
   multiple = try ending.only_multiple(second.recipe.rule)
   recipe = Recipe { ..second.recipe, free: multiple }
-  decided =
-    with_ending(solve.follow(equation, second.exponent, recipe, Polynomial.zero(), order), limit)
+  sum = solve.follow(equation, second.exponent, recipe, Polynomial.zero(), order)
+  decided = with_ending(equation, sum, order, limit)
   if decided.ending is :at(_) { Combination { multiple, decided } } else { none }
 }
 
@@ -101,9 +136,17 @@ pub fn Outcome.pass_check(self, equation: Equation) -> Bool {
 }
 
 fn Outcome.ends_as_said(self, decided: Decided, equation: Equation) -> Bool {
+  if not decided.listed.all(each => each.ends_as_said(equation)) { return false }
   if not @is_complete(decided) { return true }
   if decided.ending != :at(Fraction(max(decided.solution.series.degree(), 0))) { return false }
 
   not @is_exact(decided)
     or substitution.solves(equation, decided.solution.candidate(@first.solution))
+}
+
+fn Listed.ends_as_said(self, equation: Equation) -> Bool {
+  :one(value) = @entry.values else return true
+  solution = @solution else return false
+  solution.series.degree() == @entry.n
+    and substitution.solves(equation.with_value(value), solution.candidate(solution))
 }

@@ -106,3 +106,51 @@ test "the check rejects a sum that's wrong, though it ends past the order" {
     hermite
   )
 }
+
+// The exponents are `halves`/2 and 0. The one link takes x^s on by (s + a + b k)(s + c + d k).
+data TwoTerms { halves: Order, lag: Lag, a: Small, b: Small, c: Small, d: Small }
+type Lag = Int where 1 <= it <= 2
+
+fn TwoTerms.equation(self) -> Equation {
+  (one, two) = ("({@a} + {@b}k)", "({@c} + {@d}k)")
+  equation_of(
+    "x^2 (1 - x^{@lag})",
+    "(1 - {@halves}/2)x - (1 + {one} + {two})x^({@lag} + 1)",
+    "-{one}{two}x^{@lag}",
+  )
+}
+
+// The n at which the lists have this value.
+fn listed_at(decided: Decided, value: Fraction) -> List<Int> {
+  named = decided.listed.filter(each => each.entry.values == :one(value))
+  others = decided.listed.filter(each => each.entry.values == :all_others)
+  (if named.is_empty() { others } else { named }).map(each => each.entry.n)
+}
+
+test "a list has a value at n just when the series then has no logarithm and ends at n" (
+  sample: TwoTerms,
+  order: Order,
+) {
+  if not sample.equation().has_parameter() { return }
+
+  general = decided(sample.equation(), order)
+  for halves in -8..=8 {
+    value = Fraction.ratio(halves, 2)
+    typed = decided(sample.equation().with_value(value), order)
+    for (kept, expected) in [(general.first, typed.first), (general.second, typed.second)] {
+      ends = typed.is_complete(expected) and expected.solution.log_constant.is_zero()
+      last: List<Int> = if ends { [expected.solution.series.degree()] } else { [] }
+      expect listed_at(kept, value) == last
+      expect ends or not general.is_complete(kept)
+    }
+  }
+}
+
+test "the check rejects a value that doesn't end the series where it's listed" {
+  hermite = equation_of("1", "-2x", "2k")
+  good = decided(hermite, 4)
+  var bad = copy good
+  bad.second.listed[1].entry =
+    each(Entry { n: 4, values: :one(Fraction(2)) }, Entry { n: 2, values: :one(Fraction(4)) })
+  expect not bad.pass_check(hermite)
+}

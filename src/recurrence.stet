@@ -158,6 +158,12 @@ pub fn Rule.derivative(self) -> Rule {
   @map_factors(factor => factor.derivative())
 }
 
+pub fn Rule.has_parameter(self) -> Bool {
+  claim result != @has_no_parameter()
+
+  @earlier.any(link => link.factor.has_parameter())
+}
+
 // All of the rule's terms, of which the lead is the first.
 pub fn Rule.links(self) -> List<Link> { [Link { lag: 0, factor: Bivariate.of(@lead) }] + @earlier }
 

@@ -125,6 +125,7 @@ fn ending_lines(setting: Setting, found: Outcome, name: Str, decided: Decided) -
     :at(index) => index
     :endless => return ["The {series} never ends."]
     :undecided(latest) => return ["Not decided: the {series} could end as late as n = {latest}."]
+    :by_value => panic("a parameter has a step 6 of its own")
   }
 
   var lines: List<Text> = [
