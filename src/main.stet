@@ -1,4 +1,4 @@
-// series P Q R [--at POINT] [--order N] [--steps N]
+// series P Q R [--at POINT] [--order N] [--steps N] [--parameter K]
 //
 // Reads the command line, and prints the working as it goes.
 import cli
@@ -12,22 +12,31 @@ import ./parse
 import ./polynomial { Polynomial }
 import ./quadratic
 import ./report
-import ./sizes { max_order, max_steps }
+import ./sizes { max_order, max_parameter_power, max_parameter_steps, max_steps }
 import ./solve
 
 // Solves P y'' + Q y' + R y = 0 as exact power series, and shows the working.
 // Each coefficient is a polynomial in x, as in: series "x^2" "x" "x^2 - 1/4"
+// Q and R may keep a letter, up to its square, as in: series 1-x^2 -2x "l(l+1)" --parameter l
+// Then --order and --steps are at most 100, and --steps is 100 by default.
 data Options {
-  p: cli.AnyText,       // the coefficient of y''
-  q: cli.AnyText,       // the coefficient of y'
-  r: cli.AnyText,       // the coefficient of y
-  at: Text = "0",       // the point to expand around, such as 1 or -1/2
-  order: Order = 8,     // how many powers past the leading one to print
-  steps: Steps = 1000,  // how far to look for a logarithm or an ending, if that's past the order
+  p: cli.AnyText,    // the coefficient of y''
+  q: cli.AnyText,    // the coefficient of y'
+  r: cli.AnyText,    // the coefficient of y
+  at: Text = "0",    // the point to expand around, such as 1 or -1/2
+  order: Order = 8,  // how many powers past the leading one to print
+  // how far to look for a logarithm or an ending, if that's past the order (1000 by default)
+  steps: Steps?,
+  parameter: Text?,  // a letter to keep in Q and R, to find the values at which a series ends
 }
 
 type Order = Int where 0 <= it <= max_order
 type Steps = Int where 0 <= it <= max_steps
+
+const default_steps = 1000
+
+// The report uses these letters for other things.
+const reserved_letters = "a b c n r s t x y z C O P Q R"
 
 // The message isn't on the `where`, which never sees a number that's too large for an Int.
 table largest_for(option: Str) -> Int? {
@@ -37,7 +46,13 @@ table largest_for(option: Str) -> Int? {
 }
 
 Options is cli.Cli {
-  p as "P", q as "Q", r as "R", at as "--at POINT", order as "--order N", steps as "--steps N"
+  p as "P",
+  q as "Q",
+  r as "R",
+  at as "--at POINT",
+  order as "--order N",
+  steps as "--steps N",
+  parameter as "--parameter K"
 }
 
 type BadInput { message: Text }
@@ -55,19 +70,72 @@ fn unreadable(name: Str, e: parse.ParseError) -> BadInput {
   BadInput { message: "can't read {name} at character {e.offset + 1}: {e.mistake.message}" }
 }
 
+fn too_large_with_parameter(option: Str) -> BadInput {
+  BadInput { message: "with --parameter, {option} has to be from 0 to {max_parameter_steps}" }
+}
+
+// This is for a command line that was refused, and so has no Options.
+fn asks_for_parameter() -> Bool { Env.args().any(each => each.cut('=').0 == "--parameter") }
+
+// Returns the parameter's letter, once it's seen that the other options allow one.
+fn read_parameter(options: Options) -> u8? {
+  name = try options.parameter
+  if name.size != 1 or not name[0].is_letter() {
+    fail BadInput { message: "--parameter has to be one ASCII letter, such as k" }
+  }
+
+  if reserved_letters.contains(name) {
+    fail BadInput {
+      message: "--parameter can't be one of the report's own letters, which are {reserved_letters}",
+    }
+  }
+
+  if options.order > max_parameter_steps { fail too_large_with_parameter("--order") }
+  if options.steps is some(steps) and steps > max_parameter_steps {
+    fail too_large_with_parameter("--steps")
+  }
+
+  for (place, text) in [("P", options.p.text()), ("--at", options.at)] {
+    if text.contains(name) {
+      fail BadInput { message: "the parameter {name} can't be in {place}, but only in Q and R" }
+    }
+  }
+
+  name[0]
+}
+
 fn read_polynomial(name: Str, text: Str) -> Polynomial {
   parse.polynomial(text) catch e { fail unreadable(name, e) }
 }
 
-fn read_equation(options: Options) -> Equation {
+fn read_with_parameter(name: Str, text: Str, parameter: u8?) -> Bivariate {
+  letter = parameter else return Bivariate.of(read_polynomial(name, text))
+  parse.with_parameter(text, letter) catch e {
+    fail match e {
+      parse.ParseError(mistake) => unreadable(name, mistake)
+      parse.HighPower(_) => BadInput {
+        message: "{name} has a power of {Char(letter)} past {Char(letter)}^{max_parameter_power}, once it's multiplied out",
+      }
+    }
+  }
+}
+
+fn read_equation(options: Options, parameter: u8?) -> Equation {
   p = read_polynomial("P", options.p.text())
-  q = read_polynomial("Q", options.q.text())
-  r = read_polynomial("R", options.r.text())
+  q = read_with_parameter("Q", options.q.text(), parameter)
+  r = read_with_parameter("R", options.r.text(), parameter)
   if p.is_zero() {
     fail BadInput { message: "P is 0, so the equation isn't of second order" }
   }
 
-  Equation { p, q: Bivariate.of(q), r: Bivariate.of(r) }
+  equation = Equation { p, q, r }
+  if parameter is some(letter) and not equation.has_parameter() {
+    fail BadInput {
+      message: "neither Q nor R keeps the parameter {Char(letter)}, once they're multiplied out",
+    }
+  }
+
+  equation
 }
 
 fn read_point(text: Str) -> Fraction {
@@ -87,15 +155,17 @@ claim before report.conclusion(setting, found) { found.pass_check(setting.equati
 
 fn run() -> Exit {
   // What's solved is the equation in the heading, moved to the point in the heading.
-  claim before explain(setting, _, _) {
+  claim before explain(solved, _, _) {
     any report.heading(asked, center, _) returned _ {
-      setting.point == center and setting.equation == asked.around(center)
+      solved.point == center and solved.equation == asked.around(center)
     }
   }
 
   // The help is written here, so that losing it is reported like losing any other output.
   options = cli.read<Options>("series", prints_help: false) catch e {
     if e.reason is :invalid and largest_for(e.name.unquoted()) is some(largest) {
+      if asks_for_parameter() { fail too_large_with_parameter(e.name.unquoted()) }
+
       fail BadInput { message: "{e.name} has to be from 0 to {largest}" }
     }
 
@@ -105,12 +175,15 @@ fn run() -> Exit {
     return :done
   }
 
-  given = read_equation(options)
+  letter = read_parameter(options)
+  given = read_equation(options, letter)
   point = read_point(options.at)
-  io.write_stdout(report.heading(given, point, ""))
+  parameter = options.parameter else ""
+  io.write_stdout(report.heading(given, point, parameter))
 
-  limit = max(options.steps, options.order)
-  explain(report.Setting { point, equation: given.around(point) }, options.order, limit)
+  steps = options.steps else if letter is none { default_steps } else { max_parameter_steps }
+  setting = report.Setting { point, equation: given.around(point), parameter }
+  explain(setting, options.order, max(steps, options.order))
 }
 
 fn explain(setting: report.Setting, order: Order, limit: Steps) -> Exit {
@@ -128,7 +201,7 @@ fn explain(setting: report.Setting, order: Order, limit: Steps) -> Exit {
   }
 
   // That's said only of a whole gap past the limit, and the gap is what's advised.
-  claim before report.logarithm_undecided(gap, said) {
+  claim before report.logarithm_undecided(_, gap, said) {
     is_supported
       and said == limit
       and gap.bottom() == 1
@@ -141,18 +214,26 @@ fn explain(setting: report.Setting, order: Order, limit: Steps) -> Exit {
   // An unsupported equation gets a reason, and no reason is given that isn't true.
   claim if succeeds and not is_supported {
     result == :unsupported
-      and (report.irregular_point called or report.exponents_not_rational called)
+      and (report.exponents_unsettled called
+        or report.irregular_point called
+        or report.exponents_not_rational called)
   }
+
+  claim before report.exponents_unsettled(_) { not setting.equation.starts_without_parameter() }
 
   claim before report.irregular_point() {
     not is_supported and setting.equation.classify() == :irregular_singular
   }
 
   claim before report.exponents_not_rational(_) {
-    not is_supported and setting.equation.classify() != :irregular_singular
+    not is_supported
+      and setting.equation.classify() != :irregular_singular
+      and setting.equation.starts_without_parameter()
   }
 
-  claim before report.classification(_, said) { said == setting.equation.classify() }
+  claim before report.classification(_, said) {
+    said == setting.equation.classify() and setting.equation.starts_without_parameter()
+  }
 
   // Deciding on an ending can be slow, so the coefficients are written out first.
   claim before ending.of_plain(_, _) {
@@ -165,6 +246,11 @@ fn explain(setting: report.Setting, order: Order, limit: Steps) -> Exit {
 
   claim before ending.only_multiple(_) {
     any report.working(_, _) returned text { io.write_stdout(text.bytes) returned _ }
+  }
+
+  if setting.equation.parameter_settles_exponents() {
+    io.write_stdout(report.exponents_unsettled(setting.parameter))
+    return :unsupported
   }
 
   kind = setting.equation.classify()
@@ -181,7 +267,7 @@ fn explain(setting: report.Setting, order: Order, limit: Steps) -> Exit {
       prove setting.equation.is_exponent(exponents.larger.value())
       io.write_stdout(report.derivation(setting))
       found = solve.solve(setting.equation, exponents, order, limit) else {
-        io.write_stdout(report.logarithm_undecided(exponents.gap(), limit))
+        io.write_stdout(report.logarithm_undecided(setting, exponents.gap(), limit))
         return :undecided
       }
 

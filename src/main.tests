@@ -395,3 +395,146 @@ test "an answer comes wherever the gap and the stops are, and only a far one is 
     expect result.stderr == ""
   })
 }
+
+const parameter_reports = embed "../test/parameter/"
+
+test "whole reports with a parameter" with scenarios {
+  (name, arguments, exit_code) = each(
+    ("hermite", "1 -2x K-1 --parameter K --order 4", 0),
+    ("legendre", "1-x^2 -2x 'l(l+1)' --parameter l --at 1 --order 2", 0),
+    ("hydrogen", "x 2-2x p-2 --parameter p --order 2", 0),
+    ("ordinary_if", "x 0 k --parameter k --order 2", 0),
+    ("surds", "1 -2x k^2 --parameter k --order 2", 0),
+    ("oscillator", "1 0 E-x^2 --parameter E --order 4", 0),
+    ("bessel", "x^2 x x^2-v^2 --parameter v", 1),
+  )
+  (_, report) =
+    parameter_reports.first_where(((file, _)) => file == "{name}.out") else panic("it's there")
+  with_tool(() => {
+    expect run_command(arguments) == CommandResult { exit_code, stdout: report.utf8_lossy() }
+  })
+}
+
+test "a parameter that can't be kept is refused with the reason" with scenarios {
+  with_tool(() => {
+    expect_refusal(
+      "1 k^2x 'k(k + x)^2' --parameter k",
+      "R has a power of k past k^2, once it's multiplied out",
+    )
+    expect_refusal("1+k-k 0 k --parameter k", "the parameter k can't be in P, but only in Q and R")
+    expect_refusal(
+      "1 0 k --parameter k --at k",
+      "the parameter k can't be in --at, but only in Q and R",
+    )
+    expect_refusal(
+      "1 1/k k --parameter k",
+      "can't read Q at character 3: can't divide by the parameter",
+    )
+    expect_refusal("1 0 k", "can't read R at character 1: expected a number, x or (")
+    for equation in ["1 0 1", "1 0k k-k"] {
+      expect_refusal(
+        "{equation} --parameter k",
+        "neither Q nor R keeps the parameter k, once they're multiplied out",
+      )
+    }
+
+    for name in ["''", "kk", "1", "_", "λ"] {
+      expect_refusal(
+        "1 0 1 --parameter {name}",
+        "--parameter has to be one ASCII letter, such as k",
+      )
+    }
+
+    expect run_command("--help").stdout.contains("--parameter K")
+  })
+}
+
+test "every letter is allowed but those that the report uses" with scenarios {
+  with_tool(() => {
+    for letter in "defghijklmopquvwABDEFGHIJKLMNSTUVWXYZ".chars {
+      expect_lines("1 0 2{letter}x --parameter {letter}", 0, [
+        "Solve y'' + 2{letter} x y = 0 around x = 0",
+      ])
+    }
+
+    for letter in "abcnrstxyzCOPQR".chars {
+      expect_refusal(
+        "1 -2x 2{letter} --parameter {letter}",
+        "--parameter can't be one of the report's own letters, which are a b c n r s t x y z C O P Q R",
+      )
+    }
+  })
+}
+
+test "with a parameter, the order and the steps are at most 100" with scenarios {
+  with_tool(() => {
+    for option in ["--order", "--steps"] {
+      expect_lines("x^3 0 k --parameter k {option} 100", 1, [])
+      for size in ["-1", "101", "1000001", "99999999999999999999"] {
+        message = "with --parameter, {option} has to be from 0 to 100"
+        expect_refusal("1 0 k --parameter k {option} {size}", message)
+        expect_refusal("1 0 k {option} {size} --parameter=k", message)
+      }
+    }
+  })
+}
+
+test "with a parameter, a logarithm past the limit is open unless every value settles it"
+    with scenarios {
+  with_tool(() => {
+    expect_lines("x -99 k --parameter k --steps 99", 1, ["Use --steps 100 to decide."])
+    expect_lines("x -99 k --parameter k --order 0", 0, ["Solutions to order 0"])
+    expect run_command("x -100 k --parameter k").stdout
+      .ends_with("That is settled at n = 101, past the limit of 100, so no series is printed.\n")
+    expect_lines("x -100 kx --parameter k", 0, [
+      "At n = 101 it reads 0 b(101) = 0, which holds, so no logarithm is needed.",
+    ])
+  })
+}
+
+test "a point's kind is given for every value of the parameter" with scenarios {
+  with_tool(() => {
+    expect_lines("2x kx k^2-1 --parameter k", 0, [
+      "So x = 0 is a regular singular point, or an ordinary one if k^2 - 1 = 0.",
+    ])
+    expect_lines("x^2 0 kx-2 --parameter k", 0, [
+      "At x = 0, Q/P is finite and R/P has a pole of order 2.",
+      "So x = 0 is a regular singular point.",
+    ])
+    expect_lines("x^2 1 kx --parameter k", 1, [
+      "At x = 0, Q/P has a pole of order 2 and R/P has a pole of order at most 1.",
+      "Unsupported: the point is irregular",
+    ])
+    expect_lines("x^2 x kx+1 --parameter k", 1, ["Unsupported: the exponents are complex"])
+    expect_lines("x^3 0 k --parameter k", 1, [
+      "Unsupported: k is in the terms that settle the exponents",
+    ])
+  })
+}
+
+test "a constant of several terms is bracketed, and one that's just a number is worded as ever"
+    with scenarios {
+  with_tool(() => {
+    expect_lines("x 0 k-1 --parameter k --order 0", 0, ["y2 = (-k + 1) y1 ln(x) + 1 + O(x)"])
+    expect_lines("x kx 1 --parameter k", 0, [
+      "At n = 1 it reads 0 b(1) = -1, which can't hold, so a logarithm is needed.",
+      "The series in y2 ends at the first of n = 0, 1, 2, ... where -k n - 1 = 0, if n < 1.",
+    ])
+  })
+}
+
+test "only a series that's listed as ending for every value is given whole" with scenarios {
+  // This is the hypergeometric equation with a = -1 and b = k, around 1.
+  equation = "'(x - 1)(2 - x)' '3/2 - k(x - 1)' k --at 1 --parameter k"
+  with_tool(() => {
+    expect_lines("{equation} --order 1", 0, [
+      "n = 0:  k = 0, and y1 = 1",
+      "n = 1:  every k not listed above",
+      "y1 = 1 - (2/3)k t",
+      "Substituting y1 cancels every term.",
+    ])
+    expect not run_command("{equation} --order 1").stdout.contains("In x")
+    expect_lines("{equation} --order 0", 0, ["y1 = 1 + O(t)"])
+    expect_lines("1 k+x 0 --parameter k --order 1", 0, ["y2 = 1 + O(x^2)"])
+  })
+}

@@ -1,15 +1,17 @@
 // Words the working for the student, a numbered step at a time.
 part report_solutions
 
+import ./bivariate { Bivariate }
 import ./equation { Equation, PointKind }
 import ./fraction { Fraction }
 import ./notation { Letters }
-import ./outcome { Decided, Outcome }
+import ./outcome { Decided, Listed, Outcome }
 import ./polynomial { Polynomial }
 import ./quadratic { Pair, Roots, Surds }
 import ./recurrence { Link, Rule }
-import ./sizes { max_order, max_steps }
+import ./sizes { max_order, max_parameter_steps, max_steps }
 import ./solve { Solution, Solutions }
+import ./values
 
 // The point that's expanded around, and the equation in powers of the distance from it. The
 // parameter's letter is empty if there's none.
@@ -61,23 +63,51 @@ pub fn classification(setting: Setting, kind: PointKind) -> Text {
   r = setting.letters(variable).expanded(equation.r)
   lines.push("The coefficients are P = {p}, Q = {q} and R = {r}.")
 
-  q_pole = pole_text(equation.pole_order(equation.q))
-  r_pole = pole_text(equation.pole_order(equation.r))
+  q_pole = pole_text(equation, equation.q)
+  r_pole = pole_text(equation, equation.r)
   lines.push("At {variable} = 0, Q/P {q_pole} and R/P {r_pole}.")
-  section("1. Classify the point", lines + verdict(kind, setting.point))
+  section("1. Classify the point", lines + verdict(setting, kind))
 }
 
-fn pole_text(order: Int) -> Text {
-  if order == 0 { "is finite" } else { "has a pole of order {order}" }
+fn pole_text(equation: Equation, numerator: Bivariate) -> Text {
+  order = equation.pole_order(numerator)
+  if order == 0 { return "is finite" }
+
+  may_vanish = pole_coefficient(equation, numerator).degree() > 0
+  if may_vanish { "has a pole of order at most {order}" } else { "has a pole of order {order}" }
 }
 
-fn verdict(kind: PointKind, point: Fraction) -> List<Text> {
+// The numerator's coefficient that leads its pole, where it has one.
+fn pole_coefficient(equation: Equation, numerator: Bivariate) -> Polynomial {
+  numerator.coefficient(equation.zero_order() - equation.pole_order(numerator))
+}
+
+fn verdict(setting: Setting, kind: PointKind) -> List<Text> {
+  point = setting.point
   allowance = "A regular singular point allows poles of order up to 1 in Q/P and 2 in R/P."
   match kind {
     :ordinary => ["So x = {point} is an ordinary point."]
-    :regular_singular => [allowance, "So x = {point} is a regular singular point."]
+    :regular_singular => [
+      allowance,
+      "So x = {point} is a regular singular point{when_ordinary(setting)}.",
+    ]
     :irregular_singular => [allowance, "So x = {point} is an irregular singular point."]
   }
+}
+
+// The only pole that can hold the parameter is one of order 1 in R/P.
+fn when_ordinary(setting: Setting) -> Text {
+  equation = setting.equation
+  leading = pole_coefficient(equation, equation.r)
+  if equation.pole_order(equation.q) > 0 or leading.degree() <= 0 { return "" }
+
+  ", or an ordinary one if {setting.value_text(leading)} = 0"
+}
+
+pub fn exponents_unsettled(parameter: Str) -> Text {
+  section("Unsupported: {parameter} is in the terms that settle the exponents", [
+    "No series is printed. Give {parameter} a value, or expand around another point with --at.",
+  ])
 }
 
 pub fn irregular_point() -> Text {
@@ -160,11 +190,12 @@ pub fn derivation(setting: Setting) -> Text {
   section("3. Derive the recurrence", lines)
 }
 
-pub fn logarithm_undecided(gap: Fraction, limit: Size) -> Text {
+pub fn logarithm_undecided(setting: Setting, gap: Fraction, limit: Size) -> Text {
+  largest = if setting.equation.has_parameter() { max_parameter_steps } else { max_steps }
   reason = "That is settled at n = {gap}, past the limit of {limit}, so no series is printed."
   section(
     "Not decided: whether y2 needs a logarithm",
-    [reason] + advice("--steps", gap, max_steps, "decide"),
+    [reason] + advice("--steps", gap, largest, "decide"),
   )
 }
 

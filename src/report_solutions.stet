@@ -38,9 +38,13 @@ fn second_working(setting: Setting, found: Solutions) -> Text {
       right = setting.value_text(step.row.plain_right)
       constant = setting.value_text(second.log_constant)
       with_constant = notation.sum([right, notation.term(step.row.slope.neg(), "C")])
-      lines.push(
-        "At n = {gap} it reads 0 b({gap}) = {right}, which can't hold, so a logarithm is needed."
-      )
+      consequence = if second.log_constant.degree() > 0 {
+        "so a logarithm is needed unless that is 0"
+      } else {
+        "which can't hold, so a logarithm is needed"
+      }
+
+      lines.push("At n = {gap} it reads 0 b({gap}) = {right}, {consequence}.")
       lines.append(logarithmic_rule(setting, found))
       lines.push("At n = {gap} it now reads 0 = {with_constant}, so C = {constant}.")
       lines.push(free_choice(gap))
@@ -93,7 +97,13 @@ fn step_lines(setting: Setting, solution: Solution, letter: Str) -> List<Text> {
 }
 
 pub fn conclusion(setting: Setting, found: Outcome) -> Text {
-  endings(setting, found) + answer(setting, found)
+  lines = if setting.equation.has_parameter() {
+    endings_by_value(setting, found)
+  } else {
+    endings(setting, found)
+  }
+
+  section("6. See if a series ends", lines) + answer(setting, found)
 }
 
 // The solutions that the report lists, with their names.
@@ -106,7 +116,7 @@ fn named_solutions(found: Outcome) -> List<(Text, Decided)> {
   named
 }
 
-fn endings(setting: Setting, found: Outcome) -> Text {
+fn endings(setting: Setting, found: Outcome) -> List<Text> {
   var lines = List<Text>(), farthest: Fraction? = none
   for (name, each) in named_solutions(found) {
     lines.append(ending_lines(setting, found, name, each))
@@ -114,7 +124,7 @@ fn endings(setting: Setting, found: Outcome) -> Text {
   }
 
   if farthest is some(steps) { lines.append(advice("--steps", steps, max_steps, "decide")) }
-  section("6. See if a series ends", lines)
+  lines
 }
 
 fn ending_lines(setting: Setting, found: Outcome, name: Str, decided: Decided) -> List<Text> {
@@ -149,6 +159,47 @@ fn shape(setting: Setting, exponent: Fraction, last: Fraction) -> Text {
   if last.is_zero() { "just {power}" } else { "{power} times a polynomial of degree {last}" }
 }
 
+fn endings_by_value(setting: Setting, found: Outcome) -> List<Text> {
+  parameter = setting.parameter
+  if found.first.solution.recipe.rule.earlier.size > 1 {
+    return [
+      "The recurrence has more than two terms, so give {parameter} a value to see if a series ends.",
+    ]
+  }
+
+  var lines = condition_lines(setting, "y1", found.first, "")
+  if found.second.solution.log_constant.is_zero() {
+    return lines + condition_lines(setting, "y2", found.second, "")
+  }
+
+  gap = found.first.solution.exponent.sub(found.second.solution.exponent)
+  if not gap.is_zero() {
+    lines.append(condition_lines(setting, "y2", found.second, ", if n < {gap}"))
+  }
+
+  lines + ["Beside a logarithm, give {parameter} a value to see if the series of b(n) ends."]
+}
+
+fn condition_lines(setting: Setting, name: Str, decided: Decided, proviso: Str) -> List<Text> {
+  rule = decided.solution.recipe.rule
+  indexes = "n = 0, {rule.span()}, {2 * rule.span()}, ..."
+  condition = setting.letters("n").expanded(values.condition(rule))
+  ["The series in {name} ends at the first of {indexes} where {condition} = 0{proviso}."]
+    + decided.listed.map(each => "  n = {each.entry.n}:  {listed_text(setting, name, each)}")
+}
+
+fn listed_text(setting: Setting, name: Str, listed: Listed) -> Text {
+  match listed.entry.values {
+    :one(value) => {
+      solution = listed.solution else panic("a single value has its solution")
+      whole = series_text(setting, solution)
+      "{setting.parameter} = {value}, and {name} = {whole}"
+    }
+    :roots_of(quadratic) => "{setting.value_text(quadratic)} = 0, whose roots aren't rational"
+    :all_others => "every {setting.parameter} not listed above"
+  }
+}
+
 fn answer(setting: Setting, found: Outcome) -> Text {
   variable = setting.variable()
   named = named_solutions(found)
@@ -156,7 +207,8 @@ fn answer(setting: Setting, found: Outcome) -> Text {
   if not setting.point.is_zero() {
     lines.push("where t = {notation.offset("x", setting.point.neg())}.")
     for (name, each) in named {
-      if found.is_complete(each) and each.solution.log_constant.is_zero() {
+      is_plain = each.solution.log_constant.is_zero() and not setting.equation.has_parameter()
+      if is_plain and found.is_complete(each) {
         lines.push("In x, {name} = {in_x(each.solution, setting.point)}")
       }
     }
@@ -197,16 +249,19 @@ fn general_solution(setting: Setting, found: Outcome) -> List<Text> {
 fn formula(setting: Setting, found: Outcome, decided: Decided) -> Text {
   variable = setting.variable()
   solution = decided.solution
-  var terms = setting.letters(variable).terms(solution.series)
-  if not found.is_complete(decided) {
-    terms.push("O({notation.power_factor(variable, Fraction(found.order + 1))})")
-  }
-
-  series = with_leading(notation.power_factor(variable, solution.exponent), terms)
+  cut_off = "O({notation.power_factor(variable, Fraction(found.order + 1))})"
   notation.sum([
     notation.times(solution.log_constant, setting.parameter, "y1 ln({variable})"),
-    series,
+    series_text(setting, solution, if found.is_complete(decided) { none } else { cut_off }),
   ])
+}
+
+// Writes the part of a solution that has no logarithm.
+fn series_text(setting: Setting, solution: Solution, cut_off: Text? = none) -> Text {
+  variable = setting.variable()
+  var terms = setting.letters(variable).terms(solution.series)
+  if cut_off is some(rest) { terms.push(rest) }
+  with_leading(notation.power_factor(variable, solution.exponent), terms)
 }
 
 // Writes a complete solution with its polynomial multiplied out in x, as textbooks list them.
