@@ -58,12 +58,14 @@ def read_formula(text, y1):
     return read_sum()
 
 
-def run(coefficients, point, order, exit_code=0, steps=None):
+def run(coefficients, point, order, exit_code=0, steps=None, parameter=None):
     """The coefficients are in powers of x - point, and the program has to multiply them out."""
     typed = ["+".join(f"({c})(x-({point}))^{k}" for k, c in enumerate(each)) for each in coefficients]
     command = [os.environ["PROGRAM"], *typed, f"--at={point}", f"--order={order}"]
     if steps is not None:
         command.append(f"--steps={steps}")
+    if parameter is not None:
+        command.append(f"--parameter={parameter}")
     done = subprocess.run(command, capture_output=True, text=True)
     assert done.returncode == exit_code, (command, done)
     return done.stdout
