@@ -1,4 +1,6 @@
 // Polynomials in a variable, such as x or n, whose coefficients are polynomials in the parameter K.
+part proofs/bivariate
+
 import ./fraction { Fraction }
 import ./polynomial { Polynomial }
 import ./rationals { Rational, whole }
@@ -27,6 +29,11 @@ pub spec fn Bivariate.without_parameter(self) -> [Fraction] {
 }
 
 pub fn Bivariate.new(take layers: List<Polynomial>) -> Bivariate {
+  claim result.layers.is_prefix_of(old layers)
+  claim every k: Rational, x: Rational { result.value_at(k, x) == layers_at(old layers, k, x) } by {
+    trailing_zeros(old layers, result.layers.size, k, x)
+  }
+
   last = layers.find_last_where(each => not each.is_zero()) else return Bivariate.zero()
   layers.truncate(last + 1)
   Bivariate { layers }
@@ -35,7 +42,7 @@ pub fn Bivariate.new(take layers: List<Polynomial>) -> Bivariate {
 pub fn Bivariate.zero() -> Bivariate { Bivariate { layers: [] } }
 
 // A polynomial in the variable alone.
-pub fn Bivariate.of(take polynomial: Polynomial) -> Bivariate { Bivariate([polynomial]) }
+pub fn Bivariate.of(take layer: Polynomial) -> Bivariate { Bivariate([layer]) }
 
 // Each coefficient is a polynomial in K, and they start with the constant.
 pub fn Bivariate.of_coefficients(coefficients: [Polynomial]) -> Bivariate {
@@ -74,6 +81,18 @@ pub fn Bivariate.degree(self) -> Int { @layers.map(each => each.degree()).max() 
 
 // The lowest power of the variable. It's none if there's no term.
 pub fn Bivariate.lowest_power(self) -> Int? {
+  claim every layer in @layers {
+    every i, each in layer.coefficients {
+      each.top() == 0 or (result is some(lowest) and lowest <= i)
+    }
+  }
+
+  claim if result is some(lowest) {
+    any layer in @layers {
+      0 <= lowest < layer.coefficients.size and layer.coefficients[lowest].top() != 0
+    }
+  }
+
   @layers.filter_map(each => each.lowest_power()).min()
 }
 
@@ -84,7 +103,15 @@ pub fn Bivariate.coefficient(self, power: Int) -> Polynomial {
 
 // Puts in a number for the variable, which leaves a polynomial in K.
 pub fn Bivariate.at(self, point: Fraction) -> Polynomial {
-  Polynomial(@layers.map(each => each.at(point)))
+  claim result.coefficients.size <= @layers.size
+  claim every k: Rational { result.value_at(k) == @value_at(k, point.value()) }
+
+  numbers = @layers.map(each => each.at(point))
+  prove every k: Rational { polynomial.sum_at(numbers, k) == @value_at(k, point.value()) } by {
+    layers_become_numbers(@layers, numbers, k, point.value())
+  }
+
+  Polynomial(numbers)
 }
 
 // Puts in a number for K.
@@ -110,7 +137,18 @@ pub fn Bivariate.derivative(self) -> Bivariate { @map_layers(each => each.deriva
 
 // For p(x), returns p(x + offset).
 pub fn Bivariate.shift(self, offset: Fraction) -> Bivariate {
-  @map_layers(each => each.shift(offset))
+  claim every k: Rational, x: Rational {
+    result.value_at(k, x) == @value_at(k, x.add(offset.value()))
+  }
+
+  shifted = @layers.map(each => each.shift(offset))
+  prove every k: Rational, x: Rational {
+    layers_at(shifted, k, x) == @value_at(k, x.add(offset.value()))
+  } by {
+    layers_agree(shifted, @layers, k, x, x.add(offset.value()))
+  }
+
+  Bivariate(shifted)
 }
 
 pub fn Bivariate.add(self, other: Bivariate) -> Bivariate {

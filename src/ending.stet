@@ -66,11 +66,10 @@ fn stops(rule: Rule) -> List<Fraction> {
   }
 
   oldest = rule.earlier.last() else return [Fraction(0)]
-  highest = oldest.factor.layer(oldest.factor.parameter_degree())
-  roots = quadratic.rational_roots(highest).filter(root => oldest.factor.at(root).is_zero())
+  roots = quadratic.fixed_roots(oldest.factor)
   indexes = roots.map(root => root.sub(Fraction(oldest.lag)))
   prove every i, index in indexes { index.value() == roots[i].value().sub(whole(oldest.lag)) }
-  proof moved_back(highest, roots, indexes, oldest.lag)
+  proof moved_back(roots, indexes, oldest.lag)
   indexes.filter(index => rule.can_reach(index))
 }
 

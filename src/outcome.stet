@@ -33,7 +33,8 @@ pub fn Outcome.is_exact(self, decided: Decided) -> Bool {
 }
 
 pub fn decide(equation: Equation, found: Solutions, limit: Size) -> Outcome {
-  proved require every k: Rational { found.first.is_plain(k) }
+  proved require found.first.log_constant.is_zero()
+    and every k: Rational { found.first.is_plain(k) }
   proved require every k: Rational {
     found.second.is_plain(k) or not found.second.log_constant.is_zero()
   }

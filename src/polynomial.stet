@@ -34,6 +34,17 @@ pub proof fn Polynomial.as_quadratic(self, x: Rational) {
   short_sums(@coefficients, x)
 }
 
+// It doesn't depend on its variable.
+pub spec fn Polynomial.is_number(self) -> Bool { @coefficients.size <= 1 }
+
+pub proof fn Polynomial.as_number(self, x: Rational) {
+  require @is_number()
+  claim @value_at(x) == item(@coefficients, 0)
+  claim @value_at(x).is_zero() == @coefficients.is_empty()
+
+  short_sums(@coefficients, x)
+}
+
 pub fn Polynomial.new(take coefficients: List<Fraction>) -> Polynomial {
   claim result.coefficients.is_prefix_of(old coefficients)
   claim every power in 0..(old coefficients).size {
@@ -52,6 +63,7 @@ pub fn Polynomial.new(take coefficients: List<Fraction>) -> Polynomial {
 pub fn Polynomial.zero() -> Polynomial { Polynomial { coefficients: [] } }
 
 pub fn Polynomial.constant(value: Fraction) -> Polynomial {
+  claim result.is_number()
   claim every x: Rational { result.value_at(x) == value.value() } by { short_sums([value], x) }
 
   Polynomial([value])
@@ -79,6 +91,7 @@ pub fn Polynomial.lowest_power(self) -> Int? {
 }
 
 pub fn Polynomial.add(self, other: Polynomial) -> Polynomial {
+  claim if @is_number() and other.is_number() { result.is_number() }
   claim every x: Rational { result.value_at(x) == @value_at(x).add(other.value_at(x)) } by {
     terms_add(
       @coefficients,
@@ -93,26 +106,61 @@ pub fn Polynomial.add(self, other: Polynomial) -> Polynomial {
   Polynomial(List.filled_by(size, power => @coefficient(power).add(other.coefficient(power))))
 }
 
-pub fn Polynomial.sub(self, other: Polynomial) -> Polynomial { @add(other.neg()) }
+pub fn Polynomial.sub(self, other: Polynomial) -> Polynomial {
+  claim if @is_number() and other.is_number() { result.is_number() }
+  claim every x: Rational { result.value_at(x) == @value_at(x).sub(other.value_at(x)) }
+
+  @add(other.neg())
+}
 
 pub fn Polynomial.scale(self, factor: Fraction) -> Polynomial {
-  Polynomial(@coefficients.map(each => each.mul(factor)))
+  claim result.coefficients.size <= @coefficients.size
+  claim every x: Rational { result.value_at(x) == @value_at(x).mul(factor.value()) }
+
+  scaled = @coefficients.map(each => each.mul(factor))
+  prove every x: Rational { sum_at(scaled, x) == @value_at(x).mul(factor.value()) } by {
+    terms_scale(@coefficients, scaled, factor.value(), x)
+  }
+
+  Polynomial(scaled)
 }
 
 pub fn Polynomial.div(self, divisor: Fraction) -> Polynomial {
   require not divisor.is_zero()
+  claim result.coefficients.size <= @coefficients.size
+  claim every x: Rational { result.value_at(x) == @value_at(x).div(divisor.value()) } by {
+    rationals.reciprocal(@value_at(x), divisor.value())
+  }
 
   @scale(Fraction(1).div(divisor))
 }
 
-pub fn Polynomial.neg(self) -> Polynomial { Polynomial(@coefficients.map(each => each.neg())) }
+pub fn Polynomial.neg(self) -> Polynomial {
+  claim result.coefficients.size <= @coefficients.size
+  claim every x: Rational { result.value_at(x) == @value_at(x).neg() }
+
+  negated = @coefficients.map(each => each.neg())
+  prove every i in 0..negated.size {
+    negated[i].value() == @coefficients[i].value().mul(whole(-1))
+  } by {
+    rationals.commute(whole(-1), @coefficients[i].value())
+  }
+
+  prove every x: Rational { sum_at(negated, x) == @value_at(x).neg() } by {
+    terms_scale(@coefficients, negated, whole(-1), x)
+    rationals.commute(whole(-1), @value_at(x))
+  }
+
+  Polynomial(negated)
+}
 
 pub fn Polynomial.mul(self, other: Polynomial) -> Polynomial {
+  claim if @is_number() and other.is_number() { result.is_number() }
   claim every x: Rational { result.value_at(x) == @value_at(x).mul(other.value_at(x)) } by {
     rows(self, other, @coefficients.size, x)
   }
 
-  var product = List.filled(@coefficients.size + other.coefficients.size, Fraction(0))
+  var product = List.filled(max(@degree() + other.degree() + 1, 0), Fraction(0))
   proof product_starts(self, other, product)
   for i, left in @coefficients {
     // The product so far has the first i terms on the left, each times all of the right.

@@ -1,6 +1,7 @@
 // Exact roots of polynomials of degree 2 or less.
 part proofs/quadratic
 
+import ./bivariate { Bivariate }
 import ./fraction { Fraction }
 import ./polynomial { Polynomial, item }
 import ./rationals { Rational, ratio, whole }
@@ -76,4 +77,31 @@ pub fn rational_roots(polynomial: Polynomial) -> List<Fraction> {
     :rational(pair) => [pair.smaller, pair.larger]
     :not_rational(_) => []
   }
+}
+
+// The same, for the roots that it has whatever the parameter is.
+pub fn fixed_roots(formula: Bivariate) -> List<Fraction> {
+  require 0 <= formula.degree() <= 2
+  claim result.size <= 2
+    and if result.size == 2 { not result[1].value().is_below(result[0].value()) }
+  claim every k: Rational {
+    every root in result { formula.value_at(k, root.value()).is_zero() }
+  }
+
+  claim every k: Rational, x: Rational {
+    if formula.layers.size <= 1 and formula.value_at(k, x).is_zero() {
+      any root in result { root.value() == x }
+    }
+  }
+
+  roots = rational_roots(formula.layer(formula.parameter_degree()))
+  if formula.has_parameter() { return roots.filter(root => formula.at(root).is_zero()) }
+
+  prove every k: Rational, x: Rational {
+    formula.value_at(k, x) == formula.layers[0].value_at(x)
+  } by {
+    formula.as_one_layer(k, x)
+  }
+
+  roots
 }

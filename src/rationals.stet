@@ -147,6 +147,16 @@ pub proof fn divide(a: Rational, b: Rational) {
   zero_product(a.div(b), b)
 }
 
+pub proof fn reciprocal(a: Rational, b: Rational) {
+  require not b.is_zero()
+  claim a.mul(whole(1).div(b)) == a.div(b)
+
+  divide(a, b)
+  divide(whole(1), b)
+  associate(a.div(b), b, whole(1).div(b))
+  zero_and_one(a.div(b))
+}
+
 pub proof fn zero_product(a: Rational, b: Rational) {
   claim a.mul(b).is_zero() == (a.is_zero() or b.is_zero())
 

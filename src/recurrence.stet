@@ -151,6 +151,7 @@ pub fn Rule.for_exponent(self, exponent: Fraction) -> Rule {
 
 // Differentiates each factor. A link whose factor becomes 0 keeps its place.
 pub fn Rule.derivative(self) -> Rule {
+  claim if @has_no_parameter() { result.has_no_parameter() }
   claim every n: Rational {
     if @lead.coefficients.size <= 3 { result.lead.value_at(n) == @lead.quadratic_slope(n) }
   }

@@ -109,6 +109,13 @@ pub fn solve(equation: Equation, exponents: Pair, order: Size, limit: Size) -> S
     :blocked(step) => (Recipe.plain(second_rule), step.term.logged)
   }
 
+  prove every k: Rational {
+    log_constant.value_at(k).is_zero() != (gap.value().is_zero() or second_rule.is_blocked(k))
+  } by {
+    prove meeting.is_true_of(second_rule, k, gap.value())
+    if meeting is :blocked(step) { second_rule.term_facts(k, 0) }
+  }
+
   first = follow(equation, exponents.larger, first_recipe, Polynomial.zero(), order)
   second = follow(equation, exponents.smaller, second_recipe, log_constant, order)
   solutions = Solutions { order, meeting, first, second }

@@ -15,6 +15,8 @@ pub data Term { plain: Polynomial, logged: Polynomial }
 
 pub fn Term.is_zero(self) -> Bool { @plain.is_zero() and @logged.is_zero() }
 
+pub spec fn Term.has_numbers(self) -> Bool { @plain.is_number() and @logged.is_number() }
+
 // The two equations at one n, once the earlier coefficients have been put in:
 //
 //   lead logged(n) = logged_right
@@ -26,6 +28,7 @@ pub spec fn Row.is_at(self, rule: Rule, k: Rational, n: Int) -> Bool {
   @lead.value() == rule.lead.value_at(whole(n))
     and @plain_right.value_at(k) == rule.right_side(k, n)
     and @logged_right.value_at(k).is_zero()
+    and (not rule.has_no_parameter() or (@plain_right.is_number() and @logged_right.is_number()))
     and (rule.lead.coefficients.size > 3 or @slope.value() == rule.lead.quadratic_slope(whole(n)))
 }
 
@@ -54,6 +57,8 @@ pub fn Row.solve(self, free: Fraction) -> Term {
       result.plain.value_at(k) == free.value()
         and result.logged.value_at(k).mul(@slope.value()) == @plain_right.value_at(k)
     }
+  } by {
+    if @lead.is_zero() { rationals.divide(@plain_right.value_at(k), @slope.value()) }
   }
 
   claim every k: Rational {
@@ -61,9 +66,12 @@ pub fn Row.solve(self, free: Fraction) -> Term {
       result.plain.value_at(k) == @plain_right.value_at(k).div(@lead.value())
     }
   } by {
+    if not @lead.is_zero() { rationals.divide(@logged_right.value_at(k), @lead.value()) }
     rationals.zero_and_one(@slope.value())
     rationals.takes_nothing(@plain_right.value_at(k))
   }
+
+  claim if @plain_right.is_number() and @logged_right.is_number() { result.has_numbers() }
 
   if @lead.is_zero() {
     return Term { plain: Polynomial.constant(free), logged: @plain_right.div(@slope) }
@@ -79,6 +87,7 @@ pub data Step { row: Row, term: Term }
 // A logarithm starts just if the rule is blocked, and its constant then makes up the right side.
 pub spec fn Step.is_at(self, rule: Rule, k: Rational, n: Int) -> Bool {
   @row.is_at(rule, k, n)
+    and (not rule.has_no_parameter() or @term.has_numbers())
     and @term.logged.value_at(k).is_zero() != rule.is_blocked_at(k, n)
     and (not rule.is_blocked_at(k, n)
       or @term.logged.value_at(k).mul(@row.slope.value()) == rule.right_side(k, n))
@@ -128,12 +137,15 @@ pub type Walk {
       @derivative.lead.value_at(n) == @rule.lead.quadratic_slope(n)
     }
   }
+  claim if @rule.has_no_parameter() { @derivative.has_no_parameter() }
 
 // So far this has given just the terms of the rule's plain series, with no logarithm.
 pub spec fn Walk.is_plain(self, k: Rational) -> Bool {
   @free.value().is_zero()
     and every back, each in @recent.items() {
-      each.plain.value_at(k) == @rule.term(k, @n - back) and each.logged.value_at(k).is_zero()
+      each.plain.value_at(k) == @rule.term(k, @n - back)
+        and each.logged.value_at(k).is_zero()
+        and (not @rule.has_no_parameter() or each.has_numbers())
     }
     and @last_nonzero <= @n
     and (not @rule.has_no_parameter() or not @rule.term(k, @last_nonzero).is_zero())
@@ -164,6 +176,8 @@ pub fn Walk.advance(edit self) -> Step {
     if (old self).is_plain(k) and not @rule.is_blocked_at(k, @n) { @is_plain(k) }
   } by {
     @rule.term_facts(k, @n)
+    if result.term.plain.is_number() { result.term.plain.as_number(k) }
+    if result.term.logged.is_number() { result.term.logged.as_number(k) }
   }
 
   row = @next_row()
@@ -201,6 +215,8 @@ fn Walk.next_row(self) -> Row {
       if @is_plain(k) {
         plain_right.value_at(k) == @rule.moved_right(k, @n + 1, index)
           and logged_right.value_at(k).is_zero()
+          and (not @rule.has_no_parameter()
+            or (plain_right.is_number() and logged_right.is_number()))
       }
     }
 
@@ -217,8 +233,36 @@ fn Walk.next_row(self) -> Row {
     term = @recent[link.lag - 1]
     factor = link.factor.at(n)
     slope = @derivative.earlier[index].factor.at(n)
+    prove if @rule.has_no_parameter() { factor.is_number() and slope.is_number() }
+    prove every k: Rational {
+      if @is_plain(k) {
+        term.plain.value_at(k) == @rule.term(k, @n + 1 - link.lag)
+          and term.logged.value_at(k).is_zero()
+          and (not @rule.has_no_parameter() or term.has_numbers())
+      }
+    }
+
+    spec plain_before = plain_right
     plain_right = plain_right.sub(factor.mul(term.plain)).sub(slope.mul(term.logged))
     logged_right = logged_right.sub(factor.mul(term.logged))
+    prove every k: Rational {
+      if @is_plain(k) { logged_right.value_at(k).is_zero() }
+    } by {
+      rationals.zero_and_one(factor.value_at(k))
+      rationals.takes_nothing(whole(0))
+    }
+
+    prove every k: Rational {
+      if @is_plain(k) {
+        plain_right.value_at(k) == @rule.moved_right(k, @n + 1, index + 1)
+      }
+    } by {
+      rationals.zero_and_one(slope.value_at(k))
+      rationals.takes_nothing(
+        plain_before.value_at(k).sub(factor.value_at(k).mul(term.plain.value_at(k)))
+      )
+      unfold @rule.moved_right(k, @n + 1, index + 1)
+    }
   }
 
   Row { lead: @rule.lead.at(n), slope: @derivative.lead.at(n), plain_right, logged_right }

@@ -6,17 +6,13 @@ spec fn is_stop(rule: Rule, k: Rational, n: Int) -> Bool {
   oldest.factor.value_at(k, whole(n + oldest.lag)).is_zero()
 }
 
-proof fn moved_back(factor: Polynomial, roots: [Fraction], indexes: [Fraction], lag: Int) {
-  require every x: Rational {
-    factor.value_at(x).is_zero() == any root in roots { root.value() == x }
-  }
-
+proof fn moved_back(roots: [Fraction], indexes: [Fraction], lag: Int) {
   require roots.size <= 2, roots.size < 2 or not roots[1].value().is_below(roots[0].value())
   require indexes.size == roots.size
   require every i, index in indexes { index.value() == roots[i].value().sub(whole(lag)) }
   claim indexes.size < 2 or not indexes[1].value().is_below(indexes[0].value())
   claim every at: Index {
-    factor.value_at(whole(at.n + lag)).is_zero()
+    (any root in roots { root.value() == whole(at.n + lag) })
       == any index in indexes { index.value() == whole(at.n) }
   } by {
     rationals.wholes(at.n, lag)

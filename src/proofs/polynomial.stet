@@ -60,6 +60,24 @@ proof fn terms_add(
   }
 }
 
+proof fn terms_scale(before: [Fraction], after: [Fraction], factor: Rational, x: Rational) {
+  require before.size == after.size
+  require every i in 0..before.size { after[i].value() == before[i].value().mul(factor) }
+  decreases before.size
+  claim sum_at(after, x) == sum_at(before, x).mul(factor)
+
+  rationals.zero_and_one(factor)
+  last = before.size - 1
+  if last >= 0 {
+    term = before[last].value()
+    terms_scale(before[..last], after[..last], factor, x)
+    rationals.distribute(sum_at(before[..last], x), term.mul(x.power(last)), factor)
+    rationals.associate(term, factor, x.power(last))
+    rationals.associate(term, x.power(last), factor)
+    rationals.commute(factor, x.power(last))
+  }
+}
+
 proof fn one_term_grows(
   before: [Fraction],
   after: [Fraction],
