@@ -17,6 +17,16 @@ pub data Decided { solution: Solution, ending: Ending, listed: List<Listed> = []
 // Values of the parameter that end a series. A single one comes with the whole solution for it.
 pub data Listed { entry: Entry, solution: Solution? }
 
+// Where values are to be listed, they're just those that end the series.
+pub spec fn Decided.lists_its_values(self, order: Int) -> Bool {
+  recipe = @solution.recipe
+  if recipe.is_plain() and recipe.rule.earlier.size == 1 and not recipe.rule.has_no_parameter() {
+    values.is_right(@listed.map(each => each.entry), recipe.rule, order)
+  } else {
+    true
+  }
+}
+
 // The solution y2 + multiple y1, where that ends though neither of them does.
 pub data Combination { multiple: Fraction, decided: Decided }
 
@@ -56,6 +66,7 @@ pub fn decide(equation: Equation, found: Solutions, limit: Size) -> Outcome {
     }
   }
 
+  claim result.first.lists_its_values(found.order) and result.second.lists_its_values(found.order)
   claim if result.second.ending is :undecided(latest) { latest.top() > limit }
 
   first = with_ending(equation, found.first, found.order, limit)
@@ -69,7 +80,7 @@ pub fn decide(equation: Equation, found: Solutions, limit: Size) -> Outcome {
 }
 
 fn with_ending(equation: Equation, solution: Solution, order: Size, limit: Size) -> Decided {
-  claim result.solution == solution
+  claim result.solution == solution and result.lists_its_values(order)
   claim every k: Rational {
     if solution.log_constant.is_zero()
         and solution.is_plain(k)
@@ -91,6 +102,8 @@ fn with_ending(equation: Equation, solution: Solution, order: Size, limit: Size)
 
 // Nothing is listed for a rule with several links, or for a y2 that begins with its logarithm.
 fn by_value(equation: Equation, solution: Solution, order: Size) -> Decided {
+  claim result.solution == solution and result.lists_its_values(order)
+
   recipe = solution.recipe
   if recipe.rule.earlier.size != 1 or not recipe.start.logged.is_zero() {
     return Decided { solution, ending: :by_value }
@@ -98,13 +111,16 @@ fn by_value(equation: Equation, solution: Solution, order: Size) -> Decided {
 
   entries = values.list(recipe.rule, order)
   always = entries.first_where(entry => entry.values == :all_others)
+  listed = entries.map(entry => Listed {
+    entry,
+    solution: solution_for(entry, equation, solution.exponent),
+  })
+
+  prove listed.map(each => each.entry) == entries
   Decided {
     solution,
+    listed,
     ending: if always is some(entry) { :at(Fraction(entry.n)) } else { :by_value },
-    listed: entries.map(entry => Listed {
-      entry,
-      solution: solution_for(entry, equation, solution.exponent),
-    }),
   }
 }
 

@@ -76,6 +76,11 @@ pub fn solve(equation: Equation, exponents: Pair, order: Size, limit: Size) -> S
     }
   }
 
+  // Only a y2 that begins with its logarithm starts otherwise than a plain series does.
+  claim if result is some(found) {
+    found.second.recipe.is_plain() != found.gap_value().is_zero()
+  }
+
   claim if result is some(found) and found.meeting is :blocked(step) {
     found.second.log_constant == step.term.logged
   }

@@ -173,7 +173,9 @@ pub fn Walk.advance(edit self) -> Step {
   }
 
   claim every k: Rational {
-    if (old self).is_plain(k) and not @rule.is_blocked_at(k, @n) { @is_plain(k) }
+    if (old self).is_plain(k) and not @rule.is_blocked_at(k, @n) {
+      @is_plain(k) and result.term.plain.value_at(k) == @rule.term(k, @n)
+    }
   } by {
     @rule.term_facts(k, @n)
     if result.term.plain.is_number() { result.term.plain.as_number(k) }
@@ -270,7 +272,30 @@ fn Walk.next_row(self) -> Row {
 
 // The steps from n = 1 to `order`.
 pub fn Recipe.steps(self, order: Size) -> List<Step> {
+  // Whatever number is put for the parameter, they're the terms of the series for that number.
+  claim result.size == order
+  claim every k: Rational {
+    if @is_plain() and not @rule.is_blocked(k) {
+      every i, step in result { step.term.plain.value_at(k) == @rule.term(k, i + 1) }
+    }
+  }
+
   var walk = Walk(self), steps = List<Step>()
-  while walk.n < order { steps.push(walk.advance()) }
+  while walk.n < order {
+    invariant walk.rule == @rule and steps.size == walk.n <= order
+    invariant every k: Rational {
+      if @is_plain() and not @rule.is_blocked(k) {
+        walk.is_plain(k)
+          and every i, step in steps { step.term.plain.value_at(k) == @rule.term(k, i + 1) }
+      }
+    }
+
+    prove every k: Rational {
+      @rule.is_blocked(k) or not @rule.is_blocked_at(k, Index { n: walk.n + 1 }.n)
+    }
+
+    steps.push(walk.advance())
+  }
+
   steps
 }

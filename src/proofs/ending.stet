@@ -1,7 +1,7 @@
 part of ending
 
 // The oldest link, if there is one, passes nothing on from a(n).
-spec fn is_stop(rule: Rule, k: Rational, n: Int) -> Bool {
+pub spec fn is_stop(rule: Rule, k: Rational, n: Int) -> Bool {
   oldest = rule.earlier.last() else return true
   oldest.factor.value_at(k, whole(n + oldest.lag)).is_zero()
 }
@@ -114,5 +114,42 @@ proof fn first_stop_ends(rule: Rule, k: Rational, stop: Int) {
   goes_on(rule, k, stop)
   prove every later: Index { later.n <= stop or rule.term(k, later.n).is_zero() } by {
     if later.n > stop { nothing_passes(rule, k, stop, later.n) }
+  }
+}
+
+// With one link, the series has needed no logarithm before n, and has something to pass on to n.
+pub spec fn reaches(rule: Rule, k: Rational, n: Int) -> Bool {
+  (n == 0 or not rule.right_side(k, n).is_zero())
+    and every at: Index { at.n >= n or not rule.is_blocked_at(k, at.n) }
+}
+
+pub proof fn has_not_ended(rule: Rule, k: Rational, n: Int, last: Int) {
+  require reaches(rule, k, n), last < n
+  claim rule.is_blocked(k) or not rule.ends_at(k, last)
+  claim if n > 0 and rule.lead.value_at(whole(n)).is_zero() { rule.is_blocked(k) }
+
+  at = Index { n }
+  rule.term_facts(k, at.n)
+  prove rule.is_blocked_at(k, at.n) or not rule.term(k, at.n).is_zero()
+}
+
+pub proof fn ends_or_goes_on(rule: Rule, k: Rational, n: Int) {
+  require rule.earlier.size == 1, n >= 0, n % rule.span() == 0, reaches(rule, k, n)
+  require n == 0 or not rule.lead.value_at(whole(n)).is_zero()
+  claim if is_stop(rule, k, n) { not rule.is_blocked(k) and rule.ends_at(k, n) }
+  claim if not is_stop(rule, k, n) { reaches(rule, k, n + rule.span()) }
+
+  rule.term_facts(k, n)
+  only_the_oldest(rule, k, n)
+  prove every at: Index { at.n >= n + rule.span() or not rule.is_blocked_at(k, at.n) } by {
+    if n < at.n < n + rule.span() { recurrence.skips(rule, k, rule.span(), at.n) }
+  }
+
+  if is_stop(rule, k, n) {
+    prove every later: Index {
+      later.n <= n or (rule.term(k, later.n).is_zero() and rule.right_side(k, later.n).is_zero())
+    } by {
+      if later.n > n { nothing_passes(rule, k, n, later.n) }
+    }
   }
 }
