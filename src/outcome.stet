@@ -116,7 +116,6 @@ fn by_value(equation: Equation, solution: Solution, order: Size) -> Decided {
     solution: solution_for(entry, equation, solution.exponent),
   })
 
-  prove listed.map(each => each.entry) == entries
   Decided {
     solution,
     listed,

@@ -148,7 +148,6 @@ pub fn Polynomial.neg(self) -> Polynomial {
 
   prove every x: Rational { sum_at(negated, x) == @value_at(x).neg() } by {
     terms_scale(@coefficients, negated, whole(-1), x)
-    rationals.commute(whole(-1), @value_at(x))
   }
 
   Polynomial(negated)

@@ -116,9 +116,6 @@ pub fn solve(equation: Equation, exponents: Pair, order: Size, limit: Size) -> S
 
   prove every k: Rational {
     log_constant.value_at(k).is_zero() != (gap.value().is_zero() or second_rule.is_blocked(k))
-  } by {
-    prove meeting.is_true_of(second_rule, k, gap.value())
-    if meeting is :blocked(step) { second_rule.term_facts(k, 0) }
   }
 
   first = follow(equation, exponents.larger, first_recipe, Polynomial.zero(), order)

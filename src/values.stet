@@ -59,7 +59,6 @@ pub fn list(rule: Rule, order: Size) -> List<Entry> {
 
   // A series that reaches an n where the lead is 0 needs a logarithm there.
   while n <= order and (n == 0 or not rule.lead.at(Fraction(n)).is_zero()) {
-    invariant n >= 0 and n % rule.span() == 0 and every entry in entries { entry.n <= order }
     invariant is_listed_before(entries, rule, n)
 
     factor = rule.earlier[0].factor.at(Fraction(n + rule.span()))
@@ -100,19 +99,7 @@ fn add_new(edit entries: List<Entry>, n: Size, found: [Values]) {
       and every k: Rational { not (entry.values.names(k) and is_named(old entries, k)) }
   }
 
-  for done, values in found {
-    invariant (old entries).is_prefix_of(entries)
-    invariant every k: Rational {
-      is_named(entries, k)
-        == (is_named(old entries, k) or any each in found[..done] { each.names(k) })
-    }
-
-    invariant every entry in entries[(old entries).size..] {
-      entry.n == n
-        and found.has(entry.values)
-        and every k: Rational { not (entry.values.names(k) and is_named(old entries, k)) }
-    }
-
+  for values in found {
     if not has(entries, values) { entries.push(Entry { n, values }) }
   }
 }

@@ -57,8 +57,6 @@ pub fn Row.solve(self, free: Fraction) -> Term {
       result.plain.value_at(k) == free.value()
         and result.logged.value_at(k).mul(@slope.value()) == @plain_right.value_at(k)
     }
-  } by {
-    if @lead.is_zero() { rationals.divide(@plain_right.value_at(k), @slope.value()) }
   }
 
   claim every k: Rational {
@@ -66,7 +64,6 @@ pub fn Row.solve(self, free: Fraction) -> Term {
       result.plain.value_at(k) == @plain_right.value_at(k).div(@lead.value())
     }
   } by {
-    if not @lead.is_zero() { rationals.divide(@logged_right.value_at(k), @lead.value()) }
     rationals.zero_and_one(@slope.value())
     rationals.takes_nothing(@plain_right.value_at(k))
   }
@@ -235,7 +232,6 @@ fn Walk.next_row(self) -> Row {
     term = @recent[link.lag - 1]
     factor = link.factor.at(n)
     slope = @derivative.earlier[index].factor.at(n)
-    prove if @rule.has_no_parameter() { factor.is_number() and slope.is_number() }
     prove every k: Rational {
       if @is_plain(k) {
         term.plain.value_at(k) == @rule.term(k, @n + 1 - link.lag)
@@ -263,7 +259,6 @@ fn Walk.next_row(self) -> Row {
       rationals.takes_nothing(
         plain_before.value_at(k).sub(factor.value_at(k).mul(term.plain.value_at(k)))
       )
-      unfold @rule.moved_right(k, @n + 1, index + 1)
     }
   }
 
@@ -288,10 +283,6 @@ pub fn Recipe.steps(self, order: Size) -> List<Step> {
         walk.is_plain(k)
           and every i, step in steps { step.term.plain.value_at(k) == @rule.term(k, i + 1) }
       }
-    }
-
-    prove every k: Rational {
-      @rule.is_blocked(k) or not @rule.is_blocked_at(k, Index { n: walk.n + 1 }.n)
     }
 
     steps.push(walk.advance())

@@ -51,6 +51,5 @@ pub proof fn Bivariate.as_one_layer(self, k: Rational, x: Rational) {
   require @layers.size == 1
   claim @value_at(k, x) == @layers[0].value_at(x)
 
-  unfold layers_at(@layers, k, x) 2
   rationals.zero_and_one(@layers[0].value_at(x))
 }

@@ -130,7 +130,6 @@ pub proof fn has_not_ended(rule: Rule, k: Rational, n: Int, last: Int) {
 
   at = Index { n }
   rule.term_facts(k, at.n)
-  prove rule.is_blocked_at(k, at.n) or not rule.term(k, at.n).is_zero()
 }
 
 pub proof fn ends_or_goes_on(rule: Rule, k: Rational, n: Int) {

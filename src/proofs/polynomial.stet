@@ -66,7 +66,6 @@ proof fn terms_scale(before: [Fraction], after: [Fraction], factor: Rational, x:
   decreases before.size
   claim sum_at(after, x) == sum_at(before, x).mul(factor)
 
-  rationals.zero_and_one(factor)
   last = before.size - 1
   if last >= 0 {
     term = before[last].value()
@@ -74,7 +73,6 @@ proof fn terms_scale(before: [Fraction], after: [Fraction], factor: Rational, x:
     rationals.distribute(sum_at(before[..last], x), term.mul(x.power(last)), factor)
     rationals.associate(term, factor, x.power(last))
     rationals.associate(term, x.power(last), factor)
-    rationals.commute(factor, x.power(last))
   }
 }
 

@@ -15,7 +15,6 @@ proof fn roots_move(rule: Rule, first: Rule, second: Rule, larger: Rational, sma
   rationals.subtract(larger, smaller)
   rationals.zero_and_one(smaller)
   rationals.zero_and_one(larger)
-  rationals.commute(larger.sub(smaller), smaller)
   rationals.order_is_kept(larger.sub(smaller), whole(0), smaller)
   prove every n: Rational {
     second.lead.value_at(n).is_zero() == (n == whole(0) or n == larger.sub(smaller))

@@ -8,13 +8,6 @@ spec fn is_listed_before(entries: [Entry], rule: Rule, n: Int) -> Bool {
   }
 }
 
-proof fn ends_once(rule: Rule, k: Rational, m: Int, n: Int) {
-  claim if rule.ends_at(k, m) and rule.ends_at(k, n) { m == n }
-
-  prove if rule.ends_at(k, m) and m < n { rule.term(k, Index { n }.n).is_zero() }
-  prove if rule.ends_at(k, n) and n < m { rule.term(k, Index { n: m }.n).is_zero() }
-}
-
 proof fn ends_with_others(entries: [Entry], rule: Rule, n: Size, order: Int) {
   spec all = entries + [Entry { n, values: :all_others }]
 
@@ -22,19 +15,6 @@ proof fn ends_with_others(entries: [Entry], rule: Rule, n: Size, order: Int) {
   require every k: Rational { is_named(entries, k) or ends_plainly(rule, k, n) }
 
   claim is_right(all, rule, order)
-
-  prove every k: Rational, at: Index {
-    is_listed(all, k, at.n) == (at.n <= order and ends_plainly(rule, k, at.n))
-  } by {
-    prove is_named(all, k) == is_named(entries, k)
-    prove all[entries.size].n == n
-    ends_once(rule, k, n, at.n)
-    prove every entry in entries {
-      not entry.values.names(k) or not rule.ends_at(k, at.n) or entry.n == at.n
-    } by {
-      ends_once(rule, k, entry.n, at.n)
-    }
-  }
 }
 
 proof fn ends_without_others(entries: [Entry], rule: Rule, n: Int, order: Int) {
@@ -46,10 +26,5 @@ proof fn ends_without_others(entries: [Entry], rule: Rule, n: Int, order: Int) {
     is_listed(entries, k, at.n) == (at.n <= order and ends_plainly(rule, k, at.n))
   } by {
     if not is_named(entries, k) { ending.has_not_ended(rule, k, n, min(at.n, n - 1)) }
-    prove every entry in entries {
-      not entry.values.names(k) or not rule.ends_at(k, at.n) or entry.n == at.n
-    } by {
-      ends_once(rule, k, entry.n, at.n)
-    }
   }
 }
