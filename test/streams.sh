@@ -12,6 +12,17 @@ grep -qF 'Solutions to order 8' out
 "$PROGRAM" 1 0 "$(printf '%.0s(' $(seq 999))x$(printf '%.0s)' $(seq 999))" > out
 grep -qF "Solve y'' + x y = 0" out
 
+# With a parameter: the largest order, the largest power, and a mistyped power of the parameter.
+"$PROGRAM" '1 - x^2' -2x 'l(l + 1)' --parameter l --at 1 --order 100 > out
+grep -qF 'n = 100:  l = 100, and y1 = 1 + 5050t + ' out
+grep -qF 'Substituting y2 cancels every term through t^99.' out
+"$PROGRAM" x 1 'k^2 (1 + x)^1000' --parameter k > out
+grep -qF 'Solutions to order 8' out
+code=0
+timeout 20 "$PROGRAM" 1 0 '(k + x + 1)^1000' --parameter k 2> err || code=$?
+[ "$code" = 2 ]
+grep -qF 'past k^2' err
+
 # These series would take days to decide, but their coefficients needn't wait for that.
 timeout 20 "$PROGRAM" 1 '1 + x/10^6' -1 --order 3 --steps 1000000 > out 2> err &
 running=$!
