@@ -24,6 +24,7 @@ None.
 10. Whatever number I put for a parameter, the printed series cancel through the stated power, and
     have the coefficients and C that I get by typing that number into the equation.
 11. A list in step 6 has a value at n just when the series then has no logarithm and ends at n.
+12. With `--initial`, y solves my equation, and has the value and the slope that I gave.
 
 ## Other rules
 
@@ -40,7 +41,7 @@ None.
   Otherwise the recurrence has to be followed to that n, even at an ordinary point, where it's 1.
 - y1 belongs to the larger exponent. An ordinary point is treated like any other, with exponents 1
   and 0, so there y1 begins with x and y2 with 1.
-- Each series begins with the coefficient 1, except that with equal exponents y2 begins with
+- y1 and y2 begin with the coefficient 1, except that with equal exponents y2 begins with
   y1 ln(x). A coefficient that the recurrence leaves free is 0.
 - If both series are known to be endless and there's no logarithm, but y2 plus a multiple of y1 ends,
   that sum is printed as well, unless there's a parameter.
@@ -66,4 +67,11 @@ None.
 - A C that's the same number for every value is worded as it is without a parameter. If it isn't 0,
   y2 still gets its condition in step 6, which no value then meets below the gap.
 - In step 6, complex roots count as roots that aren't rational.
+- Rule 4 covers the y of `--initial` too. If it ends within the order, it's given whole. If it ends
+  past the order, or that's undecided, its section closes by saying so in step 6's words, with n
+  counted from y's leading power. If it never ends, nothing is added.
+- A y that's written in x is multiplied out there too, with no factor in front.
+- At order 0, a y whose value isn't 0 shows only that value, as in `2 + O(x)`.
+- If the logarithm is undecided, which at an ordinary point takes `--order 0 --steps 0`, there's no y1
+  or y2, and so no section for `--initial`.
 - If the reader closes the output pipe, the program ends quietly with 141.
