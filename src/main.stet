@@ -1,4 +1,4 @@
-// series P Q R [--at POINT] [--order N] [--steps N] [--parameter K]
+// series P Q R [--at POINT] [--order N] [--steps N] [--parameter K] [--initial V,S]
 //
 // Reads the command line, and prints the working as it goes.
 import cli
@@ -7,6 +7,7 @@ import ./bivariate { Bivariate }
 import ./ending
 import ./equation { Equation }
 import ./fraction { Fraction }
+import ./initial { Initial }
 import ./outcome
 import ./parse
 import ./polynomial { Polynomial }
@@ -28,6 +29,7 @@ data Options {
   // how far to look for a logarithm or an ending, if that's past the order (1000 by default)
   steps: Steps?,
   parameter: Text?,  // a letter to keep in Q and R, to find the values at which a series ends
+  initial: Text?,    // y and y' at an ordinary point, such as -1,1/2, to get the solution that fits
 }
 
 type Order = Int where 0 <= it <= max_order
@@ -52,7 +54,8 @@ Options is cli.Cli {
   at as "--at POINT",
   order as "--order N",
   steps as "--steps N",
-  parameter as "--parameter K"
+  parameter as "--parameter K",
+  initial as "--initial V,S"
 }
 
 type BadInput { message: Text }
@@ -138,15 +141,39 @@ fn read_equation(options: Options, parameter: u8?) -> Equation {
   equation
 }
 
-fn read_point(text: Str) -> Fraction {
-  not_a_number = BadInput { message: "--at has to be a rational number, such as 2, -1/3 or 0.5" }
-  point = parse.polynomial(text) catch e {
-    fail if e.mistake == :huge_exponent { unreadable("--at", e) } else { not_a_number }
+// Returns none if it isn't a rational number.
+fn read_number(name: Str, text: Str) -> Fraction? {
+  number = parse.polynomial(text) catch e {
+    if e.mistake == :huge_exponent { fail unreadable(name, e) }
+    return none
   }
 
-  if point.degree() > 0 { fail not_a_number }
+  if number.degree() > 0 { none } else { number.coefficient(0) }
+}
 
-  point.coefficient(0)
+fn read_point(text: Str) -> Fraction {
+  not_a_number = BadInput { message: "--at has to be a rational number, such as 2, -1/3 or 0.5" }
+  read_number("--at", text) else fail not_a_number
+}
+
+fn read_initial(options: Options) -> Initial? {
+  text = try options.initial
+  if options.parameter is not none {
+    fail BadInput { message: "--initial can't be used with --parameter" }
+  }
+
+  not_a_pair = BadInput {
+    message: "--initial has to be two rational numbers with a comma between them, such as -1,1/2",
+  }
+
+  (before, some(after)) = text.cut(',') else fail not_a_pair
+  value = read_number("the value in --initial", before) else fail not_a_pair
+  slope = read_number("the slope in --initial", after) else fail not_a_pair
+  if value.is_zero() and slope.is_zero() {
+    fail BadInput { message: "--initial can't be 0,0, which only y = 0 fits" }
+  }
+
+  Initial { value, slope }
 }
 
 // No series is worded until it has passed its check against the equation that it's printed for.
@@ -155,7 +182,7 @@ claim before report.conclusion(setting, found) { found.pass_check(setting.equati
 
 fn run() -> Exit {
   // What's solved is the equation in the heading, moved to the point in the heading.
-  claim before explain(solved, _, _) {
+  claim before explain(solved, _, _, _) {
     any report.heading(asked, center, _) returned _ {
       solved.point == center and solved.equation == asked.around(center)
     }
@@ -175,19 +202,28 @@ fn run() -> Exit {
     return :done
   }
 
+  start = read_initial(options)
   letter = read_parameter(options)
   given = read_equation(options, letter)
   point = read_point(options.at)
+  if start is not none and given.around(point).classify() != :ordinary {
+    fail BadInput {
+      message: "with --initial, the point has to be ordinary, but x = {point} is singular",
+    }
+  }
+
   parameter = options.parameter else ""
   io.write_stdout(report.heading(given, point, parameter))
 
   steps = options.steps else if letter is none { default_steps } else { max_parameter_steps }
   setting = report.Setting { point, equation: given.around(point), parameter }
-  explain(setting, options.order, max(steps, options.order))
+  explain(setting, options.order, max(steps, options.order), start)
 }
 
-fn explain(setting: report.Setting, order: Order, limit: Steps) -> Exit {
+fn explain(setting: report.Setting, order: Order, limit: Steps, start: Initial?) -> Exit {
   spec is_supported = setting.equation.is_supported()
+
+  proved require start is none or setting.equation.classify() == :ordinary
 
   // A series is worked out and written for every equation that's supported, and for no other,
   // unless the logarithm is said to be undecided.
@@ -272,7 +308,13 @@ fn explain(setting: report.Setting, order: Order, limit: Steps) -> Exit {
       }
 
       io.write_stdout(report.working(setting, found))
-      io.write_stdout(report.conclusion(setting, outcome.decide(setting.equation, found, limit)))
+      decided = outcome.decide(setting.equation, found, limit)
+      io.write_stdout(report.conclusion(setting, decided))
+      if start is some(given) {
+        y = initial.fit(setting.equation, decided, given)
+        io.write_stdout(report.fitted(setting, decided, y))
+      }
+
       :done
     }
     :not_rational(surds) => {

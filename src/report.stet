@@ -4,6 +4,7 @@ part report_solutions
 import ./bivariate { Bivariate }
 import ./equation { Equation, PointKind }
 import ./fraction { Fraction }
+import ./initial { Fitted, Initial }
 import ./notation { Letters }
 import ./outcome { Decided, Listed, Outcome }
 import ./polynomial { Polynomial }

@@ -201,7 +201,6 @@ fn listed_text(setting: Setting, name: Str, listed: Listed) -> Text {
 }
 
 fn answer(setting: Setting, found: Outcome) -> Text {
-  variable = setting.variable()
   named = named_solutions(found)
   var lines = named.map(((name, each)) => "{name} = {formula(setting, found, each)}")
   if not setting.point.is_zero() {
@@ -215,17 +214,30 @@ fn answer(setting: Setting, found: Outcome) -> Text {
   }
 
   for (name, each) in named {
-    through = notation.power(variable, each.solution.cancels_through)
-    lines.push(
-      if found.is_exact(each) {
-        "Substituting {name} cancels every term."
-      } else {
-        "Substituting {name} cancels every term through {through}."
-      }
-    )
+    lines.push(cancels_text(setting, name, each.solution, found.is_exact(each)))
   }
 
   section("Solutions to order {found.order}", lines + general_solution(setting, found))
+}
+
+fn cancels_text(setting: Setting, name: Str, solution: Solution, is_exact: Bool) -> Text {
+  if is_exact { return "Substituting {name} cancels every term." }
+
+  through = notation.power(setting.variable(), solution.cancels_through)
+  "Substituting {name} cancels every term through {through}."
+}
+
+pub fn fitted(setting: Setting, found: Outcome, y: Fitted) -> Text {
+  (point, variable) = (setting.point, setting.variable())
+  Initial { value, slope } = y.initial
+  cut_off = notation.power_factor(variable, y.solution.exponent.add(Fraction(found.order + 1)))
+  terms = notation.terms(initial.multiplied_out(y.solution), variable) + ["O({cut_off})"]
+  section("The solution with y({point}) = {value} and y'({point}) = {slope}", [
+    "At x = {point}, y1 = 0 and y1' = 1, while y2 = 1 and y2' = 0.",
+    "So c1 = {slope} and c2 = {value}.",
+    "y = {notation.sum(terms)}",
+    cancels_text(setting, "y", y.solution, false),
+  ])
 }
 
 fn general_solution(setting: Setting, found: Outcome) -> List<Text> {
