@@ -311,7 +311,7 @@ fn explain(setting: report.Setting, order: Order, limit: Steps, start: Initial?)
       decided = outcome.decide(setting.equation, found, limit)
       io.write_stdout(report.conclusion(setting, decided))
       if start is some(given) {
-        y = initial.fit(setting.equation, decided, given)
+        y = initial.fit(setting.equation, decided, given, limit)
         io.write_stdout(report.fitted(setting, decided, y))
       }
 

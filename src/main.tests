@@ -636,3 +636,69 @@ test "initial values that can't be used are refused, with no report" with scenar
     }
   })
 }
+
+// Expects that the report closes with these lines.
+fn expect_closing(arguments: Str, lines: [Str]) {
+  result = run_command(arguments)
+  expect result.exit_code == 0
+  expect result.stdout.ends_with(lines.map(line => "   {line}\n").join(""))
+}
+
+test "a y that ends within the order is given whole, and in x" with scenarios {
+  whole = "Substituting y cancels every term."
+  with_tool(() => {
+    expect_closing("1-x^2 -2x 6 --initial 2,0", ["y = 2 - 6x^2", whole])
+    expect_closing("1-x^2 -2x 12 --order 2 --initial 0,3", ["y = 3x - 5x^3", whole])
+    expect_closing("1 0 0 --at 2 --initial 0,3", ["y = 3t", "In x, y = -6 + 3x", whole])
+
+    // Neither y1 nor y2 ends.
+    expect_closing("1-x^2 -2x 6 --at 1/2 --initial -1/8,3/2", [
+      "y = -1/8 + (3/2)t + (3/2)t^2",
+      "In x, y = -1/2 + (3/2)x^2",
+      whole,
+    ])
+
+    // y1 = x + x^3 and y2 = 1 + x^3 both end past the order, but their last terms cancel.
+    expect_closing("1+3x^2-2x^3 6x^2-6x -6x --order 1 --initial 1,1", [
+      "Use --order 3 to see all of it.",
+    ])
+    expect_closing("1+3x^2-2x^3 6x^2-6x -6x --order 1 --initial 1,-1", ["y = 1 - x", whole])
+  })
+}
+
+test "a y that's cut off says so if it ends, and only then" with scenarios {
+  with_tool(() => {
+    expect_closing("1 -2x 40 --order 2 --initial 3,0", [
+      "y = 3 - 60x^2 + O(x^3)",
+      "Substituting y cancels every term through x^0.",
+      "The series in y ends at n = 20, so it is a polynomial of degree 20.",
+      "Use --order 20 to see all of it.",
+    ])
+    expect_closing("1 0 0 --order 0 --initial 2,3", [
+      "y = 2 + O(x)",
+      "Substituting y cancels every term through x^(-2).",
+      "The series in y ends at n = 1, so it is a polynomial of degree 1.",
+      "Use --order 1 to see all of it.",
+    ])
+
+    // y2 ends, and y1 doesn't.
+    expect_closing("1 -2x 4 --order 2 --initial 1,1", [
+      "y = 1 + x - 2x^2 + O(x^3)",
+      "Substituting y cancels every term through x^0.",
+    ])
+  })
+}
+
+test "y's ending past the limit isn't decided, and following the advice decides it" with scenarios {
+  arguments = "1 1+x/10 -1 --order 2 --initial 308639,194690"
+  with_tool(() => {
+    expect_closing("{arguments} --steps 9", [
+      "Not decided: the series in y could end as late as n = 10.",
+      "Use --steps 10 to decide.",
+    ])
+    expect_closing("{arguments} --steps 10", [
+      "The series in y ends at n = 10, so it is a polynomial of degree 10.",
+      "Use --order 10 to see all of it.",
+    ])
+  })
+}

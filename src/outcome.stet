@@ -151,7 +151,7 @@ pub fn Outcome.pass_check(self, equation: Equation) -> Bool {
   @ends_as_said(@first, equation) and @ends_as_said(@second, equation)
 }
 
-fn Outcome.ends_as_said(self, decided: Decided, equation: Equation) -> Bool {
+pub fn Outcome.ends_as_said(self, decided: Decided, equation: Equation) -> Bool {
   if not decided.listed.all(each => each.ends_as_said(equation)) { return false }
   if not @is_complete(decided) { return true }
   if decided.ending != :at(Fraction(max(decided.solution.series.degree(), 0))) { return false }

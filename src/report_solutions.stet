@@ -213,31 +213,50 @@ fn answer(setting: Setting, found: Outcome) -> Text {
     }
   }
 
-  for (name, each) in named {
-    lines.push(cancels_text(setting, name, each.solution, found.is_exact(each)))
-  }
+  for (name, each) in named { lines.push(cancels_text(setting, found, name, each)) }
 
   section("Solutions to order {found.order}", lines + general_solution(setting, found))
 }
 
-fn cancels_text(setting: Setting, name: Str, solution: Solution, is_exact: Bool) -> Text {
-  if is_exact { return "Substituting {name} cancels every term." }
+fn cancels_text(setting: Setting, found: Outcome, name: Str, decided: Decided) -> Text {
+  if found.is_exact(decided) { return "Substituting {name} cancels every term." }
 
-  through = notation.power(setting.variable(), solution.cancels_through)
+  through = notation.power(setting.variable(), decided.solution.cancels_through)
   "Substituting {name} cancels every term through {through}."
 }
 
 pub fn fitted(setting: Setting, found: Outcome, y: Fitted) -> Text {
-  (point, variable) = (setting.point, setting.variable())
+  point = setting.point
   Initial { value, slope } = y.initial
-  cut_off = notation.power_factor(variable, y.solution.exponent.add(Fraction(found.order + 1)))
-  terms = notation.terms(initial.multiplied_out(y.solution), variable) + ["O({cut_off})"]
-  section("The solution with y({point}) = {value} and y'({point}) = {slope}", [
+  lines: List<Text> = [
     "At x = {point}, y1 = 0 and y1' = 1, while y2 = 1 and y2' = 0.",
     "So c1 = {slope} and c2 = {value}.",
-    "y = {notation.sum(terms)}",
-    cancels_text(setting, "y", y.solution, false),
-  ])
+  ]
+  title = "The solution with y({point}) = {value} and y'({point}) = {slope}"
+  section(title, lines + fitted_lines(setting, found, y.decided))
+}
+
+// If y is cut off though it ends, or may, that's said as step 6 would say it.
+fn fitted_lines(setting: Setting, found: Outcome, y: Decided) -> List<Text> {
+  variable = setting.variable()
+  series = initial.multiplied_out(y.solution)
+  var terms = notation.terms(series, variable)
+  if not found.is_complete(y) {
+    next_power = y.solution.exponent.add(Fraction(found.order + 1))
+    terms.push("O({notation.power_factor(variable, next_power)})")
+  }
+
+  var lines: List<Text> = ["y = {notation.sum(terms)}"]
+  if found.is_complete(y) and not setting.point.is_zero() {
+    lines.push("In x, y = {notation.sum(notation.terms(series.shift(setting.point.neg()), "x"))}")
+  }
+
+  lines.push(cancels_text(setting, found, "y", y))
+  if found.is_complete(y) or y.ending == :endless { return lines }
+
+  lines.append(ending_lines(setting, found, "y", y))
+  if y.ending is :undecided(latest) { lines.append(advice("--steps", latest, max_steps, "decide")) }
+  lines
 }
 
 fn general_solution(setting: Setting, found: Outcome) -> List<Text> {
