@@ -96,3 +96,7 @@ class Model:
         multiple = -self.b[far] / a[far]
         series = [b + multiple * a for a, b in zip(a, self.b)]
         return None if self.last_index(series) is None else (multiple, series)
+
+    def fitted(self, value, slope):
+        """At an ordinary point, returns the coefficients of slope y1 + value y2, from x^0 up."""
+        return [slope * a + value * b for a, b in zip([0] + self.a, self.b)]

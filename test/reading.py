@@ -58,7 +58,7 @@ def read_formula(text, y1):
     return read_sum()
 
 
-def run(coefficients, point, order, exit_code=0, steps=None, parameter=None):
+def run(coefficients, point, order, exit_code=0, steps=None, parameter=None, initial=None):
     """The coefficients are in powers of x - point, and the program has to multiply them out."""
     typed = ["+".join(f"({c})(x-({point}))^{k}" for k, c in enumerate(each)) for each in coefficients]
     command = [os.environ["PROGRAM"], *typed, f"--at={point}", f"--order={order}"]
@@ -66,6 +66,8 @@ def run(coefficients, point, order, exit_code=0, steps=None, parameter=None):
         command.append(f"--steps={steps}")
     if parameter is not None:
         command.append(f"--parameter={parameter}")
+    if initial is not None:
+        command.append(f"--initial={initial[0]},{initial[1]}")
     done = subprocess.run(command, capture_output=True, text=True)
     assert done.returncode == exit_code, (command, done)
     return done.stdout
