@@ -18,6 +18,13 @@ pub fn fit(equation: Equation, found: Outcome, initial: Initial, limit: Size) ->
   proved require equation.classify() == :ordinary
   claim result.initial == initial and result.pass_check(equation, found)
 
+  // y never shows another value or slope than those that were asked for.
+  spec terms = multiplied_out(result.decided.solution)
+  claim terms.coefficient(0) == initial.value
+  claim if found.order > 0 or found.is_complete(result.decided) {
+    terms.coefficient(1) == initial.slope
+  }
+
   // y2's rule leaves the coefficient of x free. With no value, y is just a multiple of y1.
   (basis, leading) = if initial.value.is_zero() {
     (found.first, initial.slope)

@@ -179,12 +179,21 @@ fn read_initial(options: Options) -> Initial? {
 // No series is worded until it has passed its check against the equation that it's printed for.
 claim before report.working(setting, found) { found.pass_check(setting.equation) }
 claim before report.conclusion(setting, found) { found.pass_check(setting.equation) }
+claim before report.fitted(setting, found, y) { y.pass_check(setting.equation, found) }
 
 fn run() -> Exit {
   // What's solved is the equation in the heading, moved to the point in the heading.
   claim before explain(solved, _, _, _) {
     any report.heading(asked, center, _) returned _ {
       solved.point == center and solved.equation == asked.around(center)
+    }
+  }
+
+  // It's solved for the initial values that were read, and a singular point then gets no report.
+  claim before explain(_, _, _, wanted) { read_initial returned wanted }
+  claim before report.heading(asked, center, _) {
+    any read_initial(_) returned wanted {
+      wanted is none or asked.around(center).classify() == :ordinary
     }
   }
 
@@ -235,6 +244,10 @@ fn explain(setting: report.Setting, order: Order, limit: Steps, start: Initial?)
         and report.logarithm_undecided called
         and report.working never called)
   }
+
+  // A finished report has y just if initial values were given, and y is for those.
+  claim if succeeds and result == :done and start is not none { report.fitted called }
+  claim before report.fitted(_, _, y) { start is some(wanted) and y.initial == wanted }
 
   // That's said only of a whole gap past the limit, and the gap is what's advised.
   claim before report.logarithm_undecided(_, gap, said) {
