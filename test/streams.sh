@@ -23,6 +23,11 @@ timeout 20 "$PROGRAM" 1 0 '(k + x + 1)^1000' --parameter k 2> err || code=$?
 [ "$code" = 2 ]
 grep -qF 'past k^2' err
 
+# Initial values with the largest power, at the largest order. y is 2^1000 + x/(1 - x).
+"$PROGRAM" '1 - x' -2 0 --order 10000 --initial '2^1000,1' | tail -n 2 > out
+grep -qF ' + x^9999 + x^10000 + O(x^10001)' out
+grep -qF 'Substituting y cancels every term through x^9998.' out
+
 # These series would take days to decide, but their coefficients needn't wait for that.
 timeout 20 "$PROGRAM" 1 '1 + x/10^6' -1 --order 3 --steps 1000000 > out 2> err &
 running=$!
