@@ -60,3 +60,51 @@ bugs.
 - Large ones: degree 1,000 moved to 1/3, order 10,000, a gap of 100,000, and order 100 with a
   parameter.
 - A full disk and a closed standard output, which both exit with 3.
+
+## 2027-01-09, a second review, at 4963ab7
+
+I found no new bug. The code hasn't changed since the review above, so its bug is still open.
+
+### For the owner to decide
+
+Each report here is true, or the README warns of it, so I don't count these as bugs.
+
+- **The line on convergence is easy to misread around a point other than 0.** `1-x^2 -2x 1 --at 0.9`
+  says that the series converge "while |t| < |z| for each root z of P other than 0". It means step 1's
+  P, in t, which gives |t| < 1/10. A student who takes the P that they typed gets |t| < 1, which is
+  wrong.
+- **Nothing is said of the left side of the point,** if there's a logarithm or an exponent that isn't
+  whole. `1-x^2 -2x 6 --at 1` gives the general solution only "for t > 0", which is x > 1. Legendre's
+  equation is mostly wanted between -1 and 1, where ln|t| would do.
+- **The general solution doesn't leave out a pole.** `x^2 2x -2` has y2 = x^(-2), and doesn't say that
+  x can't be 0.
+- **"Give k a value" can lead nowhere.** `x^4 0 "k x+1" --parameter k` advises it, but the point is
+  irregular for every k.
+- **With a parameter, a shared factor hides the list in step 6.** Legendre's equation times 1 - x^2 is
+  how the associated equation is typed for m = 0. For
+  `"(1-x^2)^2" "-2x(1-x^2)" "l(l+1)(1-x^2)" --parameter l`, step 6 only says to give l a value.
+- **A high power is slow to move to a decimal point.** `1 0 x^1000 --at 0.123456` takes 45 s, or 79 s
+  with `--initial 1,1`. Python writes out the moved R in 0.3 s. It's like the bug above, but unlikely
+  to be typed.
+- **Order 10,000 can take far more memory than the README's 1 GB for Bessel.**
+  `x 1/3 1.23456789 --order 10000` took 13 minutes and nearly 12 GB, and printed 7 GB. It exited with 0.
+- **A misspelled option isn't named.** `1 0 1 --ord 3` gets "too many arguments for P Q R".
+
+### What I tried
+
+- Endings beside a logarithm, and sums, which are only tested. I ran 120,000 small random equations,
+  some with a shared factor, and compared each with 160 terms of my own, worked out modulo a large
+  prime. About 80,000 had a logarithm. Its series ended in some 2,000 of those, including over 70
+  where y1 didn't, and over 900 others had a sum that ends. The coefficients, C and every ending agreed,
+  and the printed coefficients met the printed rules of steps 4 and 5.
+- Long numbers. 4,000 equations had exponents, gaps, endings and coefficients near 2^63, 2^64 and
+  higher powers of 2 and 10. Their exponents and y1 agreed with Python's fractions, as did Bessel's y1
+  at order 3,000. I also tried the advice on each side of the largest `--steps`.
+- Each allowed letter as the parameter, in ten forms that begin with a minus sign. Only the known `-h`
+  failed. Pasted text such as `−x` and `x²` is refused, with its place.
+- Output to a terminal, to a pipe that doesn't block, and to a reader that waits 400 s, and a run that
+  was stopped and continued. Each got the whole report. A file that's cut short by a size limit gives
+  exit code 3, and Ctrl-C ends a long search at once.
+- The times of about 50 large runs, including Heun's, Airy's, the spheroidal and the anharmonic
+  oscillator's equations, with decimals, a parameter or `--initial`. Only those with the power 1,000
+  at a decimal point, and the one at order 10,000 above, took over 35 s.
