@@ -209,6 +209,20 @@ test "a series that diverges past another root of P isn't said to hold there" wi
   })
 }
 
+test "the line on convergence names a point other than 0" with scenarios {
+  with_tool(() => {
+    expect_closing("1-x^2 -2x 1 --at 0.9 --order 2", [
+      "They do while |x - 9/10| < |z - 9/10| for each root x = z of P other than 9/10, real or complex.",
+    ])
+    expect_closing("1+x^2 x 2 --at -2/3 --order 2", [
+      "They do while |x + 2/3| < |z + 2/3| for each root x = z of P other than -2/3, real or complex.",
+    ])
+    expect_closing("1+x^2 x 2 --order 2", [
+      "They do while |x| < |z| for each root z of P other than 0, real or complex.",
+    ])
+  })
+}
+
 test "what the rule settles at once is settled past the limit" with scenarios {
   with_tool(() => {
     expect_lines("x 1-x 10^9", 0, [
