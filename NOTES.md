@@ -48,7 +48,8 @@ None.
 - Around a point other than 0, series are in t = x - point. One that's given whole, and has no
   logarithm, is also written in x, unless there's a parameter. The point can't be infinity.
 - If y1 or y2 is endless and P has a root besides the point, the general solution is given only where
-  the series converge. The report says how far that's sure to be, but doesn't work out P's roots.
+  the series converge. The report says how far that's sure to be, in x and by the roots of the P that
+  was typed, as in `|x + 2/3| < |z + 2/3|`. It doesn't work out those roots.
 - A factor that P, Q and R share doesn't make a point singular. It isn't canceled in the working.
 - An explanation of what's unsupported goes to standard output, after the working that led to it.
 - Products and quotients are read from left to right, so `1/2x` is half of x. Dividing by x is

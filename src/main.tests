@@ -199,7 +199,7 @@ test "a series that diverges past another root of P isn't said to hold there" wi
     // y2 has ln(2 + t) in it, whose series diverges for t > 2.
     expect_lines("1-x^2 -2x 6 --at 1", 0, [
       "The general solution is c1 y1 + c2 y2, for t > 0, where the series converge.",
-      "They do while |t| < |z| for each root z of P other than 0, real or complex.",
+      "They do while |x - 1| < |z - 1| for each root x = z of P other than 1, real or complex.",
     ])
 
     // y1 is arctan x, whose series diverges for |x| > 1.

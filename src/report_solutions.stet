@@ -271,9 +271,13 @@ fn general_solution(setting: Setting, found: Outcome) -> List<Text> {
   may_diverge = has_other_root and both.any(each => each.ending is not :at(_))
   if not may_diverge { return ["{general}."] }
 
+  // This is in x, so that P can't be taken for the one in t.
+  point = setting.point
+  nearer = "|{notation.offset("x", point.neg())}| < |{notation.offset("z", point.neg())}|"
+  root = if point.is_zero() { "z" } else { "x = z" }
   [
     "{general}, where the series converge.",
-    "They do while |{variable}| < |z| for each root z of P other than 0, real or complex.",
+    "They do while {nearer} for each root {root} of P other than {point}, real or complex.",
   ]
 }
 

@@ -64,4 +64,4 @@ Solutions to order 2
    Substituting y1 cancels every term through t^1.
    Substituting y2 cancels every term through t^1.
    The general solution is c1 y1 + c2 y2, for t > 0, where the series converge.
-   They do while |t| < |z| for each root z of P other than 0, real or complex.
+   They do while |x - 1| < |z - 1| for each root x = z of P other than 1, real or complex.
