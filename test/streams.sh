@@ -28,6 +28,16 @@ grep -qF 'past k^2' err
 grep -qF ' + x^9999 + x^10000 + O(x^10001)' out
 grep -qF 'Substituting y cancels every term through x^9998.' out
 
+# Long polynomials around a point other than 0, as solutions and in the equation.
+timeout 20 "$PROGRAM" 1-x^2 -2x '2000*2001' --at 1 --order 2000 > out
+grep -q '^   In x, y1 = .*x^2000$' out
+timeout 90 "$PROGRAM" 1-x^2 -2x '999*1000' --at 0.123456 --order 999 > out
+grep -q '^   In x, y2 .*x^999$' out
+timeout 20 "$PROGRAM" 1 '-2(x - 0.123456)' 2000 --at 0.123456 --order 1000 --initial 3,0 > out
+grep -q '^   In x, y = .*x^1000$' out
+timeout 20 "$PROGRAM" 1 0 x^1000 --at 0.123456 > out
+grep -qF 'Solutions to order 8' out
+
 # These series would take days to decide, but their coefficients needn't wait for that.
 timeout 20 "$PROGRAM" 1 '1 + x/10^6' -1 --order 3 --steps 1000000 > out 2> err &
 running=$!
