@@ -122,6 +122,9 @@ pub fn Fraction.add(self, other: Fraction) -> Fraction {
 
   if @is_zero() { return other }
   if other.is_zero() { return self }
+  if @is_whole() and other.is_whole() {
+    return Fraction.of_integer(@numerator.add(other.numerator))
+  }
 
   bottoms = cancel(@denominator, other.denominator)
   sum = @numerator.mul(bottoms.right).add(other.numerator.mul(bottoms.left))
@@ -189,6 +192,20 @@ pub fn Fraction.div(self, divisor: Fraction) -> Fraction {
 
   numerator = if divisor.is_negative() { divisor.denominator.neg() } else { divisor.denominator }
   @mul(Fraction { numerator, denominator: divisor.numerator.abs() })
+}
+
+// The least number that makes each of these whole, when it multiplies them.
+pub fn common_denominator(values: [Fraction]) -> Fraction {
+  claim result.top() > 0
+
+  var common = Integer.from_int(1)
+  for each in values {
+    invariant common.value() > 0
+
+    common = common.mul(cancel(common, each.denominator).right)
+  }
+
+  Fraction.of_integer(common)
 }
 
 // Returns none unless this is the square of a fraction.

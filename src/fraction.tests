@@ -27,6 +27,18 @@ test "every square has its root, and twice a square has none" (a: Top, b: Bottom
   }
 }
 
+test "a common denominator is the least that makes each whole" (
+  a: Top,
+  b: Bottom,
+  c: Top,
+  d: Bottom,
+) {
+  (left, right) = (b / a.abs().gcd(b), d / c.abs().gcd(d))
+  expect common_denominator([Fraction.ratio(a, b), Fraction.ratio(c, d)])
+    == Fraction(left * right / left.gcd(right))
+  expect common_denominator([]) == Fraction(1)
+}
+
 test "numbers grow past 64 bits" {
   var product = Fraction(1)
   for n in 1..=25 { product = product.div(Fraction(-n)) }

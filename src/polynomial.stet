@@ -231,28 +231,91 @@ pub fn Polynomial.at(self, point: Fraction) -> Fraction {
 }
 
 // For p(x), returns p(x + offset).
+//
+// The steps number about the degree squared, and bringing a long fraction to lowest terms at each
+// would take minutes. So the variable and the values are scaled until each step only adds whole
+// numbers: if q(u) = p(offset u), then p(x + offset) = q(x/offset + 1).
 pub fn Polynomial.shift(self, offset: Fraction) -> Polynomial {
   claim every x: Rational { result.value_at(x) == @value_at(x.add(offset.value())) } by {
     rationals.zero_and_one(x)
-    horner_is_right(@coefficients, 0, x.add(offset.value()))
+    if not offset.value().is_zero() { steps_of_one(x, offset.value()) }
   }
 
   if offset.is_zero() { return self }
 
-  moved = Polynomial([offset, Fraction(1)])
-  prove every x: Rational { moved.value_at(x) == x.add(offset.value()) } by {
-    short_sums(moved.coefficients, x)
-    rationals.zero_and_one(x)
+  stretched = @stretch(offset)
+  common = fraction.common_denominator(stretched.coefficients)
+  moved = stretched.scale(common).shift_by_one().div(common)
+  prove every u: Rational { moved.value_at(u) == stretched.value_at(u.add(whole(1))) } by {
+    rationals.undo_product(stretched.value_at(u.add(whole(1))), common.value())
   }
 
-  var shifted = Polynomial.zero()
-  for power, each in reverse @coefficients {
-    invariant every x: Rational {
-      shifted.value_at(x) == horner(@coefficients, power, x.add(offset.value()))
+  moved.stretch(Fraction(1).div(offset))
+}
+
+// For p(x), returns p(factor x).
+fn Polynomial.stretch(self, factor: Fraction) -> Polynomial {
+  claim every x: Rational { result.value_at(x) == @value_at(factor.value().mul(x)) }
+
+  var stretched = List<Fraction>(), multiplier = Fraction(1)
+  for power, each in @coefficients {
+    invariant stretched.size == power and multiplier.value() == factor.value().power(power)
+    invariant every i in 0..power {
+      stretched[i].value() == @coefficients[i].value().mul(factor.value().power(i))
     }
 
-    shifted = moved.mul(shifted).add(Polynomial.constant(each))
+    stretched.push(each.mul(multiplier))
+    multiplier = factor.mul(multiplier)
   }
 
-  shifted
+  prove every x: Rational { sum_at(stretched, x) == @value_at(factor.value().mul(x)) } by {
+    terms_stretch(@coefficients, stretched, factor.value(), x)
+  }
+
+  Polynomial(stretched)
+}
+
+// For p(x), returns p(x + 1). This is Horner's rule, worked in place.
+fn Polynomial.shift_by_one(self) -> Polynomial {
+  claim every x: Rational { result.value_at(x) == @value_at(x.add(whole(1))) }
+
+  var shifted = copy @coefficients
+  for low in reverse 0..@coefficients.size {
+    invariant shifted.size == @coefficients.size and shifted[..low] == @coefficients[..low]
+    invariant every x: Rational {
+      horner(shifted, low, x) == horner(@coefficients, low, x.add(whole(1)))
+    }
+
+    spec before = shifted
+    add_next(edit shifted, low)
+    prove every x: Rational {
+      horner(shifted, low, x) == horner(@coefficients, low, x.add(whole(1)))
+    } by {
+      next_is_added(before, shifted, low, x)
+    }
+  }
+
+  prove every x: Rational { sum_at(shifted, x) == @value_at(x.add(whole(1))) } by {
+    horner_is_right(shifted, 0, x)
+    horner_is_right(@coefficients, 0, x.add(whole(1)))
+  }
+
+  Polynomial(shifted)
+}
+
+// Adds to each coefficient from `low` on the one that follows it.
+fn add_next(edit coefficients: [Fraction], low: Size) {
+  require low < coefficients.size
+  claim coefficients[..low] == (old coefficients)[..low]
+  claim has_next_added(old coefficients, coefficients, low, coefficients.size)
+
+  for i in low..coefficients.size - 1 {
+    invariant coefficients[..low] == (old coefficients)[..low]
+    invariant coefficients[i..] == (old coefficients)[i..]
+    invariant has_next_added(old coefficients, coefficients, low, i)
+
+    coefficients[i] = coefficients[i].add(coefficients[i + 1])
+  }
+
+  proof rationals.zero_and_one(item(coefficients, coefficients.size - 1))
 }

@@ -24,6 +24,17 @@ test "each operation agrees with the values at a point" (
   expect p.add(p.neg()) == Polynomial.zero()
 }
 
+test "a polynomial with fractions is moved exactly, and moving it back restores it" (
+  tops: Coefficients,
+  top: Small,
+  offset: Small,
+) {
+  p = Polynomial(List.filled_by(tops.size, power => Fraction.ratio(tops[power], power + 2)))
+  (x, step) = (Fraction.ratio(top, 7), Fraction.ratio(offset, 6))
+  expect p.shift(step).at(x) == p.at(x.add(step))
+  expect p.shift(step).shift(step.neg()) == p
+}
+
 test "a value, a derivative and the powers that appear" {
   p = Polynomial.of_ints([0, 0, 3, -1, 0])
   expect p.at(Fraction(2)) == Fraction(4)

@@ -157,6 +157,16 @@ pub proof fn reciprocal(a: Rational, b: Rational) {
   zero_and_one(a.div(b))
 }
 
+pub proof fn undo_product(a: Rational, b: Rational) {
+  require not b.is_zero()
+  claim a.mul(b).div(b) == a
+
+  reciprocal(a.mul(b), b)
+  divide(whole(1), b)
+  associate(a, b, whole(1).div(b))
+  zero_and_one(a)
+}
+
 pub proof fn zero_product(a: Rational, b: Rational) {
   claim a.mul(b).is_zero() == (a.is_zero() or b.is_zero())
 
@@ -187,6 +197,17 @@ pub proof fn powers_multiply(x: Rational, m: Int, n: Int) {
   if m > 0 {
     powers_multiply(x, m - 1, n)
     associate(x, x.power(m - 1), x.power(n))
+  }
+}
+
+pub proof fn power_of_product(x: Rational, y: Rational, n: Int) {
+  require n >= 0
+  claim x.mul(y).power(n) == x.power(n).mul(y.power(n))
+
+  zero_and_one(whole(1))
+  if n > 0 {
+    power_of_product(x, y, n - 1)
+    regroup(x, y, x.power(n - 1), y.power(n - 1))
   }
 }
 

@@ -76,6 +76,20 @@ proof fn terms_scale(before: [Fraction], after: [Fraction], factor: Rational, x:
   }
 }
 
+proof fn terms_stretch(before: [Fraction], after: [Fraction], factor: Rational, x: Rational) {
+  require before.size == after.size
+  require every i in 0..before.size { after[i].value() == before[i].value().mul(factor.power(i)) }
+  decreases before.size
+  claim sum_at(after, x) == sum_at(before, factor.mul(x))
+
+  last = before.size - 1
+  if last >= 0 {
+    terms_stretch(before[..last], after[..last], factor, x)
+    rationals.power_of_product(factor, x, last)
+    rationals.associate(before[last].value(), factor.power(last), x.power(last))
+  }
+}
+
 proof fn one_term_grows(
   before: [Fraction],
   after: [Fraction],
@@ -224,6 +238,48 @@ proof fn horner_is_right(coefficients: [Fraction], from: Int, x: Rational) {
       higher.mul(x.power(from + 1)),
     )
   }
+}
+
+spec fn has_next_added(before: [Fraction], after: [Fraction], from: Int, to: Int) -> Bool {
+  every i in from..to { item(after, i) == item(before, i).add(item(before, i + 1)) }
+}
+
+// Adding the next coefficient to each is a step of Horner's rule at x + 1.
+proof fn next_is_added(before: [Fraction], after: [Fraction], from: Int, x: Rational) {
+  spec higher = horner(before, from + 1, x)
+
+  require 0 <= from <= before.size, after.size == before.size
+  require has_next_added(before, after, from, before.size)
+  decreases before.size - from
+
+  claim horner(after, from, x) == horner(before, from, x).add(higher)
+  claim horner(after, from, x) == higher.mul(x.add(whole(1))).add(item(before, from))
+
+  rationals.zero_and_one(higher)
+  rationals.zero_and_one(x)
+  rationals.distribute(x, whole(1), higher)
+  rationals.associate(higher.mul(x), higher, item(before, from))
+  rationals.associate(higher.mul(x), item(before, from), higher)
+  rationals.commute(higher, item(before, from))
+  if from < before.size {
+    highest = horner(before, from + 2, x)
+    next_is_added(before, after, from + 1, x)
+    rationals.zero_and_one(item(before, from + 1))
+    rationals.distribute(higher, highest, x)
+    rationals.regroup(higher.mul(x), highest.mul(x), item(before, from), item(before, from + 1))
+  }
+}
+
+// With the offset as its unit, x moves by 1.
+proof fn steps_of_one(x: Rational, offset: Rational) {
+  require not offset.is_zero()
+  claim offset.mul(whole(1).div(offset).mul(x).add(whole(1))) == x.add(offset)
+
+  rationals.divide(whole(1), offset)
+  rationals.distribute(whole(1).div(offset).mul(x), whole(1), offset)
+  rationals.associate(offset, whole(1).div(offset), x)
+  rationals.zero_and_one(x)
+  rationals.zero_and_one(offset)
 }
 
 proof fn short_sums(coefficients: [Fraction], x: Rational) {
