@@ -133,6 +133,9 @@ pub fn Bivariate.raise(self, power: Int) -> Bivariate {
   @map_layers(each => each.raise(power))
 }
 
+// Leaves out the terms past this power of the variable.
+pub fn Bivariate.up_to(self, power: Size) -> Bivariate { @map_layers(each => each.up_to(power)) }
+
 pub fn Bivariate.derivative(self) -> Bivariate { @map_layers(each => each.derivative()) }
 
 // For p(x), returns p(x + offset).

@@ -28,6 +28,13 @@ pub fn Equation.with_value(self, value: Fraction) -> Equation {
   Equation { p: @p, q: @q.with_value(value), r: @r.with_value(value) }
 }
 
+// Leaves out the terms of P, Q and R past this power.
+pub fn Equation.up_to(self, power: Int) -> Equation {
+  require power >= @zero_order()
+
+  Equation { p: @p.up_to(power), q: @q.up_to(power), r: @r.up_to(power) }
+}
+
 // The order of P's zero at 0, which is 0 if it has none.
 pub fn Equation.zero_order(self) -> Int { @p.lowest_power() else panic("P isn't 0") }
 

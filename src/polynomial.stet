@@ -197,6 +197,11 @@ pub fn Polynomial.raise(self, power: Int) -> Polynomial {
   Polynomial(List.filled(power, Fraction(0)) + @coefficients)
 }
 
+// Leaves out the terms past this power.
+pub fn Polynomial.up_to(self, power: Size) -> Polynomial {
+  Polynomial(@coefficients.first_items(power + 1))
+}
+
 // The derivative of c x^2 + b x + a is 2 c x + b.
 pub spec fn Polynomial.quadratic_slope(self, x: Rational) -> Rational {
   item(@coefficients, 2).mul(whole(2)).mul(x).add(item(@coefficients, 1))

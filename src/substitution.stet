@@ -17,7 +17,11 @@ pub fn solves(equation: Equation, y: Candidate) -> Bool {
 
 // Returns true if substituting the candidate leaves no term in x^power or below.
 pub fn cancels_through(equation: Equation, y: Candidate, power: Fraction) -> Bool {
-  left = residual(equation, y)
+  // A term of P, Q or R in x^j adds nothing below x^(j + exponent - 2). Those that are too high to
+  // matter are left out, as there may be a thousand, each a long fraction.
+  highest =
+    power.sub(y.exponent).add(Fraction(2)).to_int() else panic("it's whole steps from the exponent")
+  left = residual(equation.up_to(max(highest, equation.zero_order())), y)
   [left.plain.lowest_power(), left.logged.lowest_power()].all(lowest => match lowest {
     some(index) => power.is_below(left.exponent.add(Fraction(index)))
     none => true
