@@ -176,12 +176,21 @@ pub fn Bivariate.scale(self, factor: Polynomial) -> Bivariate {
   Bivariate.of_coefficients([factor]).mul(self)
 }
 
+// The denominators are cleared first, so that no step has to bring a long fraction to lowest terms.
 pub fn Bivariate.pow(self, exponent: Int) -> Bivariate {
   require exponent >= 0
 
+  common = fraction.common_denominator(@layers.flat_map(each => each.coefficients))
+  divisor = Fraction.of_integer(common.numerator.pow(exponent))
+  @map_layers(each => each.scale(common))
+    .pow_by_squaring(exponent)
+    .map_layers(each => each.div(divisor))
+}
+
+fn Bivariate.pow_by_squaring(self, exponent: Size) -> Bivariate {
   if exponent == 0 { return Bivariate.of(Polynomial.of_ints([1])) }
 
-  half = @pow(exponent / 2)
+  half = @pow_by_squaring(exponent / 2)
   square = half.mul(half)
   if exponent % 2 == 0 { square } else { square.mul(self) }
 }

@@ -30,6 +30,15 @@ test "each operation agrees with the values at a point" (
   expect Bivariate.of_coefficients(List.filled_by(p.degree() + 1, n => p.coefficient(n))) == p
 }
 
+test "a power of fractions is their repeated product" (layers: Layers, power: Power) {
+  p = of_ints(layers)
+    .shift(Fraction.ratio(2, 3))
+    .scale(Polynomial([Fraction.ratio(1, 4), Fraction(1)]))
+  var repeated = of_ints([[1]])
+  for _ in 0..power { repeated = repeated.mul(p) }
+  expect p.pow(power) == repeated
+}
+
 test "the powers that appear" {
   // This is 3x^2 + K^2 (x - x^3).
   p = of_ints([[0, 0, 3], [], [0, 1, 0, -1]])

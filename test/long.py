@@ -70,5 +70,9 @@ def main():
         for place in range(3):
             check_equation(place, 0, point, rng.randint(400, 600))
 
+    # A power that's long as it's typed.
+    for root in POINTS[-2:]:
+        check_equation(2, root, Fraction(1), 800)
+
 
 main()
