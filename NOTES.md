@@ -25,6 +25,7 @@ None.
     have the coefficients and C that I get by typing that number into the equation.
 11. A list in step 6 has a value at n just when the series then has no logarithm and ends at n.
 12. With `--initial`, y solves my equation, and has the value and the slope that I gave.
+13. A solution that's written in x is exactly the one that's written in t.
 
 ## Other rules
 

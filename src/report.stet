@@ -9,6 +9,7 @@ import ./notation { Letters }
 import ./outcome { Decided, Listed, Outcome }
 import ./polynomial { Polynomial }
 import ./quadratic { Pair, Roots, Surds }
+import ./rationals { Rational }
 import ./recurrence { Link, Rule }
 import ./sizes { max_order, max_parameter_steps, max_steps }
 import ./solve { Solution, Solutions }
@@ -23,6 +24,15 @@ fn Setting.variable(self) -> Str {
 }
 
 fn Setting.letters(self, variable: Str) -> Letters { Letters { variable, parameter: @parameter } }
+
+// Takes a polynomial in t back to x. Each solution that's written in x comes from here.
+fn Setting.moved_back(self, in_t: Polynomial) -> Polynomial {
+  claim every t: Rational { result.value_at(t.add(@point.value())) == in_t.value_at(t) } by {
+    rationals.subtract(t, @point.value())
+  }
+
+  in_t.shift(@point.neg())
+}
 
 // Writes a coefficient, which is a polynomial in the parameter.
 fn Setting.value_text(self, value: Polynomial) -> Text { notation.expanded(value, @parameter) }

@@ -208,7 +208,7 @@ fn answer(setting: Setting, found: Outcome) -> Text {
     for (name, each) in named {
       is_plain = each.solution.log_constant.is_zero() and not setting.equation.has_parameter()
       if is_plain and found.is_complete(each) {
-        lines.push("In x, {name} = {in_x(each.solution, setting.point)}")
+        lines.push("In x, {name} = {in_x(setting, each.solution)}")
       }
     }
   }
@@ -248,7 +248,7 @@ fn fitted_lines(setting: Setting, found: Outcome, y: Decided) -> List<Text> {
 
   var lines: List<Text> = ["y = {notation.sum(terms)}"]
   if found.is_complete(y) and not setting.point.is_zero() {
-    lines.push("In x, y = {notation.sum(notation.terms(series.shift(setting.point.neg()), "x"))}")
+    lines.push("In x, y = {notation.sum(notation.terms(setting.moved_back(series), "x"))}")
   }
 
   lines.push(cancels_text(setting, found, "y", y))
@@ -300,9 +300,10 @@ fn series_text(setting: Setting, solution: Solution, cut_off: Text? = none) -> T
 }
 
 // Writes a complete solution with its polynomial multiplied out in x, as textbooks list them.
-fn in_x(solution: Solution, point: Fraction) -> Text {
-  leading = notation.power_factor("({notation.offset("x", point.neg())})", solution.exponent)
-  with_leading(leading, notation.terms(solution.series.layer(0).shift(point.neg()), "x"))
+fn in_x(setting: Setting, solution: Solution) -> Text {
+  t = notation.offset("x", setting.point.neg())
+  terms = notation.terms(setting.moved_back(solution.series.layer(0)), "x")
+  with_leading(notation.power_factor("({t})", solution.exponent), terms)
 }
 
 // Multiplies a sum by a leading power, which may be empty. The result is empty if the sum is.
