@@ -609,11 +609,37 @@ test "initial values are written as the point is, and a shared factor isn't sing
   })
 }
 
-test "with the logarithm undecided, there are no series to fit" with scenarios {
+test "an ordinary point gets its series with a limit of 0" with scenarios {
   with_tool(() => {
-    open = run_command("1 1 1 --order 0 --steps 0")
-    expect open.exit_code == 1 and open.stdout.ends_with("Use --steps 1 to decide.\n")
-    expect run_command("1 1 1 --order 0 --steps 0 --initial 2,3") == open
+    for equation in ["1 1 1", "1 1 1 --initial 1,2", "x kx x --parameter k"] {
+      arguments = "{equation} --order 0 --steps 0"
+      expect_lines(arguments, 0, [
+        "At n = 1 it reads 0 b(1) = 0, which holds, so no logarithm is needed.",
+        "y1 = x (1 + O(x))",
+        "y2 = 1 + O(x)",
+      ])
+      expect run_command(arguments) == run_command("{equation} --order 0 --steps 1")
+    }
+
+    expect_closing("1 1 1 --order 0 --steps 0 --initial 1,2", [
+      "y = 1 + O(x)",
+      "Substituting y cancels every term through x^(-2).",
+    ])
+  })
+}
+
+test "a limit of 0 still holds for an ending, and at a singular point" with scenarios {
+  with_tool(() => {
+    expect_endings("1 1+x -1 --order 0 --steps 0", [
+      "The series in y1 never ends.",
+      "Not decided: the series in y2 could end as late as n = 1.",
+      "Use --steps 1 to decide.",
+    ])
+    for equation in ["x 0 1", "x 0 k --parameter k"] {
+      expect_lines("{equation} --order 0 --steps 0", 1, [
+        "That is settled at n = 1, past the limit of 0, so no series is printed.",
+      ])
+    }
   })
 }
 
