@@ -245,6 +245,12 @@ fn explain(setting: report.Setting, order: Order, limit: Steps, start: Initial?)
         and report.working never called)
   }
 
+  // An ordinary point always gets its two series, and never a logarithm or a doubt about one.
+  spec is_ordinary = setting.equation.classify() == :ordinary
+  claim if succeeds and is_ordinary { result == :done and report.conclusion called }
+  claim before report.logarithm_undecided(_, _, _) { not is_ordinary }
+  claim before report.working(_, found) { not is_ordinary or found.second.log_constant.is_zero() }
+
   // A finished report has y just if initial values were given, and y is for those.
   claim if succeeds and result == :done and start is not none { report.fitted called }
   claim before report.fitted(_, _, y) { start is some(wanted) and y.initial == wanted }

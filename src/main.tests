@@ -1,6 +1,7 @@
 // These tests run the real main on a simulated machine.
 import server/scenarios { CommandResult, run_command }
-import ./helpers { Small, Spot }
+import ./helpers { Small, Spot, Tail }
+import ./notation
 
 fn with_tool(scene: fn()) { scenarios.run(main, autostart: false, scene) }
 
@@ -624,6 +625,29 @@ test "an ordinary point gets its series with a limit of 0" with scenarios {
     expect_closing("1 1 1 --order 0 --steps 0 --initial 1,2", [
       "y = 1 + O(x)",
       "Substituting y cancels every term through x^(-2).",
+    ])
+  })
+}
+
+fn typed(coefficients: [Int]) -> Text { notation.expanded(Polynomial.of_ints(coefficients), "x") }
+
+test "every ordinary point gets two series and no logarithm, at the lowest limits too" (
+  p: Tail,
+  q: Tail,
+  r: Tail,
+  has_shared_factor: Bool,
+  has_parameter: Bool,
+  order: Bool,
+  steps: Bool,
+) with scenarios {
+  factor = if has_shared_factor { "x^2" } else { "1" }
+  (kept, option) = if has_parameter { ("+ k", "--parameter k") } else { ("", "") }
+  equation = "'{factor}({typed([1] + p)})' '{factor}({typed(q)} {kept})' '{factor}({typed(r)})'"
+  with_tool(() => {
+    expect_lines("{equation} {option} --order {Int(order)} --steps {Int(steps)}", 0, [
+      "So x = 0 is an ordinary point.",
+      "At n = 1 it reads 0 b(1) = 0, which holds, so no logarithm is needed.",
+      "Solutions to order {Int(order)}",
     ])
   })
 }

@@ -112,7 +112,7 @@ def main():
         scale = rng.choice(numbers[1:])
         initial = rng.choice([(scale, scale * g.get((1, 0), 0)), (scale, rng.choice(numbers)), (0, scale)])
         point, order = rng.choice([0, 0, 1, Fraction(-2, 3)]), rng.choice([0, 1, 2, 3, 8])
-        said = check([shared + as_list(each) for each in equation], point, order, rng.choice([1, 2, 4, 1000]), initial)
+        said = check([shared + as_list(each) for each in equation], point, order, rng.choice([0, 1, 2, 4, 1000]), initial)
         seen[said, "multiple" if 0 in initial else "overlapping" if stride == 1 else "apart"] += 1
 
     # Each answer has to come up often for each kind of y, or the equations no longer test it.

@@ -19,6 +19,7 @@ class Model:
                 if c:
                     self.terms.setdefault(power - derivatives - lowest + 2, [0, 0, 0])[derivatives] = c
 
+        self.is_ordinary = not any(q[:lowest]) and not any(r[:lowest])
         self.a = self.solve(r1, 1)
         self.constant, self.left_at_gap = Fraction(0), 0
         if self.gap == 0:
@@ -68,7 +69,7 @@ class Model:
 
     def is_logarithm_open(self, limit):
         """Returns true if it takes the recurrence past the limit to see whether y2 needs a logarithm."""
-        if self.gap <= limit or len(self.terms) == 1 or self.gap % gcd(*self.terms):
+        if self.is_ordinary or self.gap <= limit or len(self.terms) == 1 or self.gap % gcd(*self.terms):
             return False
         if len(self.terms) == 2:
             return all(stop >= self.gap for stop in self.stops(self.r2))
