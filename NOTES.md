@@ -9,8 +9,8 @@ None.
 1. If I substitute a printed series, every term cancels exactly, through the power that it states.
 2. I get two solutions, and neither is a multiple of the other.
 3. I see a logarithm when the recurrence requires one, and only then, whatever order I ask for.
-   Only if that's settled past the limit may I be told "not decided" instead. With a parameter, it's
-   required for just the values at which C isn't 0.
+   Only at a singular point, if that's settled past the limit, may I be told "not decided" instead.
+   With a parameter, it's required for just the values at which C isn't 0.
 4. I'm told that a series ends when it does, and only then, whatever order I ask for. Only if it
    could end past the limit may I be told "not decided" instead. With a parameter, I'm told the
    condition for ending, with two exceptions, where I'm told to give it a value: a recurrence of more
@@ -26,6 +26,7 @@ None.
 11. A list in step 6 has a value at n just when the series then has no logarithm and ends at n.
 12. With `--initial`, y solves my equation, and has the value and the slope that I gave.
 13. A solution that's written in x is exactly the one that's written in t.
+14. At an ordinary point, I always get two series, and never a logarithm or a doubt about one.
 
 ## Other rules
 
@@ -39,7 +40,8 @@ None.
   later end. Beside a logarithm, an early end can't be confirmed before the last such n, so it's left
   undecided.
 - A y2 that ends within the limit, before the n that settles the logarithm, shows that there's none.
-  Otherwise the recurrence has to be followed to that n, even at an ordinary point, where it's 1.
+  Otherwise the recurrence has to be followed to that n. At an ordinary point it's 1, and that step is
+  taken even with a limit of 0, which still holds for the endings.
 - y1 belongs to the larger exponent. An ordinary point is treated like any other, with exponents 1
   and 0, so there y1 begins with x and y2 with 1.
 - y1 and y2 begin with the coefficient 1, except that with equal exponents y2 begins with
@@ -74,6 +76,4 @@ None.
   counted from y's leading power. If it never ends, nothing is added.
 - A y that's written in x is multiplied out there too, with no factor in front.
 - At order 0, a y whose value isn't 0 shows only that value, as in `2 + O(x)`.
-- If the logarithm is undecided, which at an ordinary point takes `--order 0 --steps 0`, there's no y1
-  or y2, and so no section for `--initial`.
 - If the reader closes the output pipe, the program ends quietly with 141.

@@ -109,6 +109,21 @@ pub spec fn Equation.has_exponents(self, larger: Rational, smaller: Rational) ->
     and every r: Rational { @is_exponent(r) == (r == larger or r == smaller) }
 }
 
+pub proof fn Equation.ordinary_exponents(self) {
+  require always_finite(0, @q, @p), always_finite(0, @r, @p)
+  claim @is_exponent(whole(0)) and @is_exponent(whole(1))
+
+  m = @p.coefficients.find_where(each => each.top() != 0) else 0
+  rationals.zero_and_one(item(@q.without_parameter(), m - 1))
+  rationals.zero_and_one(item(@r.without_parameter(), m - 2))
+  prove item(@q.without_parameter(), m - 1).is_zero()
+  prove item(@r.without_parameter(), m - 2).is_zero()
+  rationals.subtract(whole(1), whole(1))
+  rationals.zero_and_one(item(@p.coefficients, m))
+  rationals.zero_and_one(item(@p.coefficients, m).mul(whole(0).sub(whole(1))))
+  rationals.zero_and_one(whole(0))
+}
+
 // The quadratic whose roots are the leading exponents: r(r - 1) + r lim x Q/P + lim x^2 R/P.
 pub fn Equation.indicial(self) -> Polynomial {
   require @classify() != :irregular_singular

@@ -303,6 +303,7 @@ fn explain(setting: report.Setting, order: Order, limit: Steps, start: Initial?)
     any report.working(_, _) returned text { io.write_stdout(text.bytes) returned _ }
   }
 
+  prove if is_ordinary { is_supported } by { setting.equation.ordinary_exponents() }
   if setting.equation.parameter_settles_exponents() {
     io.write_stdout(report.exponents_unsettled(setting.parameter))
     return :unsupported

@@ -54,7 +54,8 @@ pub spec fn Solutions.gap_value(self) -> Rational {
 
 pub fn Solutions.gap(self) -> Fraction { @first.exponent.sub(@second.exponent) }
 
-// Returns none if whether y2 needs a logarithm is settled only past the limit.
+// Returns none if the point is singular, and whether y2 needs a logarithm is settled only past the
+// limit.
 pub fn solve(equation: Equation, exponents: Pair, order: Size, limit: Size) -> Solutions? {
   proved require equation.classify() != :irregular_singular
   proved require equation.has_exponents(exponents.larger.value(), exponents.smaller.value())
@@ -85,7 +86,12 @@ pub fn solve(equation: Equation, exponents: Pair, order: Size, limit: Size) -> S
     found.second.log_constant == step.term.logged
   }
 
-  // That's left open only if the gap is whole and past the limit, and y2 doesn't end within it.
+  claim if equation.classify() == :ordinary {
+    result is some(found) and found.second.log_constant.is_zero()
+  }
+
+  // The logarithm is left open only if the gap is whole and past the limit, and y2 doesn't end
+  // within it.
   spec exponent_gap = exponents.larger.value().sub(exponents.smaller.value())
   claim if result is none { exponent_gap.bottom == 1 and exponent_gap.top > limit }
   claim every k: Rational {
@@ -107,7 +113,15 @@ pub fn solve(equation: Equation, exponents: Pair, order: Size, limit: Size) -> S
     exponents.larger.value(),
     exponents.smaller.value(),
   )
-  meeting = try meet(second_rule, gap, limit)
+
+  // An ordinary point's gap is 1, and that step is taken whatever the limit.
+  is_ordinary = equation.classify() == :ordinary
+  prove if is_ordinary { gap.value() == whole(1) } by {
+    equation.ordinary_exponents()
+    rationals.takes_nothing(whole(1))
+  }
+
+  meeting = try meet(second_rule, gap, if is_ordinary { max(limit, 1) } else { limit })
   (second_recipe, log_constant) = match meeting {
     :never_met | :passed => (Recipe.plain(second_rule), Polynomial.zero())
     :at_start => (Recipe.logarithmic(second_rule), Polynomial.constant(Fraction(1)))
@@ -189,6 +203,8 @@ pub fn follow(
 }
 
 pub fn Solutions.pass_check(self, equation: Equation) -> Bool {
+  if equation.classify() == :ordinary and not @second.log_constant.is_zero() { return false }
+
   @are_independent() and @first.holds(equation, @first) and @second.holds(equation, @first)
 }
 
