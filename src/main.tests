@@ -422,6 +422,9 @@ test "whole reports with a parameter" with scenarios {
     ("surds", "1 -2x k^2 --parameter k --order 2", 0),
     ("oscillator", "1 0 E-x^2 --parameter E --order 4", 0),
     ("bessel", "x^2 x x^2-v^2 --parameter v", 1),
+    ("irregular", "x^4 0 'k x+1' --parameter k", 1),
+    ("irregular_at_most", "x^3 k 1 --parameter k", 1),
+    ("irregular_unseen", "x^4 0 k+x --parameter k", 1),
   )
   (_, report) =
     parameter_reports.first_where(((file, _)) => file == "{name}.out") else panic("it's there")
