@@ -2,7 +2,7 @@
 part proofs/bivariate
 
 import ./fraction { Fraction }
-import ./polynomial { Polynomial }
+import ./polynomial { Polynomial, item }
 import ./rationals { Rational, whole }
 
 // Layer j is the polynomial in the variable that K^j multiplies. So without a parameter there's
@@ -21,6 +21,13 @@ pub spec fn layers_at(layers: [Polynomial], k: Rational, x: Rational) -> Rationa
 
 pub spec fn Bivariate.value_at(self, k: Rational, x: Rational) -> Rational {
   layers_at(@layers, k, x)
+}
+
+// The coefficient of this power of the variable, with k for K.
+pub spec fn term_at(layers: [Polynomial], k: Rational, power: Int) -> Rational {
+  last = layers.last() else return whole(0)
+  degree = layers.size - 1
+  term_at(layers[..degree], k, power).add(item(last.coefficients, power).mul(k.power(degree)))
 }
 
 // The coefficients of the terms that don't hold K.

@@ -3,6 +3,7 @@ import ./bivariate { Bivariate }
 import ./fraction { Fraction }
 import ./polynomial { Polynomial, item }
 import ./rationals { Rational, whole }
+import ./recurrence { Index }
 
 // Q and R may hold a parameter. What's said of the point is then so for all but a few values of it.
 pub data Equation { p: Polynomial, q: Bivariate, r: Bivariate } where not p.is_zero()
@@ -70,6 +71,35 @@ pub fn Equation.parameter_settles_exponents(self) -> Bool {
 
   m = @zero_order()
   @q.has_parameter_below(m) or @r.has_parameter_below(m - 1)
+}
+
+// x^power times top/bottom has a pole, and the parameter isn't in its leading coefficient. That is,
+// some term comes too early, and the parameter is only in later ones.
+pub spec fn has_fixed_pole(power: Int, top: Bivariate, bottom: Polynomial) -> Bool {
+  any i, above in top.without_parameter() {
+    above.top() != 0
+      and is_zero_through(i + power, bottom)
+      and every j in 1..top.layers.size { is_zero_through(i, top.layers[j]) }
+  }
+}
+
+pub spec fn is_zero_through(power: Int, polynomial: Polynomial) -> Bool {
+  every i, each in polynomial.coefficients { i > power or each.top() == 0 }
+}
+
+pub spec fn Equation.has_fixed_high_pole(self) -> Bool {
+  has_fixed_pole(1, @q, @p) or has_fixed_pole(2, @r, @p)
+}
+
+// With k for the parameter, x^power times top/bottom has a pole.
+pub spec fn has_pole_for(k: Rational, power: Int, top: Bivariate, bottom: Polynomial) -> Bool {
+  any at: Index {
+    not bivariate.term_at(top.layers, k, at.n).is_zero() and is_zero_through(at.n + power, bottom)
+  }
+}
+
+pub spec fn Equation.is_irregular_for(self, k: Rational) -> Bool {
+  has_pole_for(k, 1, @q, @p) or has_pole_for(k, 2, @r, @p)
 }
 
 pub fn Equation.classify(self) -> PointKind {

@@ -12,6 +12,7 @@ import ./outcome
 import ./parse
 import ./polynomial { Polynomial }
 import ./quadratic
+import ./rationals { Rational }
 import ./report
 import ./sizes { max_order, max_parameter_power, max_parameter_steps, max_steps }
 import ./solve
@@ -278,6 +279,17 @@ fn explain(setting: report.Setting, order: Order, limit: Steps, start: Initial?)
 
   claim before report.irregular_point() {
     not is_supported and setting.equation.classify() == :irregular_singular
+  }
+
+  // A point that's called irregular is so for every value of the parameter. It's called so if a
+  // pole is too high and the parameter doesn't lead it, as giving a value would then be no use.
+  claim before report.irregular_point() {
+    every k: Rational { setting.equation.is_irregular_for(k) }
+  }
+
+  claim before report.exponents_unsettled(_) { not setting.equation.has_fixed_high_pole() }
+  claim if succeeds and setting.equation.has_fixed_high_pole() {
+    report.classification called and report.irregular_point called
   }
 
   claim before report.exponents_not_rational(_) {

@@ -3,13 +3,17 @@
 
 It has to solve just the equations that it supports, and give the true reason for the others.
 """
+import collections
 import itertools
 import math
 import random
 import re
 from fractions import Fraction
 
-from reading import run
+from reading import evaluate, run
+
+# Each formula in k that's drawn below is 0 at one of these, if it's ever 0.
+VALUES = range(-1, 3)
 
 
 def pole_order(numerator, denominator):
@@ -71,6 +75,42 @@ def check(coefficients, point):
     return outcome
 
 
+def check_parameter(p, q, r, point):
+    """Each coefficient of Q and R is a formula in k. Returns what was said, if the poles alone decide that."""
+    def at(formulas, k):
+        return [evaluate(each.replace("k", f"({k})")) for each in formulas]
+
+    def pole(formulas):
+        """Returns its order for most values, and whether its leading coefficient holds k."""
+        order = max(pole_order(at(formulas, k), p) for k in VALUES)
+        lowest = next(power for power, c in enumerate(p) if c)
+        return order, order > 0 and len({at(formulas, k)[lowest - order] for k in VALUES}) > 1
+
+    def holds_k(formulas, count):
+        return len({tuple(at(formulas, k)[: max(count, 0)]) for k in VALUES}) > 1
+
+    poles, lowest = [pole(q), pole(r)], next(power for power, c in enumerate(p) if c)
+    is_irregular = any(order > most and not may_vanish for (order, may_vanish), most in zip(poles, [1, 2]))
+    if not is_irregular and not holds_k(q, lowest) and not holds_k(r, lowest - 1):
+        return None
+
+    report = run([p, q, r], point, 2, exit_code=1, parameter="k")
+    if not is_irregular:
+        expect_no_series(report, "k is in the terms that settle the exponents")
+        assert "1. Classify" not in report, report
+        return "unsettled"
+
+    expect_no_series(report, "the point is irregular")
+    q_pole, r_pole = (
+        f"has a pole of order {'at most ' * may_vanish}{order}" if order else "is finite" for order, may_vanish in poles
+    )
+    assert f" = 0, Q/P {q_pole} and R/P {r_pole}.\n" in report, report
+    assert f"So x = {point} is an irregular singular point.\n" in report, report
+    for k in VALUES:
+        assert pole_order(at(q, k), p) > 1 or pole_order(at(r, k), p) > 2, report
+    return poles[0][1], poles[1][1]
+
+
 def main():
     rng = random.Random(1)
 
@@ -86,6 +126,16 @@ def main():
         for point in 0, 2, Fraction(-2, 3):
             outcomes.add(check([starting_at(power) for power in powers], point))
     assert len(outcomes) == 5, outcomes
+
+    # A parameter anywhere in the poles, or after them.
+    def formulas():
+        return [rng.choice(["0", "0", "0", "0", "1", "-2", "k", "k-2", "k^2-1"]) for _ in range(5)] + ["k"]
+
+    said = collections.Counter(
+        check_parameter(starting_at(rng.randrange(6)), formulas(), formulas(), rng.choice([0, Fraction(-2, 3)]))
+        for _ in range(600)
+    )
+    assert all(said[each] >= 15 for each in ["unsettled", (False, False), (True, False), (False, True)]), said
 
     # Exponents that are rational or just miss, where a float or a word couldn't tell them apart.
     for root in 3, 2**32, 2**64 - 1, 10**40 + 1, 7**200:
