@@ -27,6 +27,7 @@ None.
 12. With `--initial`, y solves my equation, and has the value and the slope that I gave.
 13. A solution that's written in x is exactly the one that's written in t.
 14. At an ordinary point, I always get two series, and never a logarithm or a doubt about one.
+15. If I'm told that my point is irregular, it's so for every value of the parameter.
 
 ## Other rules
 

@@ -63,7 +63,11 @@ pub fn Bivariate.has_parameter(self) -> Bool { @layers.size > 1 }
 
 // Returns true if K multiplies a power of the variable that's lower than this one.
 pub fn Bivariate.has_parameter_below(self, power: Int) -> Bool {
+  claim result != every j in 1..@layers.size { @layers[j].is_zero_through(power - 1) }
+
   for j in 1..@layers.size {
+    invariant every i in 1..j { @layers[i].is_zero_through(power - 1) }
+
     if @layers[j].lowest_power() is some(lowest) and lowest < power { return true }
   }
 

@@ -78,13 +78,9 @@ pub fn Equation.parameter_settles_exponents(self) -> Bool {
 pub spec fn has_fixed_pole(power: Int, top: Bivariate, bottom: Polynomial) -> Bool {
   any i, above in top.without_parameter() {
     above.top() != 0
-      and is_zero_through(i + power, bottom)
-      and every j in 1..top.layers.size { is_zero_through(i, top.layers[j]) }
+      and bottom.is_zero_through(i + power)
+      and every j in 1..top.layers.size { top.layers[j].is_zero_through(i) }
   }
-}
-
-pub spec fn is_zero_through(power: Int, polynomial: Polynomial) -> Bool {
-  every i, each in polynomial.coefficients { i > power or each.top() == 0 }
 }
 
 pub spec fn Equation.has_fixed_high_pole(self) -> Bool {
@@ -94,12 +90,49 @@ pub spec fn Equation.has_fixed_high_pole(self) -> Bool {
 // With k for the parameter, x^power times top/bottom has a pole.
 pub spec fn has_pole_for(k: Rational, power: Int, top: Bivariate, bottom: Polynomial) -> Bool {
   any at: Index {
-    not bivariate.term_at(top.layers, k, at.n).is_zero() and is_zero_through(at.n + power, bottom)
+    not bivariate.term_at(top.layers, k, at.n).is_zero() and bottom.is_zero_through(at.n + power)
   }
 }
 
 pub spec fn Equation.is_irregular_for(self, k: Rational) -> Bool {
   has_pole_for(k, 1, @q, @p) or has_pole_for(k, 2, @r, @p)
+}
+
+// Returns true if a pole is too high for a regular singular point, and the parameter isn't in its
+// leading coefficient. A point can be irregular for every value without that, as when R/P is
+// (k + x)/x^4.
+pub fn Equation.is_plainly_irregular(self) -> Bool {
+  claim result == @has_fixed_high_pole()
+
+  @has_fixed_pole_past(1, @q) or @has_fixed_pole_past(2, @r)
+}
+
+fn Equation.has_fixed_pole_past(self, order: Size, numerator: Bivariate) -> Bool {
+  claim result == has_fixed_pole(order, numerator, @p)
+
+  lowest = numerator.lowest_power() else return false
+  is_too_high = @pole_order(numerator) > order
+  is_fixed = not numerator.has_parameter_below(lowest + 1)
+  prove is_too_high == @p.is_zero_through(lowest + order)
+  prove if is_fixed {
+    lowest < numerator.without_parameter().size and numerator.without_parameter()[lowest].top() != 0
+  }
+
+  prove every i, above in numerator.without_parameter() { above.top() == 0 or lowest <= i }
+  is_too_high and is_fixed
+}
+
+// No value of the parameter removes a pole that it doesn't lead.
+pub proof fn fixed_pole_stays(k: Rational, power: Int, top: Bivariate, bottom: Polynomial) {
+  claim if has_fixed_pole(power, top, bottom) { has_pole_for(k, power, top, bottom) }
+
+  if has_fixed_pole(power, top, bottom) {
+    lowest = top.without_parameter().find_where(each => each.top() != 0) else 0
+    at = Index { n: lowest }
+    bivariate.term_without_parameter(top.layers, k, at.n)
+    prove not bivariate.term_at(top.layers, k, at.n).is_zero()
+    prove bottom.is_zero_through(at.n + power)
+  }
 }
 
 pub fn Equation.classify(self) -> PointKind {

@@ -299,7 +299,8 @@ fn explain(setting: report.Setting, order: Order, limit: Steps, start: Initial?)
   }
 
   claim before report.classification(_, said) {
-    said == setting.equation.classify() and setting.equation.starts_without_parameter()
+    said == setting.equation.classify()
+      and (setting.equation.starts_without_parameter() or setting.equation.has_fixed_high_pole())
   }
 
   // Deciding on an ending can be slow, so the coefficients are written out first.
@@ -316,7 +317,8 @@ fn explain(setting: report.Setting, order: Order, limit: Steps, start: Initial?)
   }
 
   prove if is_ordinary { is_supported } by { setting.equation.ordinary_exponents() }
-  if setting.equation.parameter_settles_exponents() {
+  if setting.equation.parameter_settles_exponents()
+      and not setting.equation.is_plainly_irregular() {
     io.write_stdout(report.exponents_unsettled(setting.parameter))
     return :unsupported
   }
@@ -324,6 +326,12 @@ fn explain(setting: report.Setting, order: Order, limit: Steps, start: Initial?)
   kind = setting.equation.classify()
   io.write_stdout(report.classification(setting, kind))
   if kind == :irregular_singular {
+    prove setting.equation.has_fixed_high_pole()
+    prove every k: Rational { setting.equation.is_irregular_for(k) } by {
+      equation.fixed_pole_stays(k, 1, setting.equation.q, setting.equation.p)
+      equation.fixed_pole_stays(k, 2, setting.equation.r, setting.equation.p)
+    }
+
     io.write_stdout(report.irregular_point())
     return :unsupported
   }

@@ -34,6 +34,11 @@ pub proof fn Polynomial.as_quadratic(self, x: Rational) {
   short_sums(@coefficients, x)
 }
 
+// It has no term in this power or a lower one.
+pub spec fn Polynomial.is_zero_through(self, power: Int) -> Bool {
+  every i, each in @coefficients { i > power or each.top() == 0 }
+}
+
 // It doesn't depend on its variable.
 pub spec fn Polynomial.is_number(self) -> Bool { @coefficients.size <= 1 }
 

@@ -106,7 +106,7 @@ fn verdict(setting: Setting, kind: PointKind) -> List<Text> {
   }
 }
 
-// The only pole that can hold the parameter is one of order 1 in R/P.
+// At a regular singular point, the only pole that the parameter can lead is one of order 1 in R/P.
 fn when_ordinary(setting: Setting) -> Text {
   equation = setting.equation
   leading = pole_coefficient(equation, equation.r)

@@ -1,6 +1,6 @@
 part of bivariate
 
-// Lemmas about `layers_at`.
+// Lemmas about `layers_at` and `term_at`.
 
 proof fn trailing_zeros(layers: [Polynomial], kept: Int, k: Rational, x: Rational) {
   require 0 <= kept <= layers.size
@@ -45,6 +45,19 @@ proof fn layers_become_numbers(
 
   last = layers.size - 1
   if last >= 0 { layers_become_numbers(layers[..last], numbers[..last], k, x) }
+}
+
+pub proof fn term_without_parameter(layers: [Polynomial], k: Rational, power: Int) {
+  require layers.size > 0
+  require every j in 1..layers.size { item(layers[j].coefficients, power).top == 0 }
+  decreases layers.size
+  claim term_at(layers, k, power) == item(layers[0].coefficients, power)
+
+  last = layers.size - 1
+  rationals.zero_and_one(item(layers[last].coefficients, power))
+  rationals.zero_and_one(item(layers[0].coefficients, power))
+  rationals.zero_and_one(k.power(last))
+  if last > 0 { term_without_parameter(layers[..last], k, power) }
 }
 
 pub proof fn Bivariate.as_one_layer(self, k: Rational, x: Rational) {
