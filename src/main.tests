@@ -484,6 +484,46 @@ test "every letter is allowed but those that the report uses" with scenarios {
   })
 }
 
+test "a bare -h is a coefficient if the parameter is h" with scenarios {
+  with_tool(() => {
+    expect_lines("1 0 -h --parameter h --order 2", 0, [
+      "Solve y'' - h y = 0 around x = 0",
+      "y1 = x (1 + (1/6)h x^2 + O(x^3))",
+      "y2 = 1 + (1/2)h x^2 + O(x^3)",
+    ])
+    for arguments in ["1 0 -h --parameter=h", "--parameter k 1 0 -h --parameter h"] {
+      expect run_command(arguments) == run_command("--parameter h -- 1 0 -h")
+    }
+
+    expect_refusal("-h 0 1 --parameter h", "the parameter h can't be in P, but only in Q and R")
+    expect_refusal(
+      "1 0 -h --parameter h --order 10001",
+      "with --parameter, --order has to be from 0 to 100",
+    )
+  })
+}
+
+test "otherwise -h asks for the help, and --help always does" with scenarios {
+  with_tool(() => {
+    help = run_command("--help")
+    expect help.exit_code == 0 and help.stdout.starts_with("usage: series")
+    for arguments in [
+      "-h",
+      "1 0 -h",
+      "h 0 -h",
+      "1 k -h --parameter k",
+      "1 0 -h --parameter=H",
+      "1 0 -h --parameter hh",
+      "1 0 -h --parameter h --parameter k",
+      "-h -- --parameter h",
+      "1 0 h --parameter h --help",
+      "1 0 -h --help --parameter=h",
+    ] {
+      expect run_command(arguments) == help
+    }
+  })
+}
+
 test "with a parameter, the order and the steps are at most 100" with scenarios {
   with_tool(() => {
     for option in ["--order", "--steps"] {
