@@ -467,9 +467,11 @@ test "a parameter that can't be kept is refused with the reason" with scenarios 
   })
 }
 
+const allowed_letters = "defghijklmopquvwABDEFGHIJKLMNSTUVWXYZ"
+
 test "every letter is allowed but those that the report uses" with scenarios {
   with_tool(() => {
-    for letter in "defghijklmopquvwABDEFGHIJKLMNSTUVWXYZ".chars {
+    for letter in allowed_letters.chars {
       expect_lines("1 0 2{letter}x --parameter {letter}", 0, [
         "Solve y'' + 2{letter} x y = 0 around x = 0",
       ])
@@ -500,6 +502,25 @@ test "a bare -h is a coefficient if the parameter is h" with scenarios {
       "1 0 -h --parameter h --order 10001",
       "with --parameter, --order has to be from 0 to 100",
     )
+  })
+}
+
+// After --, nothing can be taken for an option.
+test "whatever the letter, a coefficient is read as it is after --, wherever the option stands"
+    with scenarios {
+  letter = each(allowed_letters.char_list())
+  with_tool(() => {
+    for coefficients in ["-K 1 1", "1 -K 1", "1 1 -K", "1 -K -K", "1 --K -Kx", "1 -K", "1 1 1 -K"] {
+      words = coefficients.replace("K", "{letter}")
+      expected = run_command("--order 0 --parameter {letter} -- {words}")
+      for arguments in [
+        "--parameter {letter} {words} --order 0",
+        "{words} --order 0 --parameter={letter}",
+        words.replace(" ", " --parameter {letter} ") + " --order=0",
+      ] {
+        expect run_command(arguments) == expected
+      }
+    }
   })
 }
 
