@@ -65,6 +65,7 @@ None.
   A power of 0 counts as the number 1.
 - The parameter can't be typed in P or the point, even where it would cancel. In Q and R, a higher
   power may cancel, as in `(k+1)^3 - k^3`. Like x, it can't be a divisor or an exponent.
+- If `--parameter` is repeated, the last one counts, also for whether `-h` is a coefficient.
 - In a formula with the parameter, a group of several terms is bracketed before its power, as in
   `(k + 1)x - k + 2`, and so is C in `(k - 1) y1 ln(x)`.
 - Where the parameter decides if the point is ordinary, the verdict sets R's lowest coefficient to 0

@@ -81,6 +81,31 @@ fn too_large_with_parameter(option: Str) -> BadInput {
 // This is for a command line that was refused, and so has no Options.
 fn asks_for_parameter() -> Bool { Env.args().any(each => each.cut('=').0 == "--parameter") }
 
+// What the last --parameter names. This is needed before there are Options.
+fn named_parameter(words: [Text]) -> Str? {
+  var name: Str? = none
+  for at, word in words {
+    if word == "--" { break }
+    if word == "--parameter" and at + 1 < words.size { name = words[at + 1] }
+    if word.strip_prefix("--parameter=") is some(joined) { name = joined }
+  }
+
+  name
+}
+
+// `cli` takes a bare -h for --help. If the parameter is h, it's a coefficient, so it's spelled in
+// a way that isn't an option.
+fn read_options() -> Options {
+  var words = Env.args().map(each => "{each}")
+  if named_parameter(words) == "h" {
+    for edit word in words {
+      if word == "-h" { word = "-(h)" }
+    }
+  }
+
+  cli.parse<Options>("series", words.map(word => word[..]))
+}
+
 // Returns the parameter's letter, once it's seen that the other options allow one.
 fn read_parameter(options: Options) -> u8? {
   name = try options.parameter
@@ -199,7 +224,7 @@ fn run() -> Exit {
   }
 
   // The help is written here, so that losing it is reported like losing any other output.
-  options = cli.read<Options>("series", prints_help: false) catch e {
+  options = read_options() catch e {
     if e.reason is :invalid and largest_for(e.name.unquoted()) is some(largest) {
       if asks_for_parameter() { fail too_large_with_parameter(e.name.unquoted()) }
 
