@@ -114,11 +114,7 @@ fn Equation.has_fixed_pole_past(self, order: Size, numerator: Bivariate) -> Bool
   is_too_high = @pole_order(numerator) > order
   is_fixed = not numerator.has_parameter_below(lowest + 1)
   prove is_too_high == @p.is_zero_through(lowest + order)
-  prove if is_fixed {
-    lowest < numerator.without_parameter().size and numerator.without_parameter()[lowest].top() != 0
-  }
 
-  prove every i, above in numerator.without_parameter() { above.top() == 0 or lowest <= i }
   is_too_high and is_fixed
 }
 
@@ -130,8 +126,6 @@ pub proof fn fixed_pole_stays(k: Rational, power: Int, top: Bivariate, bottom: P
     lowest = top.without_parameter().find_where(each => each.top() != 0) else 0
     at = Index { n: lowest }
     bivariate.term_without_parameter(top.layers, k, at.n)
-    prove not bivariate.term_at(top.layers, k, at.n).is_zero()
-    prove bottom.is_zero_through(at.n + power)
   }
 }
 
@@ -179,12 +173,10 @@ pub proof fn Equation.ordinary_exponents(self) {
   m = @p.coefficients.find_where(each => each.top() != 0) else 0
   rationals.zero_and_one(item(@q.without_parameter(), m - 1))
   rationals.zero_and_one(item(@r.without_parameter(), m - 2))
-  prove item(@q.without_parameter(), m - 1).is_zero()
   prove item(@r.without_parameter(), m - 2).is_zero()
   rationals.subtract(whole(1), whole(1))
   rationals.zero_and_one(item(@p.coefficients, m))
   rationals.zero_and_one(item(@p.coefficients, m).mul(whole(0).sub(whole(1))))
-  rationals.zero_and_one(whole(0))
 }
 
 // The quadratic whose roots are the leading exponents: r(r - 1) + r lim x Q/P + lim x^2 R/P.

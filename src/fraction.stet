@@ -199,11 +199,7 @@ pub fn common_denominator(values: [Fraction]) -> Fraction {
   claim result.top() > 0
 
   var common = Integer.from_int(1)
-  for each in values {
-    invariant common.value() > 0
-
-    common = common.mul(cancel(common, each.denominator).right)
-  }
+  for each in values { common = common.mul(cancel(common, each.denominator).right) }
 
   Fraction.of_integer(common)
 }

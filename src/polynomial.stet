@@ -270,6 +270,8 @@ fn Polynomial.stretch(self, factor: Fraction) -> Polynomial {
   var stretched = List<Fraction>(), multiplier = Fraction(1)
   for power, each in @coefficients {
     invariant stretched.size == power and multiplier.value() == factor.value().power(power)
+
+    // Each coefficient so far has been multiplied by its own power of the factor.
     invariant every i in 0..power {
       stretched[i].value() == @coefficients[i].value().mul(factor.value().power(i))
     }
@@ -320,8 +322,6 @@ fn add_next(edit coefficients: [Fraction], low: Size) {
   claim has_next_added(old coefficients, coefficients, low, coefficients.size)
 
   for i in low..coefficients.size - 1 {
-    invariant coefficients[..low] == (old coefficients)[..low]
-    invariant coefficients[i..] == (old coefficients)[i..]
     invariant has_next_added(old coefficients, coefficients, low, i)
 
     coefficients[i] = coefficients[i].add(coefficients[i + 1])

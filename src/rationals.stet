@@ -204,7 +204,6 @@ pub proof fn power_of_product(x: Rational, y: Rational, n: Int) {
   require n >= 0
   claim x.mul(y).power(n) == x.power(n).mul(y.power(n))
 
-  zero_and_one(whole(1))
   if n > 0 {
     power_of_product(x, y, n - 1)
     regroup(x, y, x.power(n - 1), y.power(n - 1))

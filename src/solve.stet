@@ -128,10 +128,6 @@ pub fn solve(equation: Equation, exponents: Pair, order: Size, limit: Size) -> S
     :blocked(step) => (Recipe.plain(second_rule), step.term.logged)
   }
 
-  prove every k: Rational {
-    log_constant.value_at(k).is_zero() != (gap.value().is_zero() or second_rule.is_blocked(k))
-  }
-
   first = follow(equation, exponents.larger, first_recipe, Polynomial.zero(), order)
   second = follow(equation, exponents.smaller, second_recipe, log_constant, order)
   solutions = Solutions { order, meeting, first, second }
