@@ -100,6 +100,26 @@ test "the whole report for Bessel's equation of order 1" with scenarios {
   })
 }
 
+const reports = embed "../test/reports/"
+
+test "whole reports of other kinds" with scenarios {
+  (name, arguments, exit_code) = each(
+    ("equal_exponents", "1-x^2 -2x 6 --at 1 --order 2", 0),
+    ("half_gap", "2x 1-2x 3 --order 2", 0),
+    ("complex", "x^2 3x 3", 1),
+    ("fitted_sum", "1-x^2 -2x 6 --at 1/2 --order 2 --initial -1/8,3/2", 0),
+    ("fitted_undecided", "1 1+x/10 -1 --order 2 --steps 9 --initial 1,2", 0),
+    ("every_value", "'(x-1)(2-x)' '3/2-k(x-1)' k --at 1 --parameter k --order 1", 0),
+  )
+  with_tool(() => expect_report(arguments, exit_code, reports, name))
+}
+
+// Expects that all of the output is the file NAME.out in this folder.
+fn expect_report(arguments: Str, exit_code: Int, folder: [(Str, [u8])], name: Str) {
+  (_, report) = folder.first_where(((file, _)) => file == "{name}.out") else panic("it's there")
+  expect run_command(arguments) == CommandResult { exit_code, stdout: report.utf8_lossy() }
+}
+
 test "each way that the exponents can differ is explained" with scenarios {
   with_tool(() => {
     expect_lines("2x^2 -x 1+x --order 2", 0, [
@@ -426,11 +446,7 @@ test "whole reports with a parameter" with scenarios {
     ("irregular_at_most", "x^3 k 1 --parameter k", 1),
     ("irregular_unseen", "x^4 0 k+x --parameter k", 1),
   )
-  (_, report) =
-    parameter_reports.first_where(((file, _)) => file == "{name}.out") else panic("it's there")
-  with_tool(() => {
-    expect run_command(arguments) == CommandResult { exit_code, stdout: report.utf8_lossy() }
-  })
+  with_tool(() => expect_report(arguments, exit_code, parameter_reports, name))
 }
 
 test "a parameter that can't be kept is refused with the reason" with scenarios {
@@ -554,6 +570,15 @@ test "with a parameter, the order and the steps are at most 100" with scenarios 
         expect_refusal("1 0 k --parameter k {option} {size}", message)
         expect_refusal("1 0 k {option} {size} --parameter=k", message)
       }
+    }
+  })
+}
+
+test "a size that's refused is given the parameter's range wherever --parameter is typed"
+    with scenarios {
+  with_tool(() => {
+    for arguments in ["1 0 k --order 10001 --parameter=k", "--order 10001 -- 1 0 --parameter"] {
+      expect_refusal(arguments, "with --parameter, --order has to be from 0 to 100")
     }
   })
 }
