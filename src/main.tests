@@ -2,6 +2,7 @@
 import server/scenarios { CommandResult, run_command }
 import ./helpers { Small, Spot, Tail }
 import ./notation
+import ./polynomial { Polynomial }
 
 fn with_tool(scene: fn()) { scenarios.run(main, autostart: false, scene) }
 
