@@ -1,17 +1,20 @@
 // series P Q R [--at POINT] [--order N] [--steps N] [--parameter K] [--initial V,S]
 //
 // Prints the working as it goes, and ends with an exit code.
+part promises
+
 import cli
 import io
 import ./command_line { BadInput }
 import ./ending
-import ./equation
-import ./initial { Initial }
+import ./equation { Equation }
+import ./fraction { Fraction }
+import ./initial { Initial, fit }
 import ./outcome
-import ./quadratic
+import ./quadratic { Pair }
 import ./rationals { Rational }
-import ./report
-import ./solve
+import ./report { Setting }
+import ./solve { Solutions }
 
 table Exit    | code: u8 {
   done        | 0
@@ -56,97 +59,65 @@ fn run() -> Exit {
   }
 }
 
-fn explain(setting: report.Setting, order: Size, limit: Size, start: Initial?) -> Exit {
-  spec is_supported = setting.equation.is_supported()
+// Writes all of the report that follows its heading. src/promises.stet defines the claims' terms.
+fn explain(setting: Setting, order: Size, limit: Size, initial: Initial?) -> Exit {
+  spec moved = setting.equation
 
-  proved require start is none or setting.equation.classify() == :ordinary
+  proved require initial is none or moved.classify() == :ordinary
+  claim if succeeds { has_given_what_is_due(moved, initial, result) }
 
-  // A series is worked out and written for every equation that's supported, and for no other,
-  // unless the logarithm is said to be undecided.
-  claim before report.working(_, _) { is_supported }
-  claim before report.conclusion(_, _) { is_supported }
-  claim if succeeds and is_supported {
-    (result == :done and report.working called and report.conclusion called)
-      or (result == :undecided
-        and report.logarithm_undecided called
-        and report.working never called)
-  }
-
-  // An ordinary point always gets its two series, and never a logarithm or a doubt about one.
-  spec is_ordinary = setting.equation.classify() == :ordinary
-  claim if succeeds and is_ordinary { result == :done and report.conclusion called }
-  claim before report.logarithm_undecided(_, _, _) { not is_ordinary }
-  claim before report.working(_, found) { not is_ordinary or found.second.log_constant.is_zero() }
-
-  // A finished report has y just if initial values were given, and y is for those.
-  claim if succeeds and result == :done and start is not none { report.fitted called }
-  claim before report.fitted(_, _, y) { start is some(wanted) and y.initial == wanted }
-
-  // That's said only of a whole gap past the limit, and the gap is what's advised.
-  claim before report.logarithm_undecided(_, gap, said) {
-    is_supported
-      and said == limit
-      and gap.bottom() == 1
-      and gap.top() > limit
-      and any report.exponents(_, roots) returned _ {
-        roots is :rational(pair) and gap.value() == pair.larger.value().sub(pair.smaller.value())
-      }
-  }
-
-  // An unsupported equation gets a reason, and no reason is given that isn't true.
-  claim if succeeds and not is_supported {
-    result == :unsupported
-      and (report.exponents_unsettled called
-        or report.irregular_point called
-        or report.exponents_not_rational called)
-  }
-
-  claim before report.exponents_unsettled(_) { not setting.equation.starts_without_parameter() }
-
-  claim before report.irregular_point() {
-    not is_supported and setting.equation.classify() == :irregular_singular
-  }
-
-  // A point that's called irregular is so for every value of the parameter. It's called so if a
-  // pole is too high and the parameter doesn't lead it, as giving a value would then be no use.
-  claim before report.irregular_point() {
-    every k: Rational { setting.equation.is_irregular_for(k) }
-  }
-
-  claim before report.exponents_unsettled(_) { not setting.equation.has_fixed_high_pole() }
-  claim if succeeds and setting.equation.has_fixed_high_pole() {
-    report.classification called and report.irregular_point called
-  }
-
-  claim before report.exponents_not_rational(_) {
-    not is_supported
-      and setting.equation.classify() != :irregular_singular
-      and setting.equation.starts_without_parameter()
-  }
-
+  // Each section is written only where it's true.
+  claim before report.exponents_unsettled(_) { needs_a_value(moved) }
   claim before report.classification(_, said) {
-    said == setting.equation.classify()
-      and (setting.equation.starts_without_parameter() or setting.equation.has_fixed_high_pole())
+    said == moved.classify() and not needs_a_value(moved)
   }
+
+  claim before report.irregular_point() { is_always_irregular(moved) }
+  claim before report.exponents_not_rational(_) { lacks_only_rational_exponents(moved) }
+  claim before report.logarithm_undecided(_, gap, said) {
+    said == limit and is_far_gap(moved, gap, limit)
+  }
+
+  claim before report.working(_, found) { may_show(moved, found) }
+  claim before report.conclusion(_, _) { moved.is_supported() }
+  claim before report.fitted(_, _, y) { initial is some(wanted) and y.initial == wanted }
 
   // Deciding on an ending can be slow, so the coefficients are written out first.
-  claim before ending.of_plain(_, _) {
-    any report.working(_, _) returned text { io.write_stdout(text.bytes) returned _ }
+  claim before ending.of_plain(_, _) { is_working_written() }
+  claim before ending.of_logarithmic(_, _) { is_working_written() }
+  claim before ending.only_multiple(_) { is_working_written() }
+
+  prove if moved.classify() == :ordinary { moved.is_supported() } by { moved.ordinary_exponents() }
+  exponents = explain_point(setting) else return :unsupported
+  io.write_stdout(report.derivation(setting))
+  found = solve.solve(setting.equation, exponents, order, limit) else {
+    io.write_stdout(report.logarithm_undecided(setting, exponents.gap(), limit))
+    return :undecided
   }
 
-  claim before ending.of_logarithmic(_, _) {
-    any report.working(_, _) returned text { io.write_stdout(text.bytes) returned _ }
+  io.write_stdout(report.working(setting, found))
+  decided = outcome.decide(setting.equation, found, limit)
+  io.write_stdout(report.conclusion(setting, decided))
+  if initial is some(values) {
+    y = fit(setting.equation, decided, values, limit)
+    io.write_stdout(report.fitted(setting, decided, y))
   }
 
-  claim before ending.only_multiple(_) {
-    any report.working(_, _) returned text { io.write_stdout(text.bytes) returned _ }
+  :done
+}
+
+// Writes steps 1 and 2, and returns the exponents. If the equation is unsupported, it writes the
+// reason and returns none.
+fn explain_point(setting: Setting) -> Pair? {
+  claim if succeeds { (result is not none) == setting.equation.is_supported() }
+  claim if succeeds and result is some(pair) {
+    setting.equation.has_exponents(pair.larger.value(), pair.smaller.value())
   }
 
-  prove if is_ordinary { is_supported } by { setting.equation.ordinary_exponents() }
   if setting.equation.parameter_settles_exponents()
       and not setting.equation.is_plainly_irregular() {
     io.write_stdout(report.exponents_unsettled(setting.parameter))
-    return :unsupported
+    return none
   }
 
   kind = setting.equation.classify()
@@ -159,7 +130,7 @@ fn explain(setting: report.Setting, order: Size, limit: Size, start: Initial?) -
     }
 
     io.write_stdout(report.irregular_point())
-    return :unsupported
+    return none
   }
 
   roots = quadratic.solve(setting.equation.indicial())
@@ -167,25 +138,11 @@ fn explain(setting: report.Setting, order: Size, limit: Size, start: Initial?) -
   match roots {
     :rational(exponents) => {
       prove setting.equation.is_exponent(exponents.larger.value())
-      io.write_stdout(report.derivation(setting))
-      found = solve.solve(setting.equation, exponents, order, limit) else {
-        io.write_stdout(report.logarithm_undecided(setting, exponents.gap(), limit))
-        return :undecided
-      }
-
-      io.write_stdout(report.working(setting, found))
-      decided = outcome.decide(setting.equation, found, limit)
-      io.write_stdout(report.conclusion(setting, decided))
-      if start is some(given) {
-        y = initial.fit(setting.equation, decided, given, limit)
-        io.write_stdout(report.fitted(setting, decided, y))
-      }
-
-      :done
+      exponents
     }
     :not_rational(surds) => {
       io.write_stdout(report.exponents_not_rational(surds))
-      :unsupported
+      none
     }
   }
 }
