@@ -23,6 +23,9 @@ fn Setting.variable(self) -> Str {
   if @point.is_zero() { "x" } else { "t" }
 }
 
+// Writes "x - 1" for the letter x around the point 1, and just "x" around 0.
+fn Setting.minus_point(self, letter: Str) -> Text { notation.offset(letter, @point.neg()) }
+
 fn Setting.letters(self, variable: Str) -> Letters { Letters { variable, parameter: @parameter } }
 
 // Takes a polynomial in t back to x. Each solution that's written in x comes from here.
@@ -65,7 +68,7 @@ pub fn classification(setting: Setting, kind: PointKind) -> Text {
   variable = setting.variable()
   var lines = List<Text>()
   if not setting.point.is_zero() {
-    lines.push("Put t = {notation.offset("x", setting.point.neg())}. The equation becomes")
+    lines.push("Put t = {setting.minus_point("x")}. The equation becomes")
     lines.push("  {equation_text(equation, setting.letters(variable))}")
   }
 

@@ -96,38 +96,48 @@ fn step_lines(setting: Setting, solution: Solution, letter: Str) -> List<Text> {
   lines
 }
 
+// A solution that the report lists. Apart from any logarithm, it's written as the power `front` of
+// the variable times `series`.
+data Named { name: Text, decided: read Decided, front: Fraction, series: read Bivariate }
+
+fn with_power_in_front(name: Str, decided: Decided) -> Named {
+  from decided
+
+  Named { name, decided, front: decided.solution.exponent, series: decided.solution.series }
+}
+
 pub fn conclusion(setting: Setting, found: Outcome) -> Text {
+  var solutions: List<Named> = [
+    with_power_in_front("y1", found.first),
+    with_power_in_front("y2", found.second),
+  ]
+  if found.combination is some(sum) {
+    name = notation.sum(["y2", notation.term(sum.multiple, "y1")])
+    solutions.push(with_power_in_front(name, sum.decided))
+  }
+
   lines = if setting.equation.has_parameter() {
     endings_by_value(setting, found)
   } else {
-    endings(setting, found)
+    endings(setting, found, solutions)
   }
 
-  section("6. See if a series ends", lines) + answer(setting, found)
+  section("6. See if a series ends", lines) + answer(setting, found, solutions)
 }
 
-// The solutions that the report lists, with their names.
-fn named_solutions(found: Outcome) -> List<(Text, Decided)> {
-  var named: List<(Text, Decided)> = [("y1", found.first), ("y2", found.second)]
-  if found.combination is some(sum) {
-    named.push((notation.sum(["y2", notation.term(sum.multiple, "y1")]), sum.decided))
-  }
-
-  named
-}
-
-fn endings(setting: Setting, found: Outcome) -> List<Text> {
+fn endings(setting: Setting, found: Outcome, solutions: [Named]) -> List<Text> {
   var lines = List<Text>(), farthest: Fraction? = none
-  for (name, each) in named_solutions(found) {
-    lines.append(ending_lines(setting, found, name, each))
-    if each.ending is :undecided(latest) { farthest = latest.max(farthest else latest) }
+  for each in solutions {
+    lines.append(ending_lines(setting, found, each))
+    if each.decided.ending is :undecided(latest) { farthest = latest.max(farthest else latest) }
   }
 
   if farthest is some(steps) { lines.append(advice("--steps", steps, max_steps, "decide")) }
   lines
 }
 
-fn ending_lines(setting: Setting, found: Outcome, name: Str, decided: Decided) -> List<Text> {
+fn ending_lines(setting: Setting, found: Outcome, named: Named) -> List<Text> {
+  (name, decided) = (named.name, named.decided)
   solution = decided.solution
   has_logarithm = not solution.log_constant.is_zero()
   series = if has_logarithm { "series of b(n) in {name}" } else { "series in {name}" }
@@ -192,7 +202,7 @@ fn listed_text(setting: Setting, name: Str, listed: Listed) -> Text {
   match listed.entry.values {
     :one(value) => {
       solution = listed.solution else panic("a single value has its solution")
-      whole = series_text(setting, solution)
+      whole = series_text(setting, solution.exponent, solution.series)
       "{setting.parameter} = {value}, and {name} = {whole}"
     }
     :roots_of(quadratic) => "{setting.value_text(quadratic)} = 0, whose roots aren't rational"
@@ -200,63 +210,12 @@ fn listed_text(setting: Setting, name: Str, listed: Listed) -> Text {
   }
 }
 
-fn answer(setting: Setting, found: Outcome) -> Text {
-  named = named_solutions(found)
-  var lines = named.map(((name, each)) => "{name} = {formula(setting, found, each)}")
-  if not setting.point.is_zero() {
-    lines.push("where t = {notation.offset("x", setting.point.neg())}.")
-    for (name, each) in named {
-      is_plain = each.solution.log_constant.is_zero() and not setting.equation.has_parameter()
-      if is_plain and found.is_complete(each) {
-        lines.push("In x, {name} = {in_x(setting, each.solution)}")
-      }
-    }
-  }
-
-  for (name, each) in named { lines.push(cancels_text(setting, found, name, each)) }
-
+fn answer(setting: Setting, found: Outcome, solutions: [Named]) -> Text {
+  var lines = solutions.map(each => formula_line(setting, found, each))
+  if not setting.point.is_zero() { lines.push("where t = {setting.minus_point("x")}.") }
+  lines.append(solutions.filter_map(each => in_x_line(setting, found, each)))
+  lines.append(solutions.map(each => cancels_line(setting, found, each)))
   section("Solutions to order {found.order}", lines + general_solution(setting, found))
-}
-
-fn cancels_text(setting: Setting, found: Outcome, name: Str, decided: Decided) -> Text {
-  if found.is_exact(decided) { return "Substituting {name} cancels every term." }
-
-  through = notation.power(setting.variable(), decided.solution.cancels_through)
-  "Substituting {name} cancels every term through {through}."
-}
-
-pub fn fitted(setting: Setting, found: Outcome, y: Fitted) -> Text {
-  point = setting.point
-  Initial { value, slope } = y.initial
-  lines: List<Text> = [
-    "At x = {point}, y1 = 0 and y1' = 1, while y2 = 1 and y2' = 0.",
-    "So c1 = {slope} and c2 = {value}.",
-  ]
-  title = "The solution with y({point}) = {value} and y'({point}) = {slope}"
-  section(title, lines + fitted_lines(setting, found, y.decided))
-}
-
-// If y is cut off though it ends, or may, that's said as step 6 would say it.
-fn fitted_lines(setting: Setting, found: Outcome, y: Decided) -> List<Text> {
-  variable = setting.variable()
-  series = initial.multiplied_out(y.solution)
-  var terms = notation.terms(series, variable)
-  if not found.is_complete(y) {
-    next_power = y.solution.exponent.add(Fraction(found.order + 1))
-    terms.push("O({notation.power_factor(variable, next_power)})")
-  }
-
-  var lines: List<Text> = ["y = {notation.sum(terms)}"]
-  if found.is_complete(y) and not setting.point.is_zero() {
-    lines.push("In x, y = {notation.sum(notation.terms(setting.moved_back(series), "x"))}")
-  }
-
-  lines.push(cancels_text(setting, found, "y", y))
-  if found.is_complete(y) or y.ending == :endless { return lines }
-
-  lines.append(ending_lines(setting, found, "y", y))
-  if y.ending is :undecided(latest) { lines.append(advice("--steps", latest, max_steps, "decide")) }
-  lines
 }
 
 fn general_solution(setting: Setting, found: Outcome) -> List<Text> {
@@ -273,7 +232,7 @@ fn general_solution(setting: Setting, found: Outcome) -> List<Text> {
 
   // This is in x, so that P can't be taken for the one in t.
   point = setting.point
-  nearer = "|{notation.offset("x", point.neg())}| < |{notation.offset("z", point.neg())}|"
+  nearer = "|{setting.minus_point("x")}| < |{setting.minus_point("z")}|"
   root = if point.is_zero() { "z" } else { "x = z" }
   [
     "{general}, where the series converge.",
@@ -281,29 +240,69 @@ fn general_solution(setting: Setting, found: Outcome) -> List<Text> {
   ]
 }
 
-fn formula(setting: Setting, found: Outcome, decided: Decided) -> Text {
-  variable = setting.variable()
-  solution = decided.solution
-  cut_off = "O({notation.power_factor(variable, Fraction(found.order + 1))})"
-  notation.sum([
-    notation.times(solution.log_constant, setting.parameter, "y1 ln({variable})"),
-    series_text(setting, solution, if found.is_complete(decided) { none } else { cut_off }),
+pub fn fitted(setting: Setting, found: Outcome, fit: Fitted) -> Text {
+  point = setting.point
+  Initial { value, slope } = fit.initial
+  series = Bivariate.of(initial.multiplied_out(fit.decided.solution))
+  y = Named { name: "y", decided: fit.decided, front: Fraction(0), series }
+  var lines: List<Text> = [
+    "At x = {point}, y1 = 0 and y1' = 1, while y2 = 1 and y2' = 0.",
+    "So c1 = {slope} and c2 = {value}.",
+    formula_line(setting, found, y),
+  ]
+  if in_x_line(setting, found, y) is some(line) { lines.push(line) }
+  lines.push(cancels_line(setting, found, y))
+
+  // If y is cut off though it ends, or may, that's said as step 6 would say it.
+  if not found.is_complete(y.decided) and y.decided.ending != :endless {
+    lines.append(endings(setting, found, [y]))
+  }
+
+  section("The solution with y({point}) = {value} and y'({point}) = {slope}", lines)
+}
+
+fn formula_line(setting: Setting, found: Outcome, named: Named) -> Text {
+  solution = named.decided.solution
+
+  // The order counts from the solution's leading power, whether or not that's written in front.
+  next_power = solution.exponent.sub(named.front).add(Fraction(found.order + 1))
+  cut_off = if found.is_complete(named.decided) { none } else { next_power }
+  formula = notation.sum([
+    notation.times(solution.log_constant, setting.parameter, "y1 ln({setting.variable()})"),
+    series_text(setting, named.front, named.series, cut_off),
   ])
+  "{named.name} = {formula}"
 }
 
-// Writes the part of a solution that has no logarithm.
-fn series_text(setting: Setting, solution: Solution, cut_off: Text? = none) -> Text {
+// Writes a power times a series, which ends with O() if it's cut off at some power.
+fn series_text(
+  setting: Setting,
+  front: Fraction,
+  series: Bivariate,
+  cut_off: Fraction? = none,
+) -> Text {
   variable = setting.variable()
-  var terms = setting.letters(variable).terms(solution.series)
-  if cut_off is some(rest) { terms.push(rest) }
-  with_leading(notation.power_factor(variable, solution.exponent), terms)
+  var terms = setting.letters(variable).terms(series)
+  if cut_off is some(power) { terms.push("O({notation.power_factor(variable, power)})") }
+  with_leading(notation.power_factor(variable, front), terms)
 }
 
-// Writes a complete solution with its polynomial multiplied out in x, as textbooks list them.
-fn in_x(setting: Setting, solution: Solution) -> Text {
-  t = notation.offset("x", setting.point.neg())
-  terms = notation.terms(setting.moved_back(solution.series.layer(0)), "x")
-  with_leading(notation.power_factor("({t})", solution.exponent), terms)
+// Writes a solution in t with its polynomial multiplied out in x, as textbooks list them. Returns
+// none if it's in x already, has a logarithm or a parameter, or is cut off.
+fn in_x_line(setting: Setting, found: Outcome, named: Named) -> Text? {
+  is_plain = named.decided.solution.log_constant.is_zero() and not setting.equation.has_parameter()
+  if setting.point.is_zero() or not is_plain or not found.is_complete(named.decided) { return none }
+
+  front = notation.power_factor("({setting.minus_point("x")})", named.front)
+  terms = notation.terms(setting.moved_back(named.series.layer(0)), "x")
+  "In x, {named.name} = {with_leading(front, terms)}"
+}
+
+fn cancels_line(setting: Setting, found: Outcome, named: Named) -> Text {
+  if found.is_exact(named.decided) { return "Substituting {named.name} cancels every term." }
+
+  through = notation.power(setting.variable(), named.decided.solution.cancels_through)
+  "Substituting {named.name} cancels every term through {through}."
 }
 
 // Multiplies a sum by a leading power, which may be empty. The result is empty if the sum is.
