@@ -12,7 +12,11 @@ import ./values { Entry }
 import ./walk { Recipe }
 
 // A solution, and how much was decided about the end of its whole series.
-pub data Decided { solution: Solution, ending: Ending, listed: List<Listed> = [] }
+pub data Decided {
+  solution: Solution,
+  ending: Ending,
+  listed: List<Listed>? = none,  // This is empty if values were sought, and none was found.
+}
 
 // Values of the parameter that end a series. A single one comes with the whole solution for it.
 pub data Listed { entry: Entry, solution: Solution? }
@@ -21,7 +25,7 @@ pub data Listed { entry: Entry, solution: Solution? }
 pub spec fn Decided.lists_its_values(self, order: Int) -> Bool {
   recipe = @solution.recipe
   if recipe.is_plain() and recipe.rule.earlier.size == 1 and not recipe.rule.has_no_parameter() {
-    values.is_right(@listed.map(each => each.entry), recipe.rule, order)
+    @listed is some(listed) and values.is_right(listed.map(each => each.entry), recipe.rule, order)
   } else {
     true
   }
@@ -30,7 +34,13 @@ pub spec fn Decided.lists_its_values(self, order: Int) -> Bool {
 // The solution y2 + multiple y1, where that ends though neither of them does.
 pub data Combination { multiple: Fraction, decided: Decided }
 
-pub data Outcome { order: Size, first: Decided, second: Decided, combination: Combination? }
+pub data Outcome {
+  order: Size,
+  gap: Fraction,
+  first: Decided,
+  second: Decided,
+  combination: Combination?,
+}
 
 // Returns true if the series ends within the order, so that none of it is cut off.
 pub fn Outcome.is_complete(self, decided: Decided) -> Bool {
@@ -73,7 +83,7 @@ pub fn decide(equation: Equation, found: Solutions, limit: Size) -> Outcome {
   second = with_ending(equation, found.second, found.order, limit)
   may_combine = found.meeting == :passed and first.ending == :endless and second.ending == :endless
   combination = if may_combine { combine(equation, found.second, found.order, limit) } else { none }
-  outcome = Outcome { order: found.order, first, second, combination }
+  outcome = Outcome { order: found.order, gap: found.gap(), first, second, combination }
   if not outcome.pass_check(equation) { panic("an ending failed its check, which is a bug") }
 
   outcome
@@ -152,7 +162,10 @@ pub fn Outcome.pass_check(self, equation: Equation) -> Bool {
 }
 
 pub fn Outcome.ends_as_said(self, decided: Decided, equation: Equation) -> Bool {
-  if not decided.listed.all(each => each.ends_as_said(equation)) { return false }
+  if decided.listed is some(listed) and not listed.all(each => each.ends_as_said(equation)) {
+    return false
+  }
+
   if not @is_complete(decided) { return true }
   if decided.ending != :at(Fraction(max(decided.solution.series.degree(), 0))) { return false }
 

@@ -122,8 +122,9 @@ fn TwoTerms.equation(self) -> Equation {
 
 // The n at which the lists have this value.
 fn listed_at(decided: Decided, value: Fraction) -> List<Int> {
-  named = decided.listed.filter(each => each.entry.values == :one(value))
-  others = decided.listed.filter(each => each.entry.values == :all_others)
+  listed = decided.listed else return []
+  named = listed.filter(each => each.entry.values == :one(value))
+  others = listed.filter(each => each.entry.values == :all_others)
   (if named.is_empty() { others } else { named }).map(each => each.entry.n)
 }
 
@@ -150,7 +151,8 @@ test "the check rejects a value that doesn't end the series where it's listed" {
   hermite = equation_of("1", "-2x", "2k")
   good = decided(hermite, 4)
   var bad = copy good
-  bad.second.listed[1].entry =
+  edit listed = bad.second.listed else panic("y2 has a list")
+  listed[1].entry =
     each(Entry { n: 4, values: :one(Fraction(2)) }, Entry { n: 2, values: :one(Fraction(4)) })
   expect not bad.pass_check(hermite)
 }

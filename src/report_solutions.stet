@@ -171,31 +171,28 @@ fn shape(setting: Setting, exponent: Fraction, last: Fraction) -> Text {
 
 fn endings_by_value(setting: Setting, found: Outcome) -> List<Text> {
   parameter = setting.parameter
-  if found.first.solution.recipe.rule.earlier.size > 1 {
-    return [
-      "The recurrence has more than two terms, so give {parameter} a value to see if a series ends.",
-    ]
+  var lines = condition_lines(setting, "y1", found.first, "") else return [
+    "The recurrence has more than two terms, so give {parameter} a value to see if a series ends.",
+  ]
+
+  has_logarithm = not found.second.solution.log_constant.is_zero()
+  proviso = if has_logarithm { ", if n < {found.gap}" } else { "" }
+  if condition_lines(setting, "y2", found.second, proviso) is some(more) { lines.append(more) }
+  if has_logarithm {
+    lines.push("Beside a logarithm, give {parameter} a value to see if the series of b(n) ends.")
   }
 
-  var lines = condition_lines(setting, "y1", found.first, "")
-  if found.second.solution.log_constant.is_zero() {
-    return lines + condition_lines(setting, "y2", found.second, "")
-  }
-
-  gap = found.first.solution.exponent.sub(found.second.solution.exponent)
-  if not gap.is_zero() {
-    lines.append(condition_lines(setting, "y2", found.second, ", if n < {gap}"))
-  }
-
-  lines + ["Beside a logarithm, give {parameter} a value to see if the series of b(n) ends."]
+  lines
 }
 
-fn condition_lines(setting: Setting, name: Str, decided: Decided, proviso: Str) -> List<Text> {
+// Returns none if the series has no list of values.
+fn condition_lines(setting: Setting, name: Str, decided: Decided, proviso: Str) -> List<Text>? {
+  listed = try decided.listed
   rule = decided.solution.recipe.rule
   indexes = "n = 0, {rule.span()}, {2 * rule.span()}, ..."
   condition = setting.letters("n").expanded(values.condition(rule))
   ["The series in {name} ends at the first of {indexes} where {condition} = 0{proviso}."]
-    + decided.listed.map(each => "  n = {each.entry.n}:  {listed_text(setting, name, each)}")
+    + listed.map(each => "  n = {each.entry.n}:  {listed_text(setting, name, each)}")
 }
 
 fn listed_text(setting: Setting, name: Str, listed: Listed) -> Text {
