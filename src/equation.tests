@@ -1,5 +1,4 @@
-import ./helpers { equation_of, number }
-import ./notation
+import ./helpers { equation_of, number, text_of }
 
 fn kind_at(p: Str, q: Str, r: Str, point: Str) -> PointKind {
   equation_of(p, q, r).around(number(point)).classify()
@@ -21,7 +20,7 @@ test "a factor that all three share doesn't make a point singular" {
 }
 
 fn indicial_at(p: Str, q: Str, r: Str, point: Str) -> Text {
-  notation.expanded(equation_of(p, q, r).around(number(point)).indicial(), "r")
+  text_of(equation_of(p, q, r).around(number(point)).indicial(), "r")
 }
 
 test indicial_at {

@@ -2,6 +2,7 @@
 import ./bivariate { Bivariate }
 import ./equation { Equation }
 import ./fraction { Fraction }
+import ./notation { Letters }
 import ./parse
 import ./polynomial { Polynomial }
 import ./quadratic
@@ -12,6 +13,11 @@ pub fn number(text: Str) -> Fraction { parse.polynomial(text).coefficient(0) }
 
 // The parameter is k.
 pub fn formula(text: Str) -> Bivariate { parse.with_parameter(text, 'k') }
+
+// Writes a polynomial in one letter, from its highest power down.
+pub fn text_of(polynomial: Polynomial, variable: Str) -> Text {
+  Letters { variable }.expanded(Bivariate.of(polynomial))
+}
 
 pub fn equation_of(p: Str, q: Str, r: Str) -> Equation {
   Equation { p: parse.polynomial(p), q: formula(q), r: formula(r) }

@@ -1,7 +1,6 @@
 // These tests run the real main on a simulated machine.
 import server/scenarios { CommandResult, run_command }
-import ./helpers { Small, Spot, Tail }
-import ./notation
+import ./helpers { Small, Spot, Tail, text_of }
 import ./polynomial { Polynomial }
 
 fn with_tool(scene: fn()) { scenarios.run(main, autostart: false, scene) }
@@ -719,7 +718,7 @@ test "an ordinary point gets its series with a limit of 0" with scenarios {
   })
 }
 
-fn typed(coefficients: [Int]) -> Text { notation.expanded(Polynomial.of_ints(coefficients), "x") }
+fn typed(coefficients: [Int]) -> Text { text_of(Polynomial.of_ints(coefficients), "x") }
 
 test "every ordinary point gets two series and no logarithm, at the lowest limits too" (
   p: Tail,

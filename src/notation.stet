@@ -51,68 +51,11 @@ pub fn power_factor(variable: Str, exponent: Fraction) -> Text {
 // Writes "n", "n + 2" or "n - 1/2".
 pub fn offset(symbol: Str, amount: Fraction) -> Text { sum([symbol, term(amount, "")]) }
 
-// A polynomial's nonzero terms, from the lowest power up.
-pub fn terms(polynomial: Polynomial, variable: Str) -> List<Text> {
-  var written = List<Text>()
-  for exponent, coefficient in polynomial.coefficients {
-    if not coefficient.is_zero() {
-      written.push(term(coefficient, power_factor(variable, Fraction(exponent))))
-    }
-  }
+// The letters that a formula is written in. It's multiplied out, and grouped by powers of the
+// variable. The parameter's letter is only needed for a formula that holds it.
+pub data Letters { variable: Str, parameter: Str = "" }
 
-  written
-}
-
-// Writes a polynomial from its highest power down.
-pub fn expanded(polynomial: Polynomial, variable: Str) -> Text {
-  sum(terms(polynomial, variable).reversed())
-}
-
-// Writes a polynomial times a symbol, such as "(x^2 - 1) y". It's empty if the polynomial is 0.
-pub fn times(polynomial: Polynomial, variable: Str, symbol: Str) -> Text {
-  lowest = polynomial.lowest_power() else return ""
-  if lowest < polynomial.degree() { return "({expanded(polynomial, variable)}) {symbol}" }
-
-  term(polynomial.coefficient(lowest), product(power_factor(variable, Fraction(lowest)), symbol))
-}
-
-// Like `times`, for a degree of at most 2, but factored if it can be, as in "n(2n + 1) a(n)".
-pub fn factored_times(polynomial: Polynomial, variable: Str, symbol: Str) -> Text {
-  if polynomial.is_zero() { return "" }
-
-  roots = quadratic.rational_roots(polynomial)
-  if roots.is_empty() { return times(polynomial, variable, symbol) }
-
-  var constant = polynomial.coefficient(polynomial.degree()), factors = List<Text>()
-  for root in reverse roots {
-    slope = Fraction.of_integer(root.denominator)
-    constant = constant.div(slope)
-    if root.is_zero() {
-      factors.insert(0, variable)
-    } else {
-      factors.push("({offset(term(slope, variable), root.mul(slope).neg())})")
-    }
-  }
-
-  is_square = roots.size == 2 and roots[0] == roots[1]
-  term(constant, product(if is_square { "{factors[0]}^2" } else { factors.join("") }, symbol))
-}
-
-// Writes formulas that may hold the parameter. One that does is multiplied out, and grouped by
-// powers of the variable. One that doesn't is written as above.
-pub data Letters { variable: Str, parameter: Str }
-
-// Writes a polynomial in the parameter times a power, such as "-2k x" or "(k + 1)x^2".
-fn Letters.group(self, coefficient: Polynomial, symbol: Str) -> Text {
-  if symbol.is_empty() { return expanded(coefficient, @parameter) }
-  if coefficient.lowest_power() == coefficient.degree() {
-    return times(coefficient, @parameter, symbol)
-  }
-
-  "({expanded(coefficient, @parameter)}){symbol}"
-}
-
-// The nonzero groups, from the lowest power up.
+// A formula's nonzero groups, from the lowest power up.
 pub fn Letters.terms(self, formula: Bivariate) -> List<Text> {
   var written = List<Text>()
   for exponent in 0..=formula.degree() {
@@ -125,18 +68,65 @@ pub fn Letters.terms(self, formula: Bivariate) -> List<Text> {
   written
 }
 
+// Writes a formula from its highest power down.
 pub fn Letters.expanded(self, formula: Bivariate) -> Text { sum(@terms(formula).reversed()) }
 
+// Writes a formula times a symbol, such as "(x^2 - 1) y". It's empty if the formula is 0.
 pub fn Letters.times(self, formula: Bivariate, symbol: Str) -> Text {
   lowest = formula.lowest_power() else return ""
-  if lowest < formula.degree() { return "({@expanded(formula)}) {symbol}" }
-  if lowest == 0 { return times(formula.coefficient(0), @parameter, symbol) }
+  coefficient = formula.coefficient(lowest)
+  is_sum = lowest < formula.degree() or (lowest == 0 and not is_one_term(coefficient))
+  if is_sum { return "({@expanded(formula)}) {symbol}" }
 
-  @group(formula.coefficient(lowest), product(power_factor(@variable, Fraction(lowest)), symbol))
+  @group(coefficient, product(power_factor(@variable, Fraction(lowest)), symbol))
 }
 
+// Like `times`, for a degree of at most 2, but factored as in "n(2n + 1) a(n)" if it has rational
+// roots and no parameter.
 pub fn Letters.factored_times(self, formula: Bivariate, symbol: Str) -> Text {
-  if formula.has_parameter() { return @times(formula, symbol) }
+  if formula.is_zero() or formula.has_parameter() { return @times(formula, symbol) }
 
-  factored_times(formula.layer(0), @variable, symbol)
+  polynomial = formula.layer(0)
+  roots = quadratic.rational_roots(polynomial)
+  if roots.is_empty() { return @times(formula, symbol) }
+
+  var constant = polynomial.coefficient(polynomial.degree()), factors = List<Text>()
+  for root in reverse roots {
+    slope = Fraction.of_integer(root.denominator)
+    constant = constant.div(slope)
+    if root.is_zero() {
+      factors.insert(0, @variable)
+    } else {
+      factors.push("({offset(term(slope, @variable), root.mul(slope).neg())})")
+    }
+  }
+
+  is_square = roots.size == 2 and roots[0] == roots[1]
+  term(constant, product(if is_square { "{factors[0]}^2" } else { factors.join("") }, symbol))
 }
+
+// Writes a number, or a polynomial in the parameter from its highest power down.
+pub fn Letters.value(self, value: Polynomial) -> Text {
+  var written = List<Text>()
+  for exponent, number in reverse value.coefficients {
+    written.push(term(number, @parameter_power(exponent)))
+  }
+
+  sum(written)
+}
+
+// Writes a value that isn't 0 times a power, such as "-2k x" or "(k + 1)x^2".
+fn Letters.group(self, value: Polynomial, symbol: Str) -> Text {
+  if is_one_term(value) {
+    exponent = value.degree()
+    return term(value.coefficients[exponent], product(@parameter_power(exponent), symbol))
+  }
+
+  if symbol.is_empty() { @value(value) } else { "({@value(value)}){symbol}" }
+}
+
+fn Letters.parameter_power(self, exponent: Int) -> Text {
+  power_factor(@parameter, Fraction(exponent))
+}
+
+fn is_one_term(value: Polynomial) -> Bool { value.lowest_power() == value.degree() }

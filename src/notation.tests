@@ -1,27 +1,32 @@
+import ./helpers { text_of }
 import ./parse
 
 test "signs, ones and zeros are written as people write them" {
-  expect expanded(Polynomial.of_ints([-1, 0, 1, -12]), "x") == "-12x^3 + x^2 - 1"
-  expect expanded(Polynomial.of_ints([1, -1]), "t") == "-t + 1"
-  expect expanded(Polynomial.zero(), "x") == "0"
+  expect text_of(Polynomial.of_ints([-1, 0, 1, -12]), "x") == "-12x^3 + x^2 - 1"
+  expect text_of(Polynomial.of_ints([1, -1]), "t") == "-t + 1"
+  expect text_of(Polynomial.zero(), "x") == "0"
 }
 
 test "a fraction is bracketed wherever it could be misread" {
   half = Fraction.ratio(-1, 2)
-  expect expanded(Polynomial([half, half]), "x") == "-(1/2)x - 1/2"
+  expect text_of(Polynomial([half, half]), "x") == "-(1/2)x - 1/2"
   expect power("x", half) == "x^(-1/2)" and power("x", Fraction(-2)) == "x^(-2)"
   expect offset("n", half) == "n - 1/2"
 }
 
+fn times_of(coefficients: [Int], symbol: Str) -> Text {
+  Letters { variable: "x" }.times(Bivariate.of(Polynomial.of_ints(coefficients)), symbol)
+}
+
 test "a polynomial is bracketed in a product only if it has several terms" {
-  expect times(Polynomial.of_ints([-1, 0, 1]), "x", "y") == "(x^2 - 1) y"
-  expect times(Polynomial.of_ints([0, -2]), "x", "y'") == "-2x y'"
-  expect times(Polynomial.of_ints([1]), "x", "y''") == "y''"
-  expect times(Polynomial.zero(), "x", "y") == ""
+  expect times_of([-1, 0, 1], "y") == "(x^2 - 1) y"
+  expect times_of([0, -2], "y'") == "-2x y'"
+  expect times_of([1], "y''") == "y''"
+  expect times_of([], "y") == ""
 }
 
 fn factored(coefficients: [Int]) -> Text {
-  factored_times(Polynomial.of_ints(coefficients), "n", "a")
+  Letters { variable: "n" }.factored_times(Bivariate.of(Polynomial.of_ints(coefficients)), "a")
 }
 
 test factored {

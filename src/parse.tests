@@ -1,6 +1,7 @@
+import ./helpers { text_of }
 import ./notation
 
-fn reread(text: Str) -> Text { notation.expanded(polynomial(text), "x") }
+fn reread(text: Str) -> Text { text_of(polynomial(text), "x") }
 
 test reread {
   "1 - x^2"               => "-x^2 + 1"
@@ -62,7 +63,7 @@ test "deep brackets are refused, and don't overflow the stack" {
 
 test "what's written reads back the same" (ratios: List<(i8, u8)>) {
   written = Polynomial(ratios.map(((top, bottom)) => Fraction.ratio(top, Int(bottom) + 1)))
-  expect polynomial(notation.expanded(written, "x")) == written
+  expect polynomial(text_of(written, "x")) == written
 }
 
 type Digit = Int where 0 <= it <= 9

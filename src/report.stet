@@ -38,7 +38,7 @@ fn Setting.moved_back(self, in_t: Polynomial) -> Polynomial {
 }
 
 // Writes a coefficient, which is a polynomial in the parameter.
-fn Setting.value_text(self, value: Polynomial) -> Text { notation.expanded(value, @parameter) }
+fn Setting.value_text(self, value: Polynomial) -> Text { @letters(@variable()).value(value) }
 
 fn section(title: Str, lines: [Text]) -> Text {
   "\n{title}\n" + lines.map(line => "   {line}\n").join("")
@@ -51,7 +51,7 @@ fn advice(option: Str, size: Fraction, largest: Int, purpose: Str) -> List<Text>
 
 fn equation_text(equation: Equation, letters: Letters) -> Text {
   left = notation.sum([
-    notation.times(equation.p, letters.variable, "y''"),
+    letters.times(Bivariate.of(equation.p), "y''"),
     letters.times(equation.q, "y'"),
     letters.times(equation.r, "y"),
   ])
@@ -66,15 +66,16 @@ pub fn heading(equation: Equation, point: Fraction, parameter: Str) -> Text {
 pub fn classification(setting: Setting, kind: PointKind) -> Text {
   equation = setting.equation
   variable = setting.variable()
+  letters = setting.letters(variable)
   var lines = List<Text>()
   if not setting.point.is_zero() {
     lines.push("Put t = {setting.minus_point("x")}. The equation becomes")
-    lines.push("  {equation_text(equation, setting.letters(variable))}")
+    lines.push("  {equation_text(equation, letters)}")
   }
 
-  p = notation.expanded(equation.p, variable)
-  q = setting.letters(variable).expanded(equation.q)
-  r = setting.letters(variable).expanded(equation.r)
+  p = letters.expanded(Bivariate.of(equation.p))
+  q = letters.expanded(equation.q)
+  r = letters.expanded(equation.r)
   lines.push("The coefficients are P = {p}, Q = {q} and R = {r}.")
 
   q_pole = pole_text(equation, equation.q)
@@ -141,7 +142,7 @@ pub fn exponents(setting: Setting, roots: Roots) -> Text {
     "As {variable} -> 0, {variable} Q/P -> {q_limit} and {variable}^2 R/P -> {r_limit}.",
     "So a solution that begins with {variable}^r has to meet the indicial equation",
     "  {as_built} = 0",
-    "  {notation.expanded(equation.indicial(), "r")} = 0",
+    "  {setting.letters("r").expanded(Bivariate.of(equation.indicial()))} = 0",
   ]
   answer: List<Text> = match roots {
     :rational(pair) => ["Its roots are r1 = {pair.larger} and r2 = {pair.smaller}.", gap_text(pair)]
@@ -225,7 +226,7 @@ fn rule_text(rule: Rule, letters: Letters, name: Str) -> Text {
 }
 
 fn lead_text(rule: Rule, letters: Letters, name: Str) -> Text {
-  notation.factored_times(rule.lead, letters.variable, "{name}(n)")
+  letters.factored_times(Bivariate.of(rule.lead), "{name}(n)")
 }
 
 fn moved_right(rule: Rule, letters: Letters, name: Str) -> List<Text> {

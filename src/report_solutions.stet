@@ -264,8 +264,10 @@ fn formula_line(setting: Setting, found: Outcome, named: Named) -> Text {
   // The order counts from the solution's leading power, whether or not that's written in front.
   next_power = solution.exponent.sub(named.front).add(Fraction(found.order + 1))
   cut_off = if found.is_complete(named.decided) { none } else { next_power }
+  variable = setting.variable()
+  log_constant = Bivariate.of_coefficients([solution.log_constant])
   formula = notation.sum([
-    notation.times(solution.log_constant, setting.parameter, "y1 ln({setting.variable()})"),
+    setting.letters(variable).times(log_constant, "y1 ln({variable})"),
     series_text(setting, named.front, named.series, cut_off),
   ])
   "{named.name} = {formula}"
@@ -291,7 +293,7 @@ fn in_x_line(setting: Setting, found: Outcome, named: Named) -> Text? {
   if setting.point.is_zero() or not is_plain or not found.is_complete(named.decided) { return none }
 
   front = notation.power_factor("({setting.minus_point("x")})", named.front)
-  terms = notation.terms(setting.moved_back(named.series.layer(0)), "x")
+  terms = setting.letters("x").terms(Bivariate.of(setting.moved_back(named.series.layer(0))))
   "In x, {named.name} = {with_leading(front, terms)}"
 }
 

@@ -1,5 +1,5 @@
 import ./helpers {
-  Family, Order, Sample, Small, equation_of, formula, number, solved, solved_within,
+  Family, Order, Sample, Small, equation_of, formula, number, solved, solved_within, text_of,
 }
 import ./notation
 
@@ -17,7 +17,7 @@ test "sine and cosine" {
 
 fn bessel_constant(index: Str, order: Size) -> Text {
   found = solved(equation_of("x^2", "x", "x^2 - ({index})^2"), order)
-  notation.expanded(found.second.log_constant, "k")
+  text_of(found.second.log_constant, "k")
 }
 
 // For a whole index v > 0, the constant is -2 / (4^v v! (v - 1)!).

@@ -1,11 +1,10 @@
-import ./helpers { rule_of }
-import ./notation
+import ./helpers { rule_of, text_of }
 
 fn listed(p: Str, q: Str, r: Str, exponent: Str) -> Text {
   list(rule_of(p, q, r, exponent), 4)
     .map(entry => match entry.values {
       :one(value) => "{entry.n}: {value}"
-      :roots_of(quadratic) => "{entry.n}: {notation.expanded(quadratic, "k")}"
+      :roots_of(quadratic) => "{entry.n}: {text_of(quadratic, "k")}"
       :all_others => "{entry.n}: others"
     })
     .join(", ")

@@ -1,13 +1,12 @@
-import ./helpers { formula, rule_of }
-import ./notation
+import ./helpers { formula, rule_of, text_of }
 import ./recurrence { Link }
 
 fn plain_terms(recipe: Recipe, order: Size) -> Text {
-  recipe.steps(order).map(step => notation.expanded(step.term.plain, "k")).join(" ")
+  recipe.steps(order).map(step => text_of(step.term.plain, "k")).join(" ")
 }
 
 fn logged_terms(recipe: Recipe, order: Size) -> Text {
-  recipe.steps(order).map(step => notation.expanded(step.term.logged, "k")).join(" ")
+  recipe.steps(order).map(step => text_of(step.term.logged, "k")).join(" ")
 }
 
 test "Airy's equation skips two terms in three" {
