@@ -123,7 +123,7 @@ fn read_question(options: Options) -> Question {
   steps = options.steps else if letter is none { default_steps } else { max_parameter_steps }
   Question {
     typed,
-    setting: Setting { point, equation: moved, parameter: options.parameter else "" },
+    setting: Setting { point, equation: moved, parameter: options.parameter },
     order: options.order,
     limit: max(steps, options.order),
     initial,

@@ -116,7 +116,7 @@ fn explain_point(setting: Setting) -> Pair? {
 
   if setting.equation.parameter_settles_exponents()
       and not setting.equation.is_plainly_irregular() {
-    io.write_stdout(report.exponents_unsettled(setting.parameter))
+    io.write_stdout(report.exponents_unsettled(setting))
     return none
   }
 

@@ -53,7 +53,7 @@ pub fn offset(symbol: Str, amount: Fraction) -> Text { sum([symbol, term(amount,
 
 // The letters that a formula is written in. It's multiplied out, and grouped by powers of the
 // variable. The parameter's letter is only needed for a formula that holds it.
-pub data Letters { variable: Str, parameter: Str = "" }
+pub data Letters { variable: Str, parameter: Str? = none }
 
 // A formula's nonzero groups, from the lowest power up.
 pub fn Letters.terms(self, formula: Bivariate) -> List<Text> {
@@ -126,7 +126,12 @@ fn Letters.group(self, value: Polynomial, symbol: Str) -> Text {
 }
 
 fn Letters.parameter_power(self, exponent: Int) -> Text {
-  power_factor(@parameter, Fraction(exponent))
+  if exponent == 0 { return "" }
+
+  power_factor(
+    @parameter else panic("a formula holds the parameter only if there is one"),
+    Fraction(exponent),
+  )
 }
 
 fn is_one_term(value: Polynomial) -> Bool { value.lowest_power() == value.degree() }

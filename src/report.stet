@@ -15,9 +15,10 @@ import ./sizes { max_order, max_parameter_steps, max_steps }
 import ./solve { Solution, Solutions }
 import ./values
 
-// The point that's expanded around, and the equation in powers of the distance from it. The
-// parameter's letter is empty if there's none.
-pub data Setting { point: Fraction, equation: Equation, parameter: Text = "" }
+// The point that's expanded around, the equation in powers of the distance from it, and the letter
+// of its parameter. The report goes by that letter to see whether there's a parameter.
+pub data Setting { point: Fraction, equation: Equation, parameter: Text? }
+  where (parameter is not none) == equation.has_parameter()
 
 fn Setting.variable(self) -> Str {
   if @point.is_zero() { "x" } else { "t" }
@@ -59,7 +60,7 @@ fn equation_text(equation: Equation, letters: Letters) -> Text {
 }
 
 // Repeats the question, so that the student can see how it was read.
-pub fn heading(equation: Equation, point: Fraction, parameter: Str) -> Text {
+pub fn heading(equation: Equation, point: Fraction, parameter: Str?) -> Text {
   "Solve {equation_text(equation, Letters { variable: "x", parameter })} around x = {point}\n"
 }
 
@@ -119,7 +120,8 @@ fn when_ordinary(setting: Setting) -> Text {
   ", or an ordinary one if {setting.value_text(leading)} = 0"
 }
 
-pub fn exponents_unsettled(parameter: Str) -> Text {
+pub fn exponents_unsettled(setting: Setting) -> Text {
+  parameter = setting.parameter else panic("only a parameter leaves the exponents unsettled")
   section("Unsupported: {parameter} is in the terms that settle the exponents", [
     "No series is printed. Give {parameter} a value, or expand around another point with --at.",
   ])
@@ -206,7 +208,7 @@ pub fn derivation(setting: Setting) -> Text {
 }
 
 pub fn logarithm_undecided(setting: Setting, gap: Fraction, limit: Size) -> Text {
-  largest = if setting.equation.has_parameter() { max_parameter_steps } else { max_steps }
+  largest = if setting.parameter is none { max_steps } else { max_parameter_steps }
   reason = "That is settled at n = {gap}, past the limit of {limit}, so no series is printed."
   section(
     "Not decided: whether y2 needs a logarithm",

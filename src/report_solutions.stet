@@ -116,8 +116,8 @@ pub fn conclusion(setting: Setting, found: Outcome) -> Text {
     solutions.push(with_power_in_front(name, sum.decided))
   }
 
-  lines = if setting.equation.has_parameter() {
-    endings_by_value(setting, found)
+  lines = if setting.parameter is some(letter) {
+    endings_by_value(setting, found, letter)
   } else {
     endings(setting, found, solutions)
   }
@@ -169,8 +169,7 @@ fn shape(setting: Setting, exponent: Fraction, last: Fraction) -> Text {
   if last.is_zero() { "just {power}" } else { "{power} times a polynomial of degree {last}" }
 }
 
-fn endings_by_value(setting: Setting, found: Outcome) -> List<Text> {
-  parameter = setting.parameter
+fn endings_by_value(setting: Setting, found: Outcome, parameter: Str) -> List<Text> {
   var lines = condition_lines(setting, "y1", found.first, "") else return [
     "The recurrence has more than two terms, so give {parameter} a value to see if a series ends.",
   ]
@@ -196,14 +195,15 @@ fn condition_lines(setting: Setting, name: Str, decided: Decided, proviso: Str) 
 }
 
 fn listed_text(setting: Setting, name: Str, listed: Listed) -> Text {
+  parameter = setting.parameter else panic("only a parameter has values")
   match listed.entry.values {
     :one(value) => {
       solution = listed.solution else panic("a single value has its solution")
       whole = series_text(setting, solution.exponent, solution.series)
-      "{setting.parameter} = {value}, and {name} = {whole}"
+      "{parameter} = {value}, and {name} = {whole}"
     }
     :roots_of(quadratic) => "{setting.value_text(quadratic)} = 0, whose roots aren't rational"
-    :all_others => "every {setting.parameter} not listed above"
+    :all_others => "every {parameter} not listed above"
   }
 }
 
@@ -289,7 +289,7 @@ fn series_text(
 // Writes a solution in t with its polynomial multiplied out in x, as textbooks list them. Returns
 // none if it's in x already, has a logarithm or a parameter, or is cut off.
 fn in_x_line(setting: Setting, found: Outcome, named: Named) -> Text? {
-  is_plain = named.decided.solution.log_constant.is_zero() and not setting.equation.has_parameter()
+  is_plain = named.decided.solution.log_constant.is_zero() and setting.parameter is none
   if setting.point.is_zero() or not is_plain or not found.is_complete(named.decided) { return none }
 
   front = notation.power_factor("({setting.minus_point("x")})", named.front)
