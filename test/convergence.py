@@ -3,20 +3,18 @@
 
 P is built from its roots, so the radius has to be the distance from the point to the nearest other one.
 """
-import os
 import random
 import re
-import subprocess
 from fractions import Fraction
 
 from reading import evaluate
+from running import run_with
 
 
 def check(roots, point):
     """A root (u, v) is u + iv, and comes with its conjugate. Distances are compared by their squares."""
     p = "".join(f"((x-({u}))^2+({v})^2)" if v else f"(x-({u}))" for u, v in roots)
-    command = [os.environ["PROGRAM"], p, "0", "1/7", f"--at={point}", "--order=1"]
-    report = subprocess.run(command, capture_output=True, text=True, check=True).stdout
+    report = run_with(p, 0, "1/7", f"--at={point}", "--order=1")
     near, far, left_out = re.search(r"They do while \|(.*)\| < \|(.*)\| for each root .* other than (\S+),", report).groups()
 
     def is_promised(x):

@@ -10,8 +10,10 @@ import random
 import re
 from fractions import Fraction
 
+from algebra import add, derivative, monomial, mul, polynomial
 from model import Model
-from reading import add, derivative, evaluate, monomial, mul, polynomial, read_formula, run, section
+from reading import evaluate, read_formula, section
+from running import run
 
 
 def printed_endings(report):

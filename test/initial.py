@@ -9,8 +9,10 @@ import re
 from fractions import Fraction
 
 import working
+from algebra import add, derivative, monomial, mul, polynomial
 from model import Model
-from reading import add, derivative, monomial, mul, polynomial, read_formula, run, section
+from reading import read_formula, section
+from running import run
 
 
 def check(coefficients, point, order, steps, initial):

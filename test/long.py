@@ -7,9 +7,10 @@ written out. That's measured in processor time, so that other work on the machin
 import os
 import random
 import re
-import subprocess
 import sys
 from fractions import Fraction
+
+from running import run_with
 
 POINTS = [Fraction(each) for each in ("1", "-1", "2", "1/3", "-7/5", "0.123456", "-31.4159")]
 
@@ -19,8 +20,7 @@ PRIME, T = 2**127 - 1, 10**30 + 57
 
 def timed_report(*arguments):
     before = os.times().children_user
-    command = [os.environ["PROGRAM"], *map(str, arguments)]
-    report = subprocess.run(command, capture_output=True, text=True, check=True).stdout
+    report = run_with(*arguments)
     seconds, megabytes = os.times().children_user - before, len(report) / 1e6
 
     # It takes at most about a quarter of this.

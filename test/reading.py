@@ -1,36 +1,9 @@
-"""What the scripts share: running the built program, and reading the formulas that it prints.
-
-A function is a dict from (power, power of ln) to its coefficient.
-"""
+"""Reads the sections and formulas that the program prints."""
 import functools
-import os
 import re
-import subprocess
 from fractions import Fraction
 
-
-def add(*functions):
-    total = {}
-    for function in functions:
-        for key, value in function.items():
-            total[key] = total.get(key, 0) + value
-    return {key: value for key, value in total.items() if value}
-
-
-def mul(left, right):
-    return add(*({(p + q, k + l): a * b for (q, l), b in right.items()} for (p, k), a in left.items()))
-
-
-def derivative(function):
-    return add(*({(p - 1, k): p * a, (p - 1, k - 1): k * a} for (p, k), a in function.items()))
-
-
-def monomial(coefficient, power=0, logs=0):
-    return add({(Fraction(power), logs): Fraction(coefficient)})
-
-
-def polynomial(coefficients):
-    return add(*(monomial(c, power) for power, c in enumerate(coefficients)))
+from algebra import add, monomial, mul
 
 
 def read_formula(text, y1):
@@ -56,21 +29,6 @@ def read_formula(text, y1):
         return named[token[0]] if token[0] in named else monomial(token)
 
     return read_sum()
-
-
-def run(coefficients, point, order, exit_code=0, steps=None, parameter=None, initial=None):
-    """The coefficients are in powers of x - point, and the program has to multiply them out."""
-    typed = ["+".join(f"({c})(x-({point}))^{k}" for k, c in enumerate(each)) for each in coefficients]
-    command = [os.environ["PROGRAM"], *typed, f"--at={point}", f"--order={order}"]
-    if steps is not None:
-        command.append(f"--steps={steps}")
-    if parameter is not None:
-        command.append(f"--parameter={parameter}")
-    if initial is not None:
-        command.append(f"--initial={initial[0]},{initial[1]}")
-    done = subprocess.run(command, capture_output=True, text=True)
-    assert done.returncode == exit_code, (command, done)
-    return done.stdout
 
 
 @functools.cache

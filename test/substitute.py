@@ -8,7 +8,9 @@ import re
 from fractions import Fraction
 
 import working
-from reading import add, derivative, evaluate, monomial, mul, polynomial, read_formula, run
+from algebra import add, derivative, monomial, mul, polynomial
+from reading import evaluate, read_formula
+from running import run
 
 
 def check_rules(report, found, r1, r2, order):

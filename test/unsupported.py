@@ -10,7 +10,8 @@ import random
 import re
 from fractions import Fraction
 
-from reading import evaluate, run
+from reading import evaluate
+from running import run
 
 # Each formula in k that's drawn below is 0 at one of these, if it's ever 0.
 VALUES = range(-1, 3)

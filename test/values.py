@@ -9,8 +9,10 @@ import re
 from fractions import Fraction
 
 import working
+from algebra import add, derivative, mul, polynomial
 from model import Model
-from reading import add, derivative, evaluate, mul, polynomial, read_formula, run, section
+from reading import evaluate, read_formula, section
+from running import run
 
 # No equation here is built to treat this value specially.
 TYPICAL = Fraction(1009, 17)
