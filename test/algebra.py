@@ -2,6 +2,7 @@
 
 A function is a dict from (power, power of ln) to its coefficient.
 """
+import math
 from fractions import Fraction
 
 
@@ -17,6 +18,10 @@ def mul(left, right):
     return add(*({(p + q, k + l): a * b for (q, l), b in right.items()} for (p, k), a in left.items()))
 
 
+def minus(function):
+    return mul(monomial(-1), function)
+
+
 def derivative(function):
     return add(*({(p - 1, k): p * a, (p - 1, k - 1): k * a} for (p, k), a in function.items()))
 
@@ -27,3 +32,26 @@ def monomial(coefficient, power=0, logs=0):
 
 def polynomial(coefficients):
     return add(*(monomial(c, power) for power, c in enumerate(coefficients)))
+
+
+def as_lists(*functions):
+    """Divides P, Q and R by the largest power of x that they share, and lists their coefficients."""
+    lowest = min(power for function in functions for power, _ in function)
+    return [
+        [function.get((lowest + k, 0), 0) for k in range(int(max(function, default=(lowest,))[0] - lowest) + 1)]
+        for function in functions
+    ]
+
+
+def lowest_power(coefficients):
+    """It's infinite if every coefficient is 0."""
+    return next((power for power, c in enumerate(coefficients) if c), math.inf)
+
+
+def left_side(p, q, r, y):
+    """Returns P y'' + Q y' + R y."""
+    return add(mul(p, derivative(derivative(y))), mul(q, derivative(y)), mul(r, y))
+
+
+def is_square(number):
+    return number >= 0 and all(math.isqrt(n) ** 2 == n for n in number.as_integer_ratio())

@@ -10,7 +10,8 @@ import random
 import re
 from fractions import Fraction
 
-from algebra import add, derivative, monomial, mul, polynomial
+from algebra import add, as_lists, derivative, left_side, lowest_power, monomial, mul, polynomial
+from building import small_polynomial, solved_by, solved_by_both
 from model import Model
 from reading import evaluate, read_formula, section
 from running import run
@@ -130,25 +131,6 @@ def check(coefficients, point, order, steps):
     return kinds
 
 
-def minus(function):
-    return mul(monomial(-1), function)
-
-
-def as_lists(*functions):
-    """Divides P, Q and R by the largest power of x that they share, and lists their coefficients."""
-    lowest = min(power for function in functions for power, _ in function)
-    return [
-        [function.get((lowest + k, 0), 0) for k in range(int(max(function, default=(lowest,))[0] - lowest) + 1)]
-        for function in functions
-    ]
-
-
-def small_polynomial(rng, most_degree):
-    """Its constant is 1. Many of its other terms are 0, so that a series may pause and go on."""
-    values = [0, 0, 0, 1, -1, 2, -3, Fraction(1, 2)]
-    return polynomial([1] + [rng.choice(values) for _ in range(rng.randint(0, most_degree))])
-
-
 def exponent(rng):
     return Fraction(rng.randint(-3, 3), rng.choice([1, 1, 1, 2, 3]))
 
@@ -184,8 +166,7 @@ def with_finite_solution(rng):
     g = mul(monomial(1, own), small_polynomial(rng, 7))
     p = mul(monomial(1, 2), small_polynomial(rng, 2))
     q = mul(monomial(1, 1), add(small_polynomial(rng, 2), monomial(-own - other)))
-    r = minus(add(mul(p, derivative(derivative(g))), mul(q, derivative(g))))
-    return as_lists(mul(p, g), mul(q, g), r)
+    return as_lists(*solved_by(g, p, q))
 
 
 def with_two_solutions(rng):
@@ -196,21 +177,20 @@ def with_two_solutions(rng):
 
     # Multiplying both by `bottom` gives u and v, which have no denominator.
     u, v = top, add(mul(mul(top, monomial(rng.choice([0, 1, 1, -2]))), monomial(1, logs=1)), mul(bottom, g))
-    us, vs, bs = ([each, derivative(each), derivative(derivative(each))] for each in (u, v, bottom))
-    p, q, r = (add(mul(us[i], vs[j]), minus(mul(us[j], vs[i]))) for i, j in [(0, 1), (2, 0), (1, 2)])
+    p, q, r = solved_by_both(u, v)
     if not p:
         return with_two_solutions(rng)
     return as_lists(
-        mul(p, bs[0]),
-        add(mul(monomial(2), mul(p, bs[1])), mul(q, bs[0])),
-        add(mul(p, bs[2]), mul(q, bs[1]), mul(r, bs[0])),
+        mul(p, bottom),
+        add(mul(monomial(2), mul(p, derivative(bottom))), mul(q, bottom)),
+        left_side(p, q, r, bottom),
     )
 
 
 def near_miss(coefficients, rng):
     """Changes a term that has no say in the kind of point or its exponents."""
     p, q, r = coefficients
-    power = next(power for power, c in enumerate(p) if c) + rng.randrange(len(p))
+    power = lowest_power(p) + rng.randrange(len(p))
     r = r + [0] * (power + 1 - len(r))
     r[power] += 1
     return [p, q, r]

@@ -9,7 +9,8 @@ import re
 from fractions import Fraction
 
 import working
-from algebra import add, derivative, monomial, mul, polynomial
+from algebra import add, as_lists, left_side, monomial, mul, polynomial
+from building import small_polynomial, solved_by, solved_by_both
 from model import Model
 from reading import read_formula, section
 from running import run
@@ -35,7 +36,7 @@ def check(coefficients, point, order, steps, initial):
     assert y.get((0, 0), 0) == value and (y.get((1, 0), 0) == slope or leading + order == 0), report
 
     p, q, r = map(polynomial, coefficients)
-    left = add(mul(p, derivative(derivative(y))), mul(q, derivative(y)), mul(r, y))
+    left = left_side(p, q, r, y)
     if last is not None and last <= order:
         assert not left and "O(" not in formula and rest[-1] == "Substituting y cancels every term.", report
         assert len(rest) == (2 if point else 1), report
@@ -65,30 +66,18 @@ def check(coefficients, point, order, steps, initial):
     return "ends late"
 
 
-def small_polynomial(rng, most_degree, stride):
-    """Its constant is 1, and its powers are multiples of the stride."""
-    values = [0, 0, 1, -1, 2, -3, Fraction(1, 2)]
-    higher = (monomial(rng.choice(values), stride * k) for k in range(1, rng.randint(0, most_degree) + 1))
-    return add(monomial(1), *higher)
-
-
-def minus(function):
-    return mul(monomial(-1), function)
-
-
 def with_one_polynomial(rng, stride):
     """Returns P, Q and R, and a polynomial that solves their equation."""
-    g, p = small_polynomial(rng, 5, stride), small_polynomial(rng, 1, stride)
-    q = mul(monomial(rng.randint(-3, 3), stride - 1), small_polynomial(rng, 1, stride))
-    r = minus(add(mul(p, derivative(derivative(g))), mul(q, derivative(g))))
-    return mul(p, g), mul(q, g), r, g
+    g, p = small_polynomial(rng, 5, stride, zeros=2), small_polynomial(rng, 1, stride, zeros=2)
+    q = mul(monomial(rng.randint(-3, 3), stride - 1), small_polynomial(rng, 1, stride, zeros=2))
+    return *solved_by(g, p, q), g
 
 
 def with_two_polynomials(rng, stride):
     """Every solution ends. Often g ends sooner than y1 and y2 do."""
-    g, h = small_polynomial(rng, 3, stride), mul(monomial(1, 1), small_polynomial(rng, 4, stride))
-    gs, hs = ([each, derivative(each), derivative(derivative(each))] for each in (g, h))
-    return *(add(mul(gs[i], hs[j]), minus(mul(gs[j], hs[i]))) for i, j in [(0, 1), (2, 0), (1, 2)]), g
+    g = small_polynomial(rng, 3, stride, zeros=2)
+    h = mul(monomial(1, 1), small_polynomial(rng, 4, stride, zeros=2))
+    return *solved_by_both(g, h), g
 
 
 def with_one_link(rng, stride):
@@ -98,10 +87,6 @@ def with_one_link(rng, stride):
         return polynomial([1, -1]), monomial(one), {}, monomial(1)
     p = add(monomial(1), monomial(-1, stride))
     return p, monomial(one + other - 1, stride - 1), monomial(-one * other, stride - 2), monomial(1)
-
-
-def as_list(function):
-    return [function.get((power, 0), 0) for power in range(int(max(function, default=(0,))[0]) + 1)]
 
 
 def main():
@@ -114,7 +99,8 @@ def main():
         scale = rng.choice(numbers[1:])
         initial = rng.choice([(scale, scale * g.get((1, 0), 0)), (scale, rng.choice(numbers)), (0, scale)])
         point, order = rng.choice([0, 0, 1, Fraction(-2, 3)]), rng.choice([0, 1, 2, 3, 8])
-        said = check([shared + as_list(each) for each in equation], point, order, rng.choice([0, 1, 2, 4, 1000]), initial)
+        coefficients = [shared + each for each in as_lists(*equation)]
+        said = check(coefficients, point, order, rng.choice([0, 1, 2, 4, 1000]), initial)
         seen[said, "multiple" if 0 in initial else "overlapping" if stride == 1 else "apart"] += 1
 
     # Each answer has to come up often for each kind of y, or the equations no longer test it.

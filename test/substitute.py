@@ -8,7 +8,7 @@ import re
 from fractions import Fraction
 
 import working
-from algebra import add, derivative, monomial, mul, polynomial
+from algebra import add, derivative, left_side, minus, mul, polynomial
 from reading import evaluate, read_formula
 from running import run
 
@@ -43,7 +43,7 @@ def check(coefficients, point, order):
     for name, text in re.findall(r"^   (y[12][^=\n]*) = (.*)$", report, re.M):
         y = found[name] = read_formula(text, found.get("y1"))
         exponent = r1 if name == "y1" else r2
-        left = add(mul(p, derivative(derivative(y))), mul(q, derivative(y)), mul(r, y))
+        left = left_side(p, q, r, y)
         stated = re.search(rf"Substituting {re.escape(name)} cancels every term(?: through .\^(.*))?\.", report)
         if stated[1] is None:
             assert not left and "O(" not in text, report
@@ -61,7 +61,7 @@ def check(coefficients, point, order):
     working.check_derivation(report, coefficients)
     check_rules(report, found, r1, r2, order)
     y1, y2 = found["y1"], found["y2"]
-    assert add(mul(y1, derivative(y2)), mul(monomial(-1), mul(derivative(y1), y2))), report
+    assert add(mul(y1, derivative(y2)), minus(mul(derivative(y1), y2))), report
     has_logarithm = any(logs for _, logs in y2)
     assert has_logarithm == ("so a logarithm is needed" in report), report
     if has_logarithm:

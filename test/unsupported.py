@@ -5,11 +5,11 @@ It has to solve just the equations that it supports, and give the true reason fo
 """
 import collections
 import itertools
-import math
 import random
 import re
 from fractions import Fraction
 
+from algebra import is_square, lowest_power
 from reading import evaluate
 from running import run
 
@@ -18,14 +18,7 @@ VALUES = range(-1, 3)
 
 
 def pole_order(numerator, denominator):
-    def lowest(coefficients):
-        return next((power for power, c in enumerate(coefficients) if c), math.inf)
-
-    return max(lowest(denominator) - lowest(numerator), 0)
-
-
-def is_square(number):
-    return number >= 0 and all(math.isqrt(n) ** 2 == n for n in number.as_integer_ratio())
+    return max(lowest_power(denominator) - lowest_power(numerator), 0)
 
 
 def read_surds(report):
@@ -50,7 +43,7 @@ def check(coefficients, point):
         kind = outcome = "irregular singular"
     else:
         kind = "ordinary" if poles == (0, 0) else "regular singular"
-        lowest = next(power for power, c in enumerate(p) if c)
+        lowest = lowest_power(p)
         q0, r0 = (
             Fraction(dict(enumerate(each)).get(lowest - shift, 0)) / p[lowest]
             for each, shift in [(q, 1), (r, 2)]
@@ -84,13 +77,13 @@ def check_parameter(p, q, r, point):
     def pole(formulas):
         """Returns its order for most values, and whether its leading coefficient holds k."""
         order = max(pole_order(at(formulas, k), p) for k in VALUES)
-        lowest = next(power for power, c in enumerate(p) if c)
+        lowest = lowest_power(p)
         return order, order > 0 and len({at(formulas, k)[lowest - order] for k in VALUES}) > 1
 
     def holds_k(formulas, count):
         return len({tuple(at(formulas, k)[: max(count, 0)]) for k in VALUES}) > 1
 
-    poles, lowest = [pole(q), pole(r)], next(power for power, c in enumerate(p) if c)
+    poles, lowest = [pole(q), pole(r)], lowest_power(p)
     is_irregular = any(order > most and not may_vanish for (order, may_vanish), most in zip(poles, [1, 2]))
     if not is_irregular and not holds_k(q, lowest) and not holds_k(r, lowest - 1):
         return None

@@ -9,7 +9,7 @@ import re
 from fractions import Fraction
 
 import working
-from algebra import add, derivative, mul, polynomial
+from algebra import add, is_square, left_side, polynomial
 from model import Model
 from reading import evaluate, read_formula, section
 from running import run
@@ -28,18 +28,13 @@ def expected_solutions(model, order):
     return {"y1": y1, "y2": add(logged, {(model.r2 + n, 0): model.b[n] for n in range(order + 1)})}
 
 
-def left_by(coefficients, y):
-    p, q, r = map(polynomial, coefficients)
-    return add(mul(p, derivative(derivative(y))), mul(q, derivative(y)), mul(r, y))
-
-
 def check_solutions(report, coefficients, model, order):
     expected = expected_solutions(model, order)
     for name in "y1", "y2":
         y = read_formula(re.search(rf"^   {name} = (.*)$", report, re.M)[1], expected["y1"])
         assert y == expected[name], report
         through = re.search(rf"Substituting {name} cancels every term(?: through .\^(.*))?\.", report)[1]
-        left = left_by(coefficients, y)
+        left = left_side(*map(polynomial, coefficients), y)
         assert all(through and power > Fraction(through.strip("()")) for power, _ in left), report
 
 
@@ -98,10 +93,6 @@ def check_surds(lists, order):
         assert surds == list(expected.items())
         found |= bool(surds)
     return found
-
-
-def is_square(number):
-    return number >= 0 and all(round(n**0.5) ** 2 == n for n in number.as_integer_ratio())
 
 
 def check(formulas, r1, r2, point, order):
