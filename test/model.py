@@ -20,11 +20,9 @@ class Model:
                     self.terms.setdefault(power - derivatives - lowest + 2, [0, 0, 0])[derivatives] = c
 
         self.is_ordinary = not any(q[:lowest]) and not any(r[:lowest])
-        self.a = self.solve(r1, 1)
-        self.constant, self.left_at_gap = Fraction(0), 0
-        if self.gap == 0:
-            self.constant = Fraction(1)
-        self.b = self.solve(r2, 1 if self.gap else 0)
+        self.constant, self.left_at_gap = Fraction(1 if self.gap == 0 else 0), 0
+        self.a = self.solve_first()
+        self.b = self.solve_second()
 
     def from_power(self, k, s):
         """What substituting x^s leaves, k powers past the lowest."""
@@ -39,20 +37,30 @@ class Model:
                 total += self.a[index] * (p * (2 * (self.r1 + index) - 1) + q)
         return total
 
-    def solve(self, exponent, start):
-        is_second = hasattr(self, "a")
-        series = [Fraction(start)]
+    def from_earlier(self, series, exponent, n):
+        """What substituting the terms before n leaves, in the power that decides the term at n."""
+        return sum(series[n - k] * self.from_power(k, exponent + n - k) for k in self.terms if 0 < k <= n)
+
+    def solve_first(self):
+        a = [Fraction(1)]
         for n in range(1, self.count):
-            left = sum(series[n - k] * self.from_power(k, exponent + n - k) for k in self.terms if 0 < k <= n)
-            if is_second and n == self.gap:
+            a.append(-self.from_earlier(a, self.r1, n) / Fraction(self.from_power(0, self.r1 + n)))
+        return a
+
+    def solve_second(self):
+        """If the exponents differ by a whole number, this also finds the logarithm's constant."""
+        b = [Fraction(1 if self.gap else 0)]
+        for n in range(1, self.count):
+            left = self.from_earlier(b, self.r2, n)
+            if n == self.gap:
                 self.left_at_gap = left
                 self.constant = -left / Fraction(self.from_logarithm(n))
-                series.append(Fraction(0))
+                b.append(Fraction(0))
                 continue
-            if is_second and self.constant:
+            if self.constant:
                 left += self.constant * self.from_logarithm(n)
-            series.append(-left / Fraction(self.from_power(0, exponent + n)))
-        return series
+            b.append(-left / Fraction(self.from_power(0, self.r2 + n)))
+        return b
 
     def last_index(self, series):
         """Returns where a series ends, or None if it has a term in the later half of those found."""
