@@ -16,6 +16,43 @@ fn expect_refusal(arguments: Str, message: Str) {
   expect run_command(arguments) == CommandResult { exit_code: 2, stderr: "series: {message}\n" }
 }
 
+// The lines as they stand under a section's title.
+fn indented(lines: [Str]) -> Text { lines.map(line => "   {line}\n").join("") }
+
+// Expects that these lines, and no others, are step 6.
+fn expect_endings(arguments: Str, lines: [Str]) {
+  result = run_command(arguments)
+  expect result.exit_code == 0
+  expect result.stdout.contains("6. See if a series ends\n{indented(lines)}\nSolutions")
+}
+
+// Expects that the report closes with these lines.
+fn expect_closing(arguments: Str, lines: [Str]) {
+  result = run_command(arguments)
+  expect result.exit_code == 0
+  expect result.stdout.ends_with(indented(lines))
+}
+
+// Expects the report that's given without --initial, and then this section.
+fn expect_fitted(arguments: Str, values: Str, title: Str, lines: [Str]) {
+  section = "\n{title}\n{indented(lines)}"
+  expect run_command("{arguments} --initial {values}")
+    == CommandResult { stdout: run_command(arguments).stdout + section }
+}
+
+// Expects that all of the output is the file NAME.out in this folder.
+fn expect_report(arguments: Str, exit_code: Int, folder: [(Str, [u8])], name: Str) {
+  (_, report) = folder.first_where(((file, _)) => file == "{name}.out") else panic("it's there")
+  expect run_command(arguments) == CommandResult { exit_code, stdout: report.utf8_lossy() }
+}
+
+// Expects a refusal that gives the limit in plain digits.
+fn expect_too_large(arguments: Str, limit: Int) {
+  result = run_command(arguments)
+  expect result.exit_code == 2 and result.stdout == ""
+  expect result.stderr.words().has("{limit}")
+}
+
 test "a point other than 0 is moved there, and a coefficient may begin with a minus"
     with scenarios {
   with_tool(() => {
@@ -91,16 +128,11 @@ test "exponents that aren't rational are explained, and get no series" with scen
   })
 }
 
-const bessel_report: [u8] = embed "../test/bessel.out"
+const reports = embed "../test/reports/"
 
 test "the whole report for Bessel's equation of order 1" with scenarios {
-  with_tool(() => {
-    expect run_command("x^2 x 'x^2 - 1' --order 4")
-      == CommandResult { stdout: bessel_report.utf8_lossy() }
-  })
+  with_tool(() => expect_report("x^2 x 'x^2 - 1' --order 4", 0, reports, "bessel"))
 }
-
-const reports = embed "../test/reports/"
 
 test "whole reports of other kinds" with scenarios {
   (name, arguments, exit_code) = each(
@@ -112,12 +144,6 @@ test "whole reports of other kinds" with scenarios {
     ("every_value", "'(x-1)(2-x)' '3/2-k(x-1)' k --at 1 --parameter k --order 1", 0),
   )
   with_tool(() => expect_report(arguments, exit_code, reports, name))
-}
-
-// Expects that all of the output is the file NAME.out in this folder.
-fn expect_report(arguments: Str, exit_code: Int, folder: [(Str, [u8])], name: Str) {
-  (_, report) = folder.first_where(((file, _)) => file == "{name}.out") else panic("it's there")
-  expect run_command(arguments) == CommandResult { exit_code, stdout: report.utf8_lossy() }
 }
 
 test "each way that the exponents can differ is explained" with scenarios {
@@ -257,14 +283,6 @@ test "what the rule settles at once is settled past the limit" with scenarios {
   })
 }
 
-// Expects that these lines, and no others, are step 6.
-fn expect_endings(arguments: Str, lines: [Str]) {
-  result = run_command(arguments)
-  step = lines.map(line => "   {line}\n").join("")
-  expect result.exit_code == 0
-  expect result.stdout.contains("6. See if a series ends\n{step}\nSolutions")
-}
-
 test "an ending past the limit isn't decided, and following the advice decides it" with scenarios {
   with_tool(() => {
     expect_endings("1 1+x/10 -1 --order 2 --steps 9", [
@@ -347,13 +365,6 @@ test "bad input is refused with the reason" with scenarios {
     expect run_command("--help").stdout.contains("usage")
     expect run_command("--help").stdout.contains("--steps N")
   })
-}
-
-// Expects a refusal that gives the limit in plain digits.
-fn expect_too_large(arguments: Str, limit: Int) {
-  result = run_command(arguments)
-  expect result.exit_code == 2 and result.stdout == ""
-  expect result.stderr.words().has("{limit}")
 }
 
 test "a mistyped power is refused" with scenarios {
@@ -643,13 +654,6 @@ test "only a series that's listed as ending for every value is given whole" with
   })
 }
 
-// Expects the report that's given without --initial, and then this section.
-fn expect_fitted(arguments: Str, values: Str, title: Str, lines: [Str]) {
-  section = "\n{title}\n" + lines.map(line => "   {line}\n").join("")
-  expect run_command("{arguments} --initial {values}")
-    == CommandResult { stdout: run_command(arguments).stdout + section }
-}
-
 test "initial values add a section with the solution that fits them" with scenarios {
   with_tool(() => {
     expect_fitted("1 0 1 --order 3", "2,3", "The solution with y(0) = 2 and y'(0) = 3", [
@@ -788,13 +792,6 @@ test "initial values that can't be used are refused, with no report" with scenar
       expect result.exit_code == 2 and result.stdout == "" and result.stderr.contains("--initial")
     }
   })
-}
-
-// Expects that the report closes with these lines.
-fn expect_closing(arguments: Str, lines: [Str]) {
-  result = run_command(arguments)
-  expect result.exit_code == 0
-  expect result.stdout.ends_with(lines.map(line => "   {line}\n").join(""))
 }
 
 test "a y that ends within the order is given whole, and in x" with scenarios {
