@@ -1,5 +1,6 @@
-type Small = Int where -9 <= it <= 9
-type Coefficients = List<Small> where it.size <= 4
+import ./helpers { SignedDigit }
+
+type Coefficients = List<SignedDigit> where it.size <= 4
 type Layers = List<Coefficients> where it.size <= 3
 type Power = Int where 0 <= it <= 4
 
@@ -8,8 +9,8 @@ fn of_ints(layers: Layers) -> Bivariate { Bivariate(layers.map(each => Polynomia
 test "each operation agrees with the values at a point" (
   left: Layers,
   right: Layers,
-  top: Small,
-  value: Small,
+  top: SignedDigit,
+  value: SignedDigit,
   power: Power,
 ) {
   (p, q) = (of_ints(left), of_ints(right))

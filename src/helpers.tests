@@ -3,6 +3,7 @@ import ./bivariate { Bivariate }
 import ./equation { Equation }
 import ./fraction { Fraction }
 import ./notation { Letters }
+import ./outcome { Outcome }
 import ./parse
 import ./polynomial { Polynomial }
 import ./quadratic
@@ -37,7 +38,12 @@ pub fn solved(equation: Equation, order: Size) -> Solutions {
   solved_within(equation, order, 1000) else panic("the test's logarithm is past the limit")
 }
 
+pub fn decided(equation: Equation, order: Size, limit: Size = 1000) -> Outcome {
+  outcome.decide(equation, solved(equation, order), limit)
+}
+
 pub type Small = Int where -3 <= it <= 3
+pub type SignedDigit = Int where -9 <= it <= 9
 pub type Tail = List<Small> where it.size <= 3
 pub type Order = Int where 0 <= it <= 8
 pub type Halves = Int where 0 <= it <= 12

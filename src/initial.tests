@@ -1,10 +1,6 @@
-import ./helpers { Order, Small, Tail, equation_of, formula, solved }
+import ./helpers { Order, Small, Tail, decided, equation_of, formula }
 import ./bivariate { Bivariate }
 import ./parse
-
-fn decided(equation: Equation, order: Size) -> Outcome {
-  outcome.decide(equation, solved(equation, order), 1000)
-}
 
 fn initial_of(value: Int, slope: Int) -> Initial {
   Initial { value: Fraction(value), slope: Fraction(slope) }

@@ -1,7 +1,5 @@
-import ./helpers { Order, Sample, Small, Spot, equation_of, formula, solved, solved_within }
-
-fn decided(equation: Equation, order: Size, limit: Size = 1000) -> Outcome {
-  decide(equation, solved(equation, order), limit)
+import ./helpers {
+  Order, Sample, Small, Spot, decided, equation_of, formula, solved, solved_within,
 }
 
 test "a far stop that's double, or comes before the gap, is found without walking to it" {
@@ -108,7 +106,8 @@ test "the check rejects a sum that's wrong, though it ends past the order" {
 }
 
 // The exponents are `halves`/2 and 0. The one link takes x^s on by (s + a + b k)(s + c + d k).
-data TwoTerms { halves: Order, lag: Lag, a: Small, b: Small, c: Small, d: Small }
+data TwoTerms { halves: HalfSteps, lag: Lag, a: Small, b: Small, c: Small, d: Small }
+type HalfSteps = Int where 0 <= it <= 8
 type Lag = Int where 1 <= it <= 2
 
 fn TwoTerms.equation(self) -> Equation {
@@ -121,8 +120,8 @@ fn TwoTerms.equation(self) -> Equation {
 }
 
 // The n at which the lists have this value.
-fn listed_at(decided: Decided, value: Fraction) -> List<Int> {
-  listed = decided.listed else return []
+fn listed_at(series: Decided, value: Fraction) -> List<Int> {
+  listed = series.listed else return []
   named = listed.filter(each => each.entry.values == :one(value))
   others = listed.filter(each => each.entry.values == :all_others)
   (if named.is_empty() { others } else { named }).map(each => each.entry.n)

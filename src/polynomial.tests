@@ -1,12 +1,13 @@
-type Small = Int where -9 <= it <= 9
-type Coefficients = List<Small> where it.size <= 6
+import ./helpers { SignedDigit }
+
+type Coefficients = List<SignedDigit> where it.size <= 6
 type Power = Int where 0 <= it <= 6
 
 test "each operation agrees with the values at a point" (
   left: Coefficients,
   right: Coefficients,
-  top: Small,
-  offset: Small,
+  top: SignedDigit,
+  offset: SignedDigit,
   power: Power,
 ) {
   p = Polynomial.of_ints(left)
@@ -26,8 +27,8 @@ test "each operation agrees with the values at a point" (
 
 test "a polynomial with fractions is moved exactly, and moving it back restores it" (
   tops: Coefficients,
-  top: Small,
-  offset: Small,
+  top: SignedDigit,
+  offset: SignedDigit,
 ) {
   p = Polynomial(List.filled_by(tops.size, power => Fraction.ratio(tops[power], power + 2)))
   (x, step) = (Fraction.ratio(top, 7), Fraction.ratio(offset, 6))

@@ -1,7 +1,6 @@
-import ./helpers { equation_of, formula }
+import ./helpers { Small, equation_of, formula }
 import ./parse
 
-type Small = Int where -3 <= it <= 3
 type Coefficients = List<Small> where it.size <= 4
 
 // The parser only knows x, so it stands for n here.

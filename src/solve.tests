@@ -92,9 +92,11 @@ test "there's a logarithm exactly when no second plain series exists" (
   expect found.second.log_constant == solved(equation, 8).second.log_constant
 }
 
+type Limit = Int where 0 <= it <= 8
+
 test "a limit changes no answer, and leaves one open only if y2 goes on toward a gap past it" (
   sample: Sample,
-  limit: Order,
+  limit: Limit,
 ) {
   full = solved(sample.equation(), 30)
   if solved_within(sample.equation(), 0, limit) is some(found) {

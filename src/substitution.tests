@@ -1,5 +1,7 @@
 import ./helpers { Family, Order, equation_of, formula, number, solved }
 
+type Power = Int where 0 <= it <= 8
+
 fn candidate(exponent: Str, plain: Str, logged: Str = "0") -> Candidate {
   Candidate { exponent: number(exponent), plain: formula(plain), logged: formula(logged) }
 }
@@ -29,7 +31,7 @@ test "terms with and without a logarithm both have to cancel" {
   expect not cancels_through(bessel, candidate("0", "0", "1"), Fraction(2))
 }
 
-test "a wrong term of P, Q or R is seen from the first power that it reaches" (power: Order) {
+test "a wrong term of P, Q or R is seen from the first power that it reaches" (power: Power) {
   (high, y) = ("x^{power + 1}", candidate("1/2", "1"))
   for (equation, reached) in [
     (equation_of(high, "0", "0"), power - 1),
@@ -44,7 +46,7 @@ test "a wrong term of P, Q or R is seen from the first power that it reaches" (p
 test "leaving out the equation's high terms changes no answer" (
   family: Family,
   order: Order,
-  through: Order,
+  through: Power,
 ) {
   equation = family.equation()
   found = solved(equation, order)
