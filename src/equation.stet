@@ -1,4 +1,6 @@
 // The equation P y'' + Q y' + R y = 0, and what kind of point 0 is for it.
+part proofs/equation
+
 import ./bivariate { Bivariate }
 import ./fraction { Fraction }
 import ./polynomial { Polynomial, item }
@@ -9,6 +11,82 @@ import ./recurrence { Index }
 pub data Equation { p: Polynomial, q: Bivariate, r: Bivariate } where not p.is_zero()
 
 pub type PointKind = ordinary | regular_singular | irregular_singular
+
+// The spec functions come first, and say what the textbook means, with no shortcut. One whose name
+// ends in _spec is what the running function of the same name is claimed to return.
+
+// True if x^power times top/bottom has a limit at 0. That is, each term of the product comes no
+// earlier than some term of `bottom`.
+pub spec fn stays_finite(power: Int, top: Polynomial, bottom: Polynomial) -> Bool {
+  every i, above in top.coefficients {
+    above.top() == 0 or any j, below in bottom.coefficients { below.top() != 0 and j <= i + power }
+  }
+}
+
+// That's so whatever the parameter is.
+pub spec fn always_finite(power: Int, top: Bivariate, bottom: Polynomial) -> Bool {
+  every layer in top.layers { stays_finite(power, layer, bottom) }
+}
+
+// The parameter is in a pole of x Q/P or x^2 R/P, or in either limit. That is, what one of its
+// powers multiplies wouldn't stay finite with one x fewer.
+pub spec fn Equation.parameter_settles_exponents_spec(self) -> Bool {
+  any j in 1..@q.layers.size { not stays_finite(0, @q.layers[j], @p) }
+    or any j in 1..@r.layers.size { not stays_finite(1, @r.layers[j], @p) }
+}
+
+// x^power times top/bottom has a pole, and the parameter isn't in its leading coefficient. That is,
+// some term comes too early, and the parameter is only in later ones.
+pub spec fn has_fixed_pole_spec(power: Int, top: Bivariate, bottom: Polynomial) -> Bool {
+  any i, above in top.without_parameter() {
+    above.top() != 0
+      and bottom.is_zero_through(i + power)
+      and every j in 1..top.layers.size { top.layers[j].is_zero_through(i) }
+  }
+}
+
+pub spec fn Equation.has_fixed_high_pole_spec(self) -> Bool {
+  has_fixed_pole_spec(1, @q, @p) or has_fixed_pole_spec(2, @r, @p)
+}
+
+// With k for the parameter, x^power times top/bottom has a pole.
+pub spec fn has_pole_for(k: Rational, power: Int, top: Bivariate, bottom: Polynomial) -> Bool {
+  any at: Index {
+    not bivariate.term_at(top.layers, k, at.n).is_zero() and bottom.is_zero_through(at.n + power)
+  }
+}
+
+pub spec fn Equation.is_irregular_for(self, k: Rational) -> Bool {
+  has_pole_for(k, 1, @q, @p) or has_pole_for(k, 2, @r, @p)
+}
+
+// True if a solution can begin with x^r. That is, where P begins with x^m, substituting x^r leaves
+// no term in x^(r + m - 2). At a point that isn't irregular, it can't leave a lower one. This is
+// for an equation whose exponents the parameter doesn't settle.
+pub spec fn Equation.is_exponent(self, r: Rational) -> Bool {
+  opaque
+
+  m = @p.coefficients.find_where(each => each.top() != 0) else 0
+  from_p = item(@p.coefficients, m).mul(r.sub(whole(1))).mul(r)
+  from_q = item(@q.without_parameter(), m - 1).mul(r)
+  from_p.add(from_q).add(item(@r.without_parameter(), m - 2)).is_zero()
+}
+
+pub spec fn Equation.has_exponents(self, larger: Rational, smaller: Rational) -> Bool {
+  not larger.is_below(smaller)
+    and every r: Rational { @is_exponent(r) == (r == larger or r == smaller) }
+}
+
+// The parameter doesn't settle the exponents, the point isn't irregular, and an exponent is
+// rational. If one is, so is the other.
+pub spec fn Equation.is_supported(self) -> Bool {
+  not @parameter_settles_exponents_spec()
+    and always_finite(1, @q, @p)
+    and always_finite(2, @r, @p)
+    and any r: Rational { @is_exponent(r) }
+}
+
+// The rest is the code that runs.
 
 // The same equation in t = x - point. All the rest of the program works around 0.
 pub fn Equation.around(self, point: Fraction) -> Equation {
@@ -45,70 +123,25 @@ pub fn Equation.pole_order(self, numerator: Bivariate) -> Int {
   max(@zero_order() - lowest, 0)
 }
 
-// True if x^power times top/bottom has a limit at 0. That is, each term of the product comes no
-// earlier than some term of `bottom`.
-pub spec fn stays_finite(power: Int, top: Polynomial, bottom: Polynomial) -> Bool {
-  every i, above in top.coefficients {
-    above.top() == 0 or any j, below in bottom.coefficients { below.top() != 0 and j <= i + power }
-  }
-}
-
-// That's so whatever the parameter is.
-pub spec fn always_finite(power: Int, top: Bivariate, bottom: Polynomial) -> Bool {
-  every layer in top.layers { stays_finite(power, layer, bottom) }
-}
-
-// The parameter is in no pole of x Q/P or x^2 R/P, and in neither limit. That is, what each of its
-// powers multiplies would stay finite with one x fewer.
-pub spec fn Equation.starts_without_parameter(self) -> Bool {
-  every j in 1..@q.layers.size { stays_finite(0, @q.layers[j], @p) }
-    and every j in 1..@r.layers.size { stays_finite(1, @r.layers[j], @p) }
-}
-
 // Returns true if the parameter is in the terms that settle the exponents.
 pub fn Equation.parameter_settles_exponents(self) -> Bool {
-  claim result != @starts_without_parameter()
+  claim result == @parameter_settles_exponents_spec()
 
   m = @zero_order()
   @q.has_parameter_below(m) or @r.has_parameter_below(m - 1)
 }
 
-// x^power times top/bottom has a pole, and the parameter isn't in its leading coefficient. That is,
-// some term comes too early, and the parameter is only in later ones.
-pub spec fn has_fixed_pole(power: Int, top: Bivariate, bottom: Polynomial) -> Bool {
-  any i, above in top.without_parameter() {
-    above.top() != 0
-      and bottom.is_zero_through(i + power)
-      and every j in 1..top.layers.size { top.layers[j].is_zero_through(i) }
-  }
-}
-
-pub spec fn Equation.has_fixed_high_pole(self) -> Bool {
-  has_fixed_pole(1, @q, @p) or has_fixed_pole(2, @r, @p)
-}
-
-// With k for the parameter, x^power times top/bottom has a pole.
-pub spec fn has_pole_for(k: Rational, power: Int, top: Bivariate, bottom: Polynomial) -> Bool {
-  any at: Index {
-    not bivariate.term_at(top.layers, k, at.n).is_zero() and bottom.is_zero_through(at.n + power)
-  }
-}
-
-pub spec fn Equation.is_irregular_for(self, k: Rational) -> Bool {
-  has_pole_for(k, 1, @q, @p) or has_pole_for(k, 2, @r, @p)
-}
-
 // Returns true if a pole is too high for a regular singular point, and the parameter isn't in its
 // leading coefficient. A point can be irregular for every value without that, as when R/P is
 // (k + x)/x^4.
-pub fn Equation.is_plainly_irregular(self) -> Bool {
-  claim result == @has_fixed_high_pole()
+pub fn Equation.has_fixed_high_pole(self) -> Bool {
+  claim result == @has_fixed_high_pole_spec()
 
-  @has_fixed_pole_past(1, @q) or @has_fixed_pole_past(2, @r)
+  @has_fixed_pole(1, @q) or @has_fixed_pole(2, @r)
 }
 
-fn Equation.has_fixed_pole_past(self, order: Size, numerator: Bivariate) -> Bool {
-  claim result == has_fixed_pole(order, numerator, @p)
+fn Equation.has_fixed_pole(self, order: Size, numerator: Bivariate) -> Bool {
+  claim result == has_fixed_pole_spec(order, numerator, @p)
 
   lowest = numerator.lowest_power() else return false
   is_too_high = @pole_order(numerator) > order
@@ -116,17 +149,6 @@ fn Equation.has_fixed_pole_past(self, order: Size, numerator: Bivariate) -> Bool
   prove is_too_high == @p.is_zero_through(lowest + order)
 
   is_too_high and is_fixed
-}
-
-// No value of the parameter removes a pole that it doesn't lead.
-pub proof fn fixed_pole_stays(k: Rational, power: Int, top: Bivariate, bottom: Polynomial) {
-  claim if has_fixed_pole(power, top, bottom) { has_pole_for(k, power, top, bottom) }
-
-  if has_fixed_pole(power, top, bottom) {
-    lowest = top.without_parameter().find_where(each => each.top() != 0) else 0
-    at = Index { n: lowest }
-    bivariate.term_without_parameter(top.layers, k, at.n)
-  }
 }
 
 pub fn Equation.classify(self) -> PointKind {
@@ -149,36 +171,6 @@ pub fn Equation.limit(self, power: Int, numerator: Bivariate) -> Fraction {
   numerator.layer(0).coefficient(@zero_order() - power).div(@p.coefficient(@zero_order()))
 }
 
-// True if a solution can begin with x^r. That is, where P begins with x^m, substituting x^r leaves
-// no term in x^(r + m - 2). At a point that isn't irregular, it can't leave a lower one. This is
-// for an equation that starts without the parameter.
-pub spec fn Equation.is_exponent(self, r: Rational) -> Bool {
-  opaque
-
-  m = @p.coefficients.find_where(each => each.top() != 0) else 0
-  from_p = item(@p.coefficients, m).mul(r.sub(whole(1))).mul(r)
-  from_q = item(@q.without_parameter(), m - 1).mul(r)
-  from_p.add(from_q).add(item(@r.without_parameter(), m - 2)).is_zero()
-}
-
-pub spec fn Equation.has_exponents(self, larger: Rational, smaller: Rational) -> Bool {
-  not larger.is_below(smaller)
-    and every r: Rational { @is_exponent(r) == (r == larger or r == smaller) }
-}
-
-pub proof fn Equation.ordinary_exponents(self) {
-  require always_finite(0, @q, @p), always_finite(0, @r, @p)
-  claim @is_exponent(whole(0)) and @is_exponent(whole(1))
-
-  m = @p.coefficients.find_where(each => each.top() != 0) else 0
-  rationals.zero_and_one(item(@q.without_parameter(), m - 1))
-  rationals.zero_and_one(item(@r.without_parameter(), m - 2))
-  prove item(@r.without_parameter(), m - 2).is_zero()
-  rationals.subtract(whole(1), whole(1))
-  rationals.zero_and_one(item(@p.coefficients, m))
-  rationals.zero_and_one(item(@p.coefficients, m).mul(whole(0).sub(whole(1))))
-}
-
 // The quadratic whose roots are the leading exponents: r(r - 1) + r lim x Q/P + lim x^2 R/P.
 pub fn Equation.indicial(self) -> Polynomial {
   require @classify() != :irregular_singular
@@ -196,33 +188,4 @@ pub fn Equation.indicial(self) -> Polynomial {
   }
 
   Polynomial([@limit(2, @r), @limit(1, @q).sub(Fraction(1)), Fraction(1)])
-}
-
-proof fn divided_by_lowest(p: Rational, q: Rational, r: Rational, x: Rational) {
-  spec slope = q.div(p).sub(whole(1))
-
-  require not p.is_zero()
-
-  claim whole(1).mul(x).add(slope).mul(x).add(r.div(p)).is_zero()
-    == p.mul(x.sub(whole(1))).mul(x).add(q.mul(x)).add(r).is_zero()
-
-  rationals.zero_and_one(x)
-  rationals.divide(q, p)
-  rationals.divide(r, p)
-  rationals.zero_product(p, x.add(slope).mul(x).add(r.div(p)))
-  rationals.distribute(x.add(slope).mul(x), r.div(p), p)
-  rationals.associate(p, x.add(slope), x)
-  rationals.commute(q.div(p), whole(1).neg())
-  rationals.associate(x, whole(1).neg(), q.div(p))
-  rationals.distribute(x.sub(whole(1)), q.div(p), p)
-  rationals.distribute(p.mul(x.sub(whole(1))), q, x)
-}
-
-// The parameter doesn't settle the exponents, the point isn't irregular, and an exponent is
-// rational. If one is, so is the other.
-pub spec fn Equation.is_supported(self) -> Bool {
-  @starts_without_parameter()
-    and always_finite(1, @q, @p)
-    and always_finite(2, @r, @p)
-    and any r: Rational { @is_exponent(r) }
 }

@@ -114,8 +114,7 @@ fn explain_point(setting: Setting) -> Pair? {
     setting.equation.has_exponents(pair.larger.value(), pair.smaller.value())
   }
 
-  if setting.equation.parameter_settles_exponents()
-      and not setting.equation.is_plainly_irregular() {
+  if setting.equation.parameter_settles_exponents() and not setting.equation.has_fixed_high_pole() {
     io.write_stdout(report.exponents_unsettled(setting))
     return none
   }
@@ -123,7 +122,7 @@ fn explain_point(setting: Setting) -> Pair? {
   kind = setting.equation.classify()
   io.write_stdout(report.classification(setting, kind))
   if kind == :irregular_singular {
-    prove setting.equation.has_fixed_high_pole()
+    prove setting.equation.has_fixed_high_pole_spec()
     prove every k: Rational { setting.equation.is_irregular_for(k) } by {
       equation.fixed_pole_stays(k, 1, setting.equation.q, setting.equation.p)
       equation.fixed_pole_stays(k, 2, setting.equation.r, setting.equation.p)

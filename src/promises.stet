@@ -15,14 +15,14 @@ spec fn has_given_what_is_due(moved: Equation, initial: Initial?, exit: Exit) ->
 
   (if moved.is_supported() { has_series or is_left_open } else { has_reason })
     and (if moved.classify() == :ordinary { has_series })
-    and (if moved.has_fixed_high_pole() { is_called_irregular })
+    and (if moved.has_fixed_high_pole_spec() { is_called_irregular })
     and (if exit == :done and initial is not none { report.fitted called })
 }
 
 // The parameter settles the exponents. Giving it a value would be no use if a pole is too high and
 // the parameter doesn't lead it.
 spec fn needs_a_value(moved: Equation) -> Bool {
-  not moved.starts_without_parameter() and not moved.has_fixed_high_pole()
+  moved.parameter_settles_exponents_spec() and not moved.has_fixed_high_pole_spec()
 }
 
 // The point is irregular, and is so for every value of the parameter.
@@ -36,7 +36,7 @@ spec fn is_always_irregular(moved: Equation) -> Bool {
 spec fn lacks_only_rational_exponents(moved: Equation) -> Bool {
   not moved.is_supported()
     and moved.classify() != :irregular_singular
-    and moved.starts_without_parameter()
+    and not moved.parameter_settles_exponents_spec()
 }
 
 // The point is singular, and the exponents in step 2 differ by this whole number past the limit.
