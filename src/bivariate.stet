@@ -147,8 +147,6 @@ pub fn Bivariate.raise(self, power: Int) -> Bivariate {
 // Leaves out the terms past this power of the variable.
 pub fn Bivariate.up_to(self, power: Size) -> Bivariate { @map_layers(each => each.up_to(power)) }
 
-pub fn Bivariate.derivative(self) -> Bivariate { @map_layers(each => each.derivative()) }
-
 // For p(x), returns p(x + offset).
 pub fn Bivariate.shift(self, offset: Fraction) -> Bivariate {
   claim every k: Rational, x: Rational {

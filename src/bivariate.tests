@@ -21,7 +21,8 @@ test "each operation agrees with the values at a point" (
   expect p.scale(q.at(x)).at(x).at(k) == of_p.mul(of_q)
   expect p.shift(k).at(x) == p.at(x.add(k))
   expect p.with_value(k).at(x) == Polynomial.constant(of_p)
-  expect p.derivative().with_value(k).layer(0) == p.with_value(k).layer(0).derivative()
+  expect p.map_layers(each => each.derivative()).with_value(k).layer(0)
+    == p.with_value(k).layer(0).derivative()
 
   var repeated = Fraction(1)
   for _ in 0..power { repeated = repeated.mul(of_p) }

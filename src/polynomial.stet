@@ -185,16 +185,6 @@ pub fn Polynomial.mul(self, other: Polynomial) -> Polynomial {
   Polynomial(product)
 }
 
-pub fn Polynomial.pow(self, exponent: Int) -> Polynomial {
-  require exponent >= 0
-
-  if exponent == 0 { return Polynomial.of_ints([1]) }
-
-  half = @pow(exponent / 2)
-  square = half.mul(half)
-  if exponent % 2 == 0 { square } else { square.mul(self) }
-}
-
 // Multiplies by the variable to this power.
 pub fn Polynomial.raise(self, power: Int) -> Polynomial {
   require power >= 0

@@ -17,11 +17,7 @@ test "each operation agrees with the values at a point" (
   expect p.mul(q).at(x) == p.at(x).mul(q.at(x))
   expect p.scale(x).at(x) == p.at(x).mul(x)
   expect p.shift(Fraction.ratio(offset, 2)).at(x) == p.at(x.add(Fraction.ratio(offset, 2)))
-
-  var repeated = Fraction(1)
-  for _ in 0..power { repeated = repeated.mul(p.at(x)) }
-  expect p.pow(power).at(x) == repeated
-  expect p.raise(power) == p.mul(Polynomial.of_ints([0, 1]).pow(power))
+  expect p.raise(power) == p.mul(Polynomial.of_ints(List.filled(power, 0) + [1]))
   expect p.add(p.neg()) == Polynomial.zero()
 }
 
