@@ -69,7 +69,7 @@ fn stops(rule: Rule) -> List<Fraction> {
   roots = quadratic.fixed_roots(oldest.factor)
   indexes = roots.map(root => root.sub(Fraction(oldest.lag)))
   prove every i, index in indexes { index.value() == roots[i].value().sub(whole(oldest.lag)) }
-  proof moved_back(roots, indexes, oldest.lag)
+  proof roots_become_indexes(roots, indexes, oldest.lag)
   indexes.filter(index => rule.can_reach(index))
 }
 

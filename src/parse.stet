@@ -35,29 +35,29 @@ pub data HighPower {}
 data Part { value: Bivariate, power: Int = 1 }
 
 // The parameter's letter, and what x is read as.
-data Letters { parameter: u8?, x: Polynomial = Polynomial.of_ints([0, 1]) }
+data Alphabet { parameter: u8?, x: Polynomial = Polynomial.of_ints([0, 1]) }
 
 const digits = ascii_set("0123456789")
 
-pub fn polynomial(text: Str) -> Polynomial { read_all(text, Letters { parameter: none }).layer(0) }
+pub fn polynomial(text: Str) -> Polynomial { read_all(text, Alphabet { parameter: none }).layer(0) }
 
 // The parameter's letter may stand wherever x may.
 pub fn with_parameter(text: Str, parameter: u8) -> Bivariate {
   // Multiplying out a mistyped (k + x + 1)^1000 would take hours. With a number for x it's quick,
   // and a power that's there then is sure to be there. Other mistakes are left to the real reading.
-  trial = Letters { parameter, x: Polynomial.of_ints([-7]) }
+  trial = Alphabet { parameter, x: Polynomial.of_ints([-7]) }
   sampled = read_all(text, trial) catch ParseError(_) { Bivariate.zero() }
   if sampled.parameter_degree() > max_parameter_power { fail HighPower {} }
 
-  parsed = read_all(text, Letters { parameter })
+  parsed = read_all(text, Alphabet { parameter })
   if parsed.parameter_degree() > max_parameter_power { fail HighPower {} }
 
   parsed
 }
 
-fn read_all(text: Str, letters: Letters) -> Bivariate {
+fn read_all(text: Str, alphabet: Alphabet) -> Bivariate {
   var input = scan.new(text)
-  parsed = read_sum(edit input, letters) catch TooDeep(_) { fail here(input, :too_deep) }
+  parsed = read_sum(edit input, alphabet) catch TooDeep(_) { fail here(input, :too_deep) }
   if input.skip_to_token() is not none { fail here(input, :no_operator) }
 
   parsed.value
@@ -67,27 +67,27 @@ fn here(input: Scanner, mistake: Mistake) -> ParseError {
   ParseError { mistake, offset: input.offset() }
 }
 
-fn read_sum(edit input: Scanner, letters: Letters) -> Part {
+fn read_sum(edit input: Scanner, alphabet: Alphabet) -> Part {
   max_depth 1000  // Deeper brackets could overflow the stack.
 
-  var total = read_product(edit input, letters)
+  var total = read_product(edit input, alphabet)
 
   // The next term's sign is read as a part of it.
   while input.skip_to_token() is some('+' | '-') {
-    term = read_product(edit input, letters)
+    term = read_product(edit input, alphabet)
     total = Part { value: total.value.add(term.value), power: max(total.power, term.power) }
   }
 
   total
 }
 
-fn read_product(edit input: Scanner, letters: Letters) -> Part {
-  var product = read_signed(edit input, letters)
+fn read_product(edit input: Scanner, alphabet: Alphabet) -> Part {
+  var product = read_signed(edit input, alphabet)
   loop {
     factor = if input.eat_token("/") {
-      read_reciprocal(edit input, letters)
-    } else if input.eat_token("*") or letters.begins_factor(input.skip_to_token()) {
-      read_signed(edit input, letters)
+      read_reciprocal(edit input, alphabet)
+    } else if input.eat_token("*") or alphabet.begins_factor(input.skip_to_token()) {
+      read_signed(edit input, alphabet)
     } else {
       return product
     }
@@ -100,14 +100,14 @@ fn read_product(edit input: Scanner, letters: Letters) -> Part {
 }
 
 // Returns true if a factor that begins this way needs no * before it.
-fn Letters.begins_factor(self, next: u8?) -> Bool {
+fn Alphabet.begins_factor(self, next: u8?) -> Bool {
   next is some(byte) and (byte is 'x' | '(' or @parameter == byte)
 }
 
-fn read_reciprocal(edit input: Scanner, letters: Letters) -> Part {
+fn read_reciprocal(edit input: Scanner, alphabet: Alphabet) -> Part {
   _ = input.skip_to_token()
   offset = input.offset()
-  divisor = read_signed(edit input, letters)
+  divisor = read_signed(edit input, alphabet)
   if divisor.value.is_zero() { fail ParseError { mistake: :divides_by_zero, offset } }
   if divisor.value.degree() > 0 { fail ParseError { mistake: :divides_by_x, offset } }
 
@@ -115,7 +115,7 @@ fn read_reciprocal(edit input: Scanner, letters: Letters) -> Part {
   Part { ..divisor, value: Bivariate.of(Polynomial.constant(Fraction(1).div(number))) }
 }
 
-fn read_signed(edit input: Scanner, letters: Letters) -> Part {
+fn read_signed(edit input: Scanner, alphabet: Alphabet) -> Part {
   var is_negative = false
   loop {
     if input.eat_token("-") {
@@ -125,19 +125,19 @@ fn read_signed(edit input: Scanner, letters: Letters) -> Part {
     }
   }
 
-  unsigned = read_power(edit input, letters)
+  unsigned = read_power(edit input, alphabet)
   if is_negative { Part { ..unsigned, value: unsigned.value.neg() } } else { unsigned }
 }
 
-fn read_power(edit input: Scanner, letters: Letters) -> Part {
-  base = read_atom(edit input, letters)
+fn read_power(edit input: Scanner, alphabet: Alphabet) -> Part {
+  base = read_atom(edit input, alphabet)
   if not (input.eat_token("^") or input.eat_token("**")) { return base }
 
   if input.skip_to_token() is not some('0'..='9' | '(') { fail here(input, :bad_exponent) }
 
   offset = input.offset()
   not_whole = ParseError { mistake: :bad_exponent, offset }
-  exponent = read_atom(edit input, letters).value.to_number() else fail not_whole
+  exponent = read_atom(edit input, alphabet).value.to_number() else fail not_whole
   if not exponent.is_natural() { fail not_whole }
 
   too_large = ParseError { mistake: :huge_exponent, offset }
@@ -148,15 +148,15 @@ fn read_power(edit input: Scanner, letters: Letters) -> Part {
   Part { value: base.value.pow(count), power: max(base.power * count, 1) }
 }
 
-fn read_atom(edit input: Scanner, letters: Letters) -> Part {
-  if input.eat_token("x") { return Part { value: Bivariate.of(letters.x) } }
+fn read_atom(edit input: Scanner, alphabet: Alphabet) -> Part {
+  if input.eat_token("x") { return Part { value: Bivariate.of(alphabet.x) } }
 
-  if letters.parameter is some(letter) and input.eat_token("{Char(letter)}") {
+  if alphabet.parameter is some(letter) and input.eat_token("{Char(letter)}") {
     return Part { value: Bivariate([Polynomial.zero(), Polynomial.of_ints([1])]) }
   }
 
   if input.eat_token("(") {
-    inner = read_sum(edit input, letters)
+    inner = read_sum(edit input, alphabet)
     if not input.eat_token(")") { fail here(input, :unclosed) }
     return inner
   }

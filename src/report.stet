@@ -224,13 +224,13 @@ fn link_text(link: Link, letters: Letters, name: Str) -> Text {
 
 // Writes a rule with the newest coefficient on the left, and the earlier ones on the right.
 fn rule_text(rule: Rule, letters: Letters, name: Str) -> Text {
-  "{lead_text(rule, letters, name)} = {notation.sum(moved_right(rule, letters, name))}"
+  "{lead_text(rule, letters, name)} = {notation.sum(right_side_texts(rule, letters, name))}"
 }
 
 fn lead_text(rule: Rule, letters: Letters, name: Str) -> Text {
   letters.factored_times(Bivariate.of(rule.lead), "{name}(n)")
 }
 
-fn moved_right(rule: Rule, letters: Letters, name: Str) -> List<Text> {
+fn right_side_texts(rule: Rule, letters: Letters, name: Str) -> List<Text> {
   rule.earlier.map(link => link_text(Link { ..link, factor: link.factor.neg() }, letters, name))
 }

@@ -68,7 +68,7 @@ fn logarithmic_rule(setting: Setting, found: Solutions) -> List<Text> {
   })
 
   right =
-    notation.sum(moved_right(rule, setting.letters("n"), "b") + ["-C ({notation.sum(added)})"])
+    notation.sum(right_side_texts(rule, setting.letters("n"), "b") + ["-C ({notation.sum(added)})"])
   [
     "Put y2 = C y1 ln({variable}) + sum of b(n) {variable}^s. The logarithm adds C times the",
     "derivative in n of each factor, applied to y1's coefficients:",

@@ -6,7 +6,7 @@ pub spec fn is_stop(rule: Rule, k: Rational, n: Int) -> Bool {
   oldest.factor.value_at(k, whole(n + oldest.lag)).is_zero()
 }
 
-proof fn moved_back(roots: [Fraction], indexes: [Fraction], lag: Int) {
+proof fn roots_become_indexes(roots: [Fraction], indexes: [Fraction], lag: Int) {
   require roots.size <= 2, roots.size < 2 or not roots[1].value().is_below(roots[0].value())
   require indexes.size == roots.size
   require every i, index in indexes { index.value() == roots[i].value().sub(whole(lag)) }
