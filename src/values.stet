@@ -74,6 +74,7 @@ pub fn list(rule: Rule, order: Size) -> List<Entry> {
     }
 
     if factor.is_zero() {
+      // Every value that isn't named yet ends the series here, which completes the list.
       proof ends_with_others(entries, rule, n, order)
       return entries + [Entry { n, values: :all_others }]
     }
